@@ -1,0 +1,61 @@
+// Who is calling, and which rows they may reach. A statement takes each table from one of these
+// functions, and a handler can only call those that take the kind of caller it has admitted.
+
+import json { Json }
+import keys
+import sql { Row }
+import server/auth
+import server/http { SignedIn, Staff }
+import server/tables
+
+// ## Callers
+
+// In order of rank, since the library knows a role by its number. Each may do all that the ones
+// before it may.
+pub type Role = back_room | buyer | manager | admin
+pub Role is Json
+pub Role is Row
+
+// A handler's first parameter is one of these, and names the lowest role that may call it.
+pub type Employee = SignedIn<Text>
+pub type Admin = Staff<Text>
+
+// The first migration adds this account.
+const admin_id: Str = "1"
+
+data TokenOwner is Row { id: Int, role: Role }
+
+// The admin's token is a setting. Every other is stored, as its hash.
+pub fn sign_in(request: http.SignInRequest, admin_token: keys.Key) -> auth.SignIn<Text> {
+  proof = auth.verify_key("ADMIN_TOKEN", request.bearer(), admin_token) catch e {
+    return auth.key_unavailable(e)
+  }
+
+  if proof is not none {
+    return auth.by_proof_lookup(proof, _ => :found(copy admin_id, Int(Role.admin)))
+  }
+
+  auth.by_hash(request.bearer(), hash => {
+    owner = Accounts.whole().find_by_token<TokenOwner>("token_hash", hash) else return :unknown
+    :found("{owner.id}", Int(owner.role))
+  })
+}
+
+// ## Tables
+// All of them are the one store's, so who may reach a table goes by role alone.
+
+pub type Accounts {}
+
+Accounts is tables.OfMember {
+  name = "account"
+  member_column = "id"
+}
+
+pub fn accounts_for(admin: Admin) -> sql.Writable<Accounts, sql.Everyone> {
+  Accounts.whole().for_staff(admin)
+}
+
+pub type Endings {}
+Endings is tables.Shared { name = "ending" }
+
+pub fn endings() -> sql.Rows<Endings> { Endings.rows().read_only() }
