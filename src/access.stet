@@ -7,6 +7,7 @@ import sql { Row }
 import server/auth
 import server/http { SignedIn, Staff }
 import server/tables
+import server/verbs
 
 // ## Callers
 
@@ -16,8 +17,12 @@ pub type Role = back_room | buyer | manager | admin
 pub Role is Json
 pub Role is Row
 
+const buyer_rank = 1
+expect buyer_rank == Int(Role.buyer)
+
 // A handler's first parameter is one of these, and names the lowest role that may call it.
 pub type Employee = SignedIn<Text>
+pub type Buyer = verbs.HasRole<Text, buyer_rank>
 pub type Admin = Staff<Text>
 
 // The first migration adds this account.
@@ -59,3 +64,4 @@ pub type Endings {}
 Endings is tables.Shared { name = "ending" }
 
 pub fn endings() -> sql.Rows<Endings> { Endings.rows().read_only() }
+pub fn endings_for(_: Buyer) -> sql.Writable<Endings, sql.Everyone> { Endings.rows() }

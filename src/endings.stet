@@ -3,12 +3,29 @@ import json { Json }
 import server/db { Tx }
 import server/http
 import server/verbs { Verbs }
-import ./access { Employee }
+import ./access { Buyer, Employee }
+import ./money { Ending }
 
-pub fn add_routes(edit router: http.Router<Text>) { router.query("GET /endings", show) }
+pub fn add_routes(edit router: http.Router<Text>) {
+  router.query("GET /endings", show)
+  router.change("PUT /endings", replace_all)
+}
 
-data Allowed is Json { endings: List<Int> }
+pub fn load(edit tx: Tx) -> List<Ending> {
+  tx.all<Ending>("select cents from {access.endings()} order by cents")
+}
 
-fn show(_: Employee, edit tx: Tx) -> Allowed {
-  Allowed { endings: tx.all<Int>("select cents from {access.endings()} order by cents") }
+type Endings = List<Ending> where 1 <= it.size <= 100, "must have 1 to 100 endings"
+data Allowed is Json { endings: Endings }
+
+fn show(_: Employee, edit tx: Tx) -> Allowed { Allowed { endings: load(edit tx) } }
+
+fn replace_all(buyer: Buyer, edit tx: Tx, allowed: Allowed) -> Allowed {
+  rows = access.endings_for(buyer)
+  tx.execute("delete from {rows} where cents <> all({allowed.endings})")
+  for cents in allowed.endings {
+    tx.execute("insert into {rows} (cents) values ({cents}) on conflict do nothing")
+  }
+
+  Allowed { endings: load(edit tx) }
 }
