@@ -1,0 +1,150 @@
+// Follows one markdown through the rules. Items and rules are known here by their positions.
+//
+// Lowering a price only ever tightens the other rules. So if each broken rule is mended by the
+// smallest drop that satisfies it, in any order, the prices settle at the highest that are
+// possible.
+
+import ./money { Cents, Ending, has_allowed_ending, round_down }
+
+pub data Item { price: Cents, floor: Cents } where floor <= price
+
+pub type Count = Int where 1 <= it <= 1_000
+pub data Part { item: Size, count: Count }
+
+// The price of `item` has to be below the sum of the parts. Rules may form loops, as when a set has
+// to cost less than its pieces and more than any one of them.
+pub data Rule { item: Size, parts: List<Part> } where parts.size <= 100
+
+pub data Store { items: List<Item>, rules: List<Rule>, endings: List<Ending> }
+  where every item in items { has_allowed_ending(item.price, endings) },
+    every rule in rules {
+      rule.item < items.size and every part in rule.parts { part.item < items.size }
+    }
+
+pub data Markdown { item: Size, asked: Cents }
+
+// One lowering of a price. `rule` is none for the markdown itself. `limit` is the most that the
+// item could cost, and `price` is that rounded down, if any allowed price is so low.
+pub data Drop { item: Size, rule: Size?, limit: Int, price: Cents? }
+
+pub type Outcome =
+  | settled(List<Cents>)
+  | below_floor(List<Drop>)  // Every drop so far. The last is the one that broke a floor.
+  | unsettled(List<Drop>)    // The effort ran out.
+
+// Rules in a loop can take a cent off each other for millions of rounds, so the work is bounded.
+pub data Effort { rounds: Size, drops: Size }
+
+spec fn worth(parts: [Part], prices: [Cents]) -> Int {
+  parts.sum(part => part.count * (prices.get(part.item) else 0))
+}
+
+spec fn holds(rule: Rule, prices: [Cents]) -> Bool {
+  prices.get(rule.item) is some(price) and price < worth(rule.parts, prices)
+}
+
+// Whether the store could charge these prices after the markdown.
+spec fn is_acceptable(prices: [Cents], store: Store, markdown: Markdown) -> Bool {
+  prices.size == store.items.size
+    and prices.get(markdown.item) is some(marked)
+    and marked <= markdown.asked
+    and every rule in store.rules { holds(rule, prices) }
+    and every at in 0..prices.size {
+      store.items[at].floor <= prices[at] <= store.items[at].price
+        and store.endings.has(prices[at] % 100)
+    }
+}
+
+spec fn is_at_most(lower: [Cents], higher: [Cents]) -> Bool {
+  lower.size == higher.size and every at in 0..lower.size { lower[at] <= higher[at] }
+}
+
+// Each round goes through the rules in order, so it takes fewest if the dearest items' come first.
+pub fn follow(store: Store, markdown: Markdown, effort: Effort) -> Outcome {
+  require markdown.item < store.items.size
+  require markdown.asked < store.items[markdown.item].price
+
+  // Every rule holds, every ending is allowed, and no price has risen or is under its floor.
+  claim if result is :settled(prices) { is_acceptable(prices, store, markdown) }
+
+  // No acceptable prices leave any item dearer, and a floor is only blamed if there are none at
+  // all.
+  claim every other: List<Cents> {
+    if is_acceptable(other, store, markdown) {
+      match result {
+        :settled(prices) => is_at_most(other, prices)
+        :below_floor(_) => false
+        :unsettled(_) => true
+      }
+    }
+  }
+
+  // It doesn't give up on a markdown that takes only a few drops.
+  claim if result is :unsettled(drops) { drops.size > min(effort.rounds, effort.drops) }
+
+  var prices = store.items.map(item => item.price)
+  first = drop_to(store, markdown.item, none, markdown.asked)
+  var drops: List<Drop> = [first]
+  prices[markdown.item] = price_above_floor(store, first) else return :below_floor(drops)
+
+  for round in 0..effort.rounds {
+    invariant drops.size > round
+    invariant is_within_bounds(prices, store, markdown)
+    invariant is_forced(prices, store, markdown)
+
+    if drops.size > effort.drops { break }
+    drops_before = drops.size
+    for at, rule in store.rules {
+      invariant drops.size >= drops_before
+      invariant is_within_bounds(prices, store, markdown)
+      invariant is_forced(prices, store, markdown)
+      invariant if drops.size == drops_before {
+        every earlier in 0..at { holds(store.rules[earlier], prices) }
+      }
+
+      limit = limit_of(rule, prices)
+      if prices[rule.item] <= limit { continue }
+      drop = drop_to(store, rule.item, at, limit)
+      drops.push(drop)
+      prices[rule.item] = price_above_floor(store, drop) else return :below_floor(drops)
+    }
+
+    if drops.size == drops_before { return :settled(prices) }
+  }
+
+  :unsettled(drops)
+}
+
+// The most that a rule lets its item cost.
+fn limit_of(rule: Rule, prices: [Cents]) -> Int {
+  require every part in rule.parts { part.item < prices.size }
+  claim result == worth(rule.parts, prices) - 1
+
+  rule.parts.sum(part => part.count * prices[part.item]) - 1
+}
+
+fn drop_to(store: Store, item: Size, rule: Size?, limit: Int) -> Drop {
+  Drop { item, rule, limit, price: round_down(limit, store.endings) }
+}
+
+fn price_above_floor(store: Store, drop: Drop) -> Cents? {
+  price = try drop.price
+  if price < store.items[drop.item].floor { none } else { price }
+}
+
+spec fn is_within_bounds(prices: [Cents], store: Store, markdown: Markdown) -> Bool {
+  prices.size == store.items.size
+    and prices.get(markdown.item) is some(marked)
+    and marked <= markdown.asked
+    and every at in 0..prices.size {
+      store.items[at].floor <= prices[at] <= store.items[at].price
+        and store.endings.has(prices[at] % 100)
+    }
+}
+
+// Whether all acceptable prices are at least this low.
+spec fn is_forced(prices: [Cents], store: Store, markdown: Markdown) -> Bool {
+  every other: List<Cents> {
+    if is_acceptable(other, store, markdown) { is_at_most(other, prices) }
+  }
+}
