@@ -65,3 +65,12 @@ Endings is tables.Shared { name = "ending" }
 
 pub fn endings() -> sql.Rows<Endings> { Endings.rows().read_only() }
 pub fn endings_for(_: Buyer) -> sql.Writable<Endings, sql.Everyone> { Endings.rows() }
+
+pub type Items {}
+
+Items is tables.Shared {
+  name = "item"
+  fixed = ["sku"]
+}
+
+pub fn items_for(_: Buyer) -> sql.Writable<Items, sql.Everyone> { Items.rows() }

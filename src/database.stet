@@ -28,5 +28,20 @@ pub Migrations is db.Schema {
         insert into ending (cents) values (99)
         """,
     ),
+    db.step(
+      "create_item",
+      """
+        create table item (
+          sku text primary key,
+          name text not null,
+          shelf text not null,
+          price_cents bigint not null,
+          floor_cents bigint not null,
+          on_hand bigint not null check (on_hand >= 0),
+          ending bigint generated always as (price_cents % 100) stored references ending,
+          constraint keeps_floor check (0 < floor_cents and floor_cents <= price_cents));
+        create index item_by_ending on item (ending)
+        """,
+    ),
   ]
 }

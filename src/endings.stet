@@ -1,10 +1,12 @@
 // The store's allowed price endings.
+import error
 import json { Json }
 import server/db { Tx }
 import server/http
 import server/verbs { Verbs }
 import ./access { Buyer, Employee }
 import ./money { Ending }
+import ./refusals
 
 pub fn add_routes(edit router: http.Router<Text>) {
   router.query("GET /endings", show)
@@ -21,6 +23,16 @@ data Allowed is Json { endings: Endings }
 fn show(_: Employee, edit tx: Tx) -> Allowed { Allowed { endings: load(edit tx) } }
 
 fn replace_all(buyer: Buyer, edit tx: Tx, allowed: Allowed) -> Allowed {
+  stranded = tx.one<Text>("""
+    select sku from {access.items_for(buyer)} where ending <> all({allowed.endings})
+    order by sku limit 1
+    """)
+  if stranded is some(sku) {
+    refusal =
+      error.conflict("An item's price has an ending that's left out.", code: "ending_in_use")
+    fail refusals.naming(refusal, "sku", sku)
+  }
+
   rows = access.endings_for(buyer)
   tx.execute("delete from {rows} where cents <> all({allowed.endings})")
   for cents in allowed.endings {

@@ -1,9 +1,9 @@
-import keys
+import keys { KeyChecks }
 import server/scenarios
-import ./scene { fake_keys, hire, with_server }
+import ./scene { add_item, admin, fake_keys, hire, refusal, with_server }
 
 with scenarios
-with Keys, keys.KeyChecks = fake_keys()
+with Keys, KeyChecks = fake_keys()
 
 test "a buyer replaces the endings, and the back room can only read them" {
   with_server(() => {
@@ -15,5 +15,14 @@ test "a buyer replaces the endings, and the back room can only read them" {
     }
 
     expect back_room.get("/endings").body == `{"endings":[0,49,95]}`
+  })
+}
+
+test "an ending can't be dropped while a price has it" {
+  with_server(() => {
+    _ = add_item("pan", 4999)
+    reply = admin().put("/endings", `{"endings":[95]}`)
+    expect refusal(reply) == "409 ending_in_use" and reply.text_at("sku") == "pan"
+    expect admin().get("/endings").body == `{"endings":[99]}`
   })
 }

@@ -13,6 +13,8 @@ import ./access { Role }
 import ./accounts
 import ./database
 import ./endings
+import ./items
+import ./refusals
 
 fn add_routes(edit router: http.Router<Text>) {
   // No write needs a key to be retried: a repeat is either refused or changes no price.
@@ -20,6 +22,7 @@ fn add_routes(edit router: http.Router<Text>) {
 
   accounts.add_routes(edit router)
   endings.add_routes(edit router)
+  items.add_routes(edit router)
   router.health("/healthz", () => true)
 }
 
@@ -52,7 +55,7 @@ fn main() {
         port,
         http_config,
         request => access.sign_in(request, admin_token),
-        http.json_errors,
+        refusals.render,
         add_routes,
       )
     }

@@ -2,7 +2,7 @@
 import json
 import keys { FakeKeys }
 import server/db { Schema }
-import server/scenarios { TestClient, as_user }
+import server/scenarios { Reply, TestClient, as_user }
 import server/test_db
 import ./database
 import ./main
@@ -27,3 +27,20 @@ pub fn hire(name: Str, role: Str) -> TestClient {
   id = admin().post("/accounts", body).int_at("id")
   with_token(name, admin().post("/accounts/{id}/token", "").text_at("token"))
 }
+
+pub fn add_item(
+  sku: Str,
+  price: Int,
+  floor: Int = 1,
+  shelf: Str = "A1",
+  on_hand: Int = 1,
+) -> Reply {
+  item = json.object().text("sku", sku).text("name", "The {sku}").text("shelf", shelf)
+  body = item.int("price_cents", price).int("floor_cents", floor).int("on_hand", on_hand)
+  admin().post("/items", body.finish())
+}
+
+pub fn price_of(sku: Str) -> Int { admin().get("/items/{sku}").int_at("price_cents") }
+
+// A reply's status and its error's code, as in "409 sku_taken".
+pub fn refusal(reply: Reply) -> Text { "{reply.status()} {reply.text_at("code")}" }

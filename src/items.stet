@@ -1,0 +1,82 @@
+// Buyers keep the catalog.
+import error
+import json { Json }
+import sql { Row }
+import server/db { Page, Tx }
+import server/http { Created }
+import server/owned
+import server/verbs { Verbs }
+import ./access { Buyer }
+import ./endings
+import ./fields { Code, Label, Units }
+import ./money { Cents }
+
+pub fn add_routes(edit router: http.Router<Text>) {
+  router.change("POST /items", add)
+  router.read("GET /items", list)
+  router.query("GET /items/:sku", show)
+  router.change("PATCH /items/:sku", revise)
+  router.change("DELETE /items/:sku", remove)
+}
+
+pub data Item is Json {
+  sku: Code,
+  name: Label,
+  shelf: Label,
+  price_cents: Cents,
+  floor_cents: Cents,
+  on_hand: Units,
+}
+
+pub Item is Row { keyed_by = ["sku"] }
+
+pub fn find(buyer: Buyer, edit tx: Tx, sku: Code) -> Item? {
+  tx.find<Item>(access.items_for(buyer), sku)
+}
+
+fn add(buyer: Buyer, edit tx: Tx, item: Item) -> Created<Item> {
+  if find(buyer, edit tx, item.sku) is not none {
+    fail error.conflict("Another item has that SKU.", code: "sku_taken")
+  }
+
+  check_price(edit tx, item)
+  tx.insert(access.items_for(buyer), item)
+  Created(item)
+}
+
+fn list(buyer: Buyer, paging: owned.Wanted<500>) -> Page<Item> {
+  db.page<Item>(access.items_for(buyer), "sku", paging.page())
+}
+
+fn show(buyer: Buyer, edit tx: Tx, sku: Code) -> Item { error.found(find(buyer, edit tx, sku)) }
+
+fn revise(buyer: Buyer, edit tx: Tx, sku: Code, patch: http.Patch<Item>) -> Item {
+  before = error.found(find(buyer, edit tx, sku))
+  after = patch.applied_to(before)
+  if after.sku != before.sku {
+    fail error.with_field(error.bad_request("can't be changed"), "sku")
+  }
+
+  if after.price_cents < before.price_cents {
+    fail error.conflict("Only a markdown can lower a price.", code: "needs_markdown")
+  }
+
+  check_price(edit tx, after)
+  tx.save(access.items_for(buyer), before, after)
+  after
+}
+
+// A foreign key refuses this with 409 while anything refers to the item.
+fn remove(buyer: Buyer, edit tx: Tx, sku: Code) {
+  tx.must_change("delete from {access.items_for(buyer)} where sku = {sku}")
+}
+
+fn check_price(edit tx: Tx, item: Item) {
+  if item.price_cents < item.floor_cents {
+    fail error.new(422, "The price is below the floor.", code: "below_floor")
+  }
+
+  if not money.has_allowed_ending(item.price_cents, endings.load(edit tx)) {
+    fail error.new(422, "The price doesn't have an allowed ending.", code: "ending_not_allowed")
+  }
+}
