@@ -74,3 +74,13 @@ Items is tables.Shared {
 }
 
 pub fn items_for(_: Buyer) -> sql.Writable<Items, sql.Everyone> { Items.rows() }
+
+pub type Rules {}
+Rules is tables.Shared { name = "rule" }
+
+pub fn rules_for(_: Buyer) -> sql.Writable<Rules, sql.Everyone> { Rules.rows() }
+
+pub type Parts {}
+Parts is tables.Shared { name = "rule_part" }
+
+pub fn parts_for(_: Buyer) -> sql.Writable<Parts, sql.Everyone> { Parts.rows() }

@@ -1,5 +1,6 @@
 // The tables, and the constraints that hold whichever route or program writes to them.
 import server/db
+import server/db_rules
 
 pub type Migrations {}
 
@@ -41,6 +42,30 @@ pub Migrations is db.Schema {
           ending bigint generated always as (price_cents % 100) stored references ending,
           constraint keeps_floor check (0 < floor_cents and floor_cents <= price_cents));
         create index item_by_ending on item (ending)
+        """,
+    ),
+    db.step(
+      "create_rule",
+      """
+        create table rule (name text primary key, sku text not null references item);
+        create index rule_by_item on rule (sku);
+        create table rule_part (
+          rule_name text not null references rule on delete cascade,
+          sku text not null references item,
+          count bigint not null check (count > 0),
+          primary key (rule_name, sku));
+        create index rule_part_by_item on rule_part (sku)
+        """,
+    ),
+    // The routes refuse such a change first, so if this one fails, there's a bug.
+    db_rules.always(
+      "rule_holds",
+      "rule",
+      """
+        (select price_cents from item where item.sku = rule.sku) < (
+          select sum(part.count * piece.price_cents) from rule_part part
+          join item piece on piece.sku = part.sku
+          where part.rule_name = rule.name)
         """,
     ),
   ]

@@ -10,6 +10,7 @@ import ./access { Buyer }
 import ./endings
 import ./fields { Code, Label, Units }
 import ./money { Cents }
+import ./rules
 
 pub fn add_routes(edit router: http.Router<Text>) {
   router.change("POST /items", add)
@@ -19,7 +20,7 @@ pub fn add_routes(edit router: http.Router<Text>) {
   router.change("DELETE /items/:sku", remove)
 }
 
-pub data Item is Json {
+data Item is Json {
   sku: Code,
   name: Label,
   shelf: Label,
@@ -28,9 +29,9 @@ pub data Item is Json {
   on_hand: Units,
 }
 
-pub Item is Row { keyed_by = ["sku"] }
+Item is Row { keyed_by = ["sku"] }
 
-pub fn find(buyer: Buyer, edit tx: Tx, sku: Code) -> Item? {
+fn find(buyer: Buyer, edit tx: Tx, sku: Code) -> Item? {
   tx.find<Item>(access.items_for(buyer), sku)
 }
 
@@ -63,6 +64,7 @@ fn revise(buyer: Buyer, edit tx: Tx, sku: Code, patch: http.Patch<Item>) -> Item
 
   check_price(edit tx, after)
   tx.save(access.items_for(buyer), before, after)
+  rules.check_limits_on(buyer, edit tx, sku)
   after
 }
 

@@ -15,6 +15,7 @@ import ./database
 import ./endings
 import ./items
 import ./refusals
+import ./rules
 
 fn add_routes(edit router: http.Router<Text>) {
   // No write needs a key to be retried: a repeat is either refused or changes no price.
@@ -23,6 +24,7 @@ fn add_routes(edit router: http.Router<Text>) {
   accounts.add_routes(edit router)
   endings.add_routes(edit router)
   items.add_routes(edit router)
+  rules.add_routes(edit router)
   router.health("/healthz", () => true)
 }
 

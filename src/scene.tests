@@ -44,3 +44,22 @@ pub fn price_of(sku: Str) -> Int { admin().get("/items/{sku}").int_at("price_cen
 
 // A reply's status and its error's code, as in "409 sku_taken".
 pub fn refusal(reply: Reply) -> Text { "{reply.status()} {reply.text_at("code")}" }
+
+pub fn add_rule(name: Str, sku: Str, below: [Str], count: Int = 1) -> Reply {
+  parts = below.map(part => json.object().text("sku", part).int("count", count).finish()).join(",")
+  admin().post("/rules", "\{\"name\":\"{name}\",\"sku\":\"{sku}\",\"below\":[{parts}]}")
+}
+
+// The brief's saucepans, at $49.99 and $34.99, with their boxed set and a kettle that has no rule.
+pub fn stock_pans() {
+  replies = [
+    add_item("large", 4999, floor: 1000, shelf: "B2", on_hand: 10),
+    add_item("small", 3499, floor: 1000, shelf: "A1", on_hand: 20),
+    add_item("set", 7999, floor: 4000, shelf: "B2", on_hand: 3),
+    add_item("kettle", 2999),
+    add_rule("small-under-large", "small", ["large"]),
+    add_rule("set-under-pieces", "set", ["large", "small"]),
+  ]
+
+  expect replies.all(reply => reply.status() == 201)
+}

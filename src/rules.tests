@@ -1,0 +1,48 @@
+import keys { KeyChecks }
+import server/scenarios
+import ./scene { add_item, add_rule, admin, fake_keys, price_of, refusal, stock_pans, with_server }
+
+with scenarios
+with Keys, KeyChecks = fake_keys()
+
+test "rules are listed by item, and keep their items from being removed" {
+  with_server(() => {
+    stock_pans()
+    expect admin().get("/rules?sku=set").json_at("items")
+      == `[{"name":"set-under-pieces","sku":"set","below":[{"sku":"large","count":1},{"sku":"small","count":1}]}]`
+    expect admin().get("/rules?sku=small").int_at("items.size") == 2
+    expect admin().get("/rules?sku=kettle").int_at("items.size") == 0
+
+    expect admin().delete("/items/set").status() == 409
+    expect admin().delete("/rules/set-under-pieces").status() == 204
+    expect admin().delete("/rules/set-under-pieces").status() == 404
+    expect admin().delete("/items/set").status() == 204
+  })
+}
+
+test "a new rule has to make sense, and to hold already" {
+  with_server(() => {
+    stock_pans()
+    _ = add_item("twin", 3499)
+    expect refusal(add_rule("r", "large", ["small"])) == "409 rule_broken"
+    expect refusal(add_rule("r", "twin", ["small"])) == "409 rule_broken"
+    expect refusal(add_rule("r", "small", ["wok"])) == "422 unknown_item"
+    expect refusal(add_rule("r", "small", ["small", "large"])) == "422 repeated_item"
+    expect refusal(add_rule("small-under-large", "kettle", ["large"])) == "409 name_taken"
+    expect add_rule("r", "small", []).status() == 400
+    expect add_rule("r", "small", ["large"], count: 0).status() == 400
+    expect admin().get("/rules").int_at("items.size") == 2
+
+    expect add_rule("r", "large", ["small"], count: 2).status() == 201
+  })
+}
+
+test "a price can't be raised past a rule" {
+  with_server(() => {
+    stock_pans()
+    reply = admin().patch("/items/small", `{"price_cents":4999}`)
+    expect refusal(reply) == "409 rule_broken" and reply.text_at("rule") == "small-under-large"
+    expect price_of("small") == 3499
+    expect admin().patch("/items/small", `{"price_cents":4899}`).status() == 200
+  })
+}
