@@ -18,11 +18,13 @@ pub Role is Json
 pub Role is Row
 
 const buyer_rank = 1
-expect buyer_rank == Int(Role.buyer)
+const manager_rank = 2
+expect buyer_rank == Int(Role.buyer) and manager_rank == Int(Role.manager)
 
 // A handler's first parameter is one of these, and names the lowest role that may call it.
 pub type Employee = SignedIn<Text>
 pub type Buyer = verbs.HasRole<Text, buyer_rank>
+pub type Manager = verbs.HasRole<Text, manager_rank>
 pub type Admin = Staff<Text>
 
 // The first migration adds this account.
@@ -84,3 +86,20 @@ pub type Parts {}
 Parts is tables.Shared { name = "rule_part" }
 
 pub fn parts_for(_: Buyer) -> sql.Writable<Parts, sql.Everyone> { Parts.rows() }
+
+// Following a markdown reads the catalog and the rules.
+pub fn catalog_for(_: Manager) -> sql.Writable<Items, sql.Everyone> { Items.rows() }
+
+pub fn rules_to_follow(_: Manager) -> (sql.Rows<Rules>, sql.Rows<Parts>) {
+  (Rules.rows().read_only(), Parts.rows().read_only())
+}
+
+pub type Markdowns {}
+Markdowns is tables.Shared { name = "markdown" }
+
+pub fn markdowns_for(_: Manager) -> sql.Writable<Markdowns, sql.Everyone> { Markdowns.rows() }
+
+pub type Changes {}
+Changes is tables.Shared { name = "price_change" }
+
+pub fn changes_for(_: Manager) -> sql.Writable<Changes, sql.Everyone> { Changes.rows() }

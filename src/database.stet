@@ -68,5 +68,26 @@ pub Migrations is db.Schema {
           where part.rule_name = rule.name)
         """,
     ),
+    db.step(
+      "create_markdown",
+      """
+        create table markdown (
+          id bigserial primary key,
+          sku text not null references item,
+          asked_cents bigint not null,
+          total_cost_cents bigint not null check (total_cost_cents >= 0),
+          proposed_at timestamptz not null default now(),
+          accepted_at timestamptz);
+        create index markdown_by_item on markdown (sku);
+        create table price_change (
+          markdown_id bigint not null references markdown on delete cascade,
+          sku text not null references item,
+          old_price_cents bigint not null,
+          new_price_cents bigint not null check (new_price_cents < old_price_cents),
+          on_hand bigint not null,
+          primary key (markdown_id, sku));
+        create index price_change_by_item on price_change (sku)
+        """,
+    ),
   ]
 }

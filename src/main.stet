@@ -14,6 +14,7 @@ import ./accounts
 import ./database
 import ./endings
 import ./items
+import ./markdowns
 import ./refusals
 import ./rules
 
@@ -25,6 +26,7 @@ fn add_routes(edit router: http.Router<Text>) {
   endings.add_routes(edit router)
   items.add_routes(edit router)
   rules.add_routes(edit router)
+  markdowns.add_routes(edit router)
   router.health("/healthz", () => true)
 }
 

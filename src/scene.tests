@@ -63,3 +63,7 @@ pub fn stock_pans() {
 
   expect replies.all(reply => reply.status() == 201)
 }
+
+pub fn propose(sku: Str, price: Int) -> Reply {
+  admin().post("/markdowns", json.object().text("sku", sku).int("price_cents", price).finish())
+}

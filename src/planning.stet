@@ -1,0 +1,75 @@
+// Works out what a markdown would do at today's prices, and saves nothing.
+import error
+import json { Json }
+import ./chain
+import ./costing { Change }
+import ./fields { Code }
+import ./money { Cents }
+import ./reach { Reach }
+import ./spread { Drop, Effort, Markdown }
+
+pub data Plan { changes: List<Change>, total_cost_cents: Int }
+pub type Verdict = possible(Plan) | refused(Refusal)
+
+pub table Obstacle | message: Str {
+  below_floor      | "The last item in the chain would fall below its floor."
+  unsettled        | "The rules in the chain kept lowering prices, and didn't settle within the work limit."
+}
+
+pub data Refusal { error: Text, code: Obstacle, chain: List<Link>, repeats_left_out: Size }
+pub Refusal is Json { writes_null = true }
+
+// `at_most_cents` is what the rule allows, or what was asked if there's no rule. The new price is
+// that rounded down, and is null if no allowed price is so low.
+pub data Link {
+  sku: Code,
+  rule: Code?,
+  old_price_cents: Cents,
+  at_most_cents: Int,
+  new_price_cents: Cents?,
+  floor_cents: Cents,
+}
+
+pub Link is Json { writes_null = true }
+
+// These keep one markdown to about a second of work and 100 MB.
+const max_parts_added = 200_000_000
+const max_drops = 1_000_000
+
+pub fn judge(reached: Reach, asked: Cents) -> Verdict {
+  if asked >= reached.stock[reached.marked].price_cents {
+    fail error.conflict("That isn't below the item's price.", code: "not_lower")
+  }
+
+  parts_per_round = 1 + reached.store.rules.sum(rule => rule.parts.size)
+  effort = Effort { rounds: max_parts_added / parts_per_round, drops: max_drops }
+  match spread.follow(reached.store, Markdown { item: reached.marked, asked }, effort) {
+    :settled(prices) => :possible(plan_for(reached, prices))
+    :below_floor(drops) => :refused(refusal_for(reached, :below_floor, drops))
+    :unsettled(drops) => :refused(refusal_for(reached, :unsettled, drops))
+  }
+}
+
+fn plan_for(reached: Reach, prices: [Cents]) -> Plan {
+  changes = costing.changes(reached.stock, prices)
+  total_cost_cents = costing.total_cost(changes)
+    else fail error.new(422, "The total cost is too large to record.", code: "cost_too_large")
+  Plan { changes, total_cost_cents }
+}
+
+fn refusal_for(reached: Reach, code: Obstacle, drops: [Drop]) -> Refusal {
+  found = chain.leading_to_last(drops, reached.store.rules)
+  links = found.links.map(drop => {
+    item = reached.stock[drop.item]
+    Link {
+      sku: item.sku,
+      rule: drop.rule.map(at => reached.rule_names[at]),
+      old_price_cents: item.price_cents,
+      at_most_cents: drop.limit,
+      new_price_cents: drop.price,
+      floor_cents: item.floor_cents,
+    }
+  })
+
+  Refusal { error: code.message, code, chain: links, repeats_left_out: found.repeats_left_out }
+}
