@@ -70,3 +70,21 @@ pub fn total_cost(listed: [Change]) -> Int? {
     listed.sum(change => i128((change.old_price_cents - change.new_price_cents) * change.on_hand))
   )
 }
+
+// Whether a manager who agreed to `shown` has agreed to `now`. Sales since then only lower the
+// cost, so they don't count against it.
+pub fn is_as_promised(now: [Change], shown: [Change]) -> Bool {
+  claim if result { cost_of(now) <= cost_of(shown) }
+  claim if result {
+    now.size == shown.size and every at in 0..now.size {
+      now[at].sku == shown[at].sku and now[at].new_price_cents == shown[at].new_price_cents
+    }
+  }
+
+  if now.size != shown.size { return false }
+  for at, change in now {
+    if change != (Change { ..shown[at], on_hand: change.on_hand }) { return false }
+  }
+
+  total_cost(now) is some(cost) and total_cost(shown) is some(promised) and cost <= promised
+}

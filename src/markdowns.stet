@@ -1,4 +1,4 @@
-// A manager proposes a markdown, and sees what it would change and cost.
+// A manager proposes a markdown, sees what it would change and cost, and then accepts it.
 import error
 import format
 import json { Json }
@@ -22,6 +22,8 @@ pub fn add_routes(edit router: http.Router<Text>) {
   router.with(http.Options { cpu: 10s, memory: 1 << 30 }, group => {
     group.change("POST /markdowns", add_proposal)
     group.query("GET /markdowns/:id", show)
+    group.change("POST /markdowns/:id/accept", accept_proposal)
+    group.change("DELETE /markdowns/:id", withdraw)
   })
 }
 
@@ -55,19 +57,80 @@ fn add_proposal(manager: Manager, edit tx: Tx, proposal: Proposal) -> http.Respo
     insert into {access.markdowns_for(manager)} (sku, asked_cents, total_cost_cents)
     values ({proposal.sku}, {proposal.price_cents}, {plan.total_cost_cents}) returning *
     """))
-  stored = plan.changes.map(change => StoredChange { markdown_id: summary.id, change })
-  _ = tx.insert_all(access.changes_for(manager), stored)
-  http.json(201, json.encode(Markdown { summary: format.Flat(summary), changes: plan.changes }))
+  save_changes(manager, edit tx, summary.id, plan.changes)
+  reply(201, summary, plan.changes)
+}
+
+// Prices, rules, floors and stock may all have moved since the proposal, so it's followed afresh.
+fn accept_proposal(manager: Manager, edit tx: Tx, id: Int) -> http.Response {
+  proposed = error.found(tx.find<Summary>(access.markdowns_for(manager), id))
+  shown = load_changes(manager, edit tx, id)
+  if proposed.accepted_at is not none { return reply(200, proposed, shown) }
+
+  reached =
+    reach.load(manager, edit tx, proposed.sku) else panic("a foreign key keeps a proposal's item")
+  plan = match planning.judge(reached, proposed.asked_cents) {
+    :possible(plan) => plan
+    :refused(refusal) => return http.json(422, json.encode(refusal))
+  }
+
+  if not costing.is_as_promised(plan.changes, shown) {
+    fail error.conflict("Its prices would now differ, or it would cost more.", code: "stale")
+  }
+
+  apply(manager, edit tx, id, plan.changes)
+  accepted = row.required(tx.execute_one<Summary>("""
+    update {access.markdowns_for(manager)}
+    set accepted_at = now(), total_cost_cents = {plan.total_cost_cents}
+    where id = {id} returning *
+    """))
+  reply(200, accepted, plan.changes)
+}
+
+// The changes are saved again first, since they have today's stock.
+fn apply(manager: Manager, edit tx: Tx, id: Int, changes: [Change]) {
+  saved = access.changes_for(manager)
+  tx.execute("delete from {saved} where markdown_id = {id}")
+  save_changes(manager, edit tx, id, changes)
+  tx.execute("""
+    update {access.catalog_for(manager)} set price_cents = (
+      select change.new_price_cents from {saved} change
+      where change.markdown_id = {id} and change.sku = item.sku)
+    where sku in (select change.sku from {saved} change where change.markdown_id = {id})
+    """)
+}
+
+fn withdraw(manager: Manager, edit tx: Tx, id: Int) {
+  markdowns = access.markdowns_for(manager)
+  proposed = error.found(tx.find<Summary>(markdowns, id))
+  if proposed.accepted_at is not none {
+    fail error.conflict("It has been accepted.", code: "already_accepted")
+  }
+
+  tx.delete(markdowns, proposed)
 }
 
 fn list(manager: Manager, paging: owned.Wanted<100>) -> Page<Summary> {
   db.page<Summary>(access.markdowns_for(manager), "id desc", paging.page())
 }
 
-fn show(manager: Manager, edit tx: Tx, id: Int) -> Markdown {
+fn show(manager: Manager, edit tx: Tx, id: Int) -> http.Response {
   summary = error.found(tx.find<Summary>(access.markdowns_for(manager), id))
-  changes = tx.all<Change>("""
+  reply(200, summary, load_changes(manager, edit tx, id))
+}
+
+fn reply(status: u16, summary: Summary, changes: [Change]) -> http.Response {
+  http.json(status, json.encode(Markdown { summary: format.Flat(summary), changes: copy changes }))
+}
+
+// These are in the order that a plan's are.
+fn load_changes(manager: Manager, edit tx: Tx, id: Int) -> List<Change> {
+  tx.all<Change>("""
     select * from {access.changes_for(manager)} where markdown_id = {id} order by sku collate "C"
     """)
-  Markdown { summary: format.Flat(summary), changes }
+}
+
+fn save_changes(manager: Manager, edit tx: Tx, id: Int, changes: [Change]) {
+  rows = changes.map(change => StoredChange { markdown_id: id, change })
+  _ = tx.insert_all(access.changes_for(manager), rows)
 }

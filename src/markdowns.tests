@@ -1,7 +1,8 @@
 import keys { KeyChecks }
-import server/scenarios
+import tasks
+import server/scenarios { kill, start }
 import ./scene {
-  add_item, add_rule, admin, fake_keys, price_of, propose, refusal, stock_pans, with_server,
+  accept, add_item, add_rule, admin, fake_keys, price_of, propose, refusal, stock_pans, with_server,
 }
 
 with scenarios
@@ -59,5 +60,94 @@ test "a loop that would run for fifty million rounds is stopped and shown" {
     _ = [add_rule("dearer", "ring", ["boxed"]), add_rule("cheaper", "boxed", ["ring", "box"])]
     reply = propose("box", 1)
     expect refusal(reply) == "422 unsettled" and reply.int_at("chain.size") == 5
+  })
+}
+
+fn pan_prices() -> List<Int> {
+  ["large", "small", "set", "kettle"].map(sku => price_of(sku)).list()
+}
+
+test "accepting moves every price once, and that outlasts a kill" {
+  with_server(() => {
+    stock_pans()
+    id = propose("large", 3000).int_at("id")
+    reply = accept(id)
+    expect reply.status() == 200 and reply.json_at("accepted_at") != "null"
+    kill()
+    start([])
+    expect pan_prices() == [2999, 2899, 5799, 2999]
+
+    _ = admin().patch("/items/large", `{"price_cents":4999}`)
+    expect accept(id).body == reply.body and price_of("large") == 4999
+    expect refusal(admin().delete("/markdowns/{id}")) == "409 already_accepted"
+  })
+}
+
+test "a withdrawn proposal can't be accepted" {
+  with_server(() => {
+    stock_pans()
+    id = propose("large", 3000).int_at("id")
+    expect admin().delete("/markdowns/{id}").status() == 204
+    expect accept(id).status() == 404 and price_of("large") == 4999
+  })
+}
+
+test "a proposal isn't accepted once it would do something else" {
+  with_server(() => {
+    stock_pans()
+    id = propose("large", 3000).int_at("id")
+
+    _ = add_rule("kettle-under-large", "kettle", ["large"])
+    expect refusal(accept(id)) == "409 stale"
+    _ = admin().delete("/rules/kettle-under-large")
+
+    _ = admin().patch("/items/small", `{"floor_cents":2900}`)
+    reply = accept(id)
+    expect refusal(reply) == "422 below_floor" and reply.text_at("chain.1.sku") == "small"
+
+    _ = admin().patch("/items/small", `{"floor_cents":2899,"on_hand":21}`)
+    expect refusal(accept(id)) == "409 stale"
+    expect pan_prices() == [4999, 3499, 7999, 2999]
+
+    // Sales only make it cheaper.
+    _ = admin().patch("/items/small", `{"on_hand":19}`)
+    expect accept(id).int_at("total_cost_cents") == 38_000
+    expect admin().get("/markdowns/{id}").int_at("changes.2.on_hand") == 19
+  })
+}
+
+test "two markdowns that are each safe alone can't together break a sum" {
+  with_server(() => {
+    stock_pans()
+    ids = [propose("large", 4599).int_at("id"), propose("small", 3099).int_at("id")]
+    replies = tasks.map_index(2, at => accept(ids[at]))
+    expect replies.map(reply => reply.status()).sorted() == [200, 409]
+    expect pan_prices() == [4599, 3499, 7999, 2999] or pan_prices() == [4999, 3099, 7999, 2999]
+  })
+}
+
+test "of a markdown and a new rule that it would break, only one gets in" {
+  with_server(() => {
+    stock_pans()
+    id = propose("large", 3000).int_at("id")
+    replies = tasks.map_index(2, at => {
+      if at == 0 { accept(id) } else { add_rule("kettle-under-large", "kettle", ["large"]) }
+    })
+
+    statuses = replies.map(reply => reply.status())
+    expect statuses == [200, 409] or statuses == [409, 201]
+  })
+}
+
+test "whatever fails during an acceptance, it's applied whole or not at all" {
+  set_time_limit(120s)
+  with_server(() => {
+    stock_pans()
+    id = propose("large", 3000).int_at("id")
+    _ = simulate(() => accept(id))
+    was_saved = admin().get("/markdowns/{id}").json_at("accepted_at") != "null"
+    expect pan_prices()
+      == if was_saved { [2999, 2899, 5799, 2999] } else { [4999, 3499, 7999, 2999] }
+    expect accept(id).status() == 200 and pan_prices() == [2999, 2899, 5799, 2999]
   })
 }

@@ -67,3 +67,5 @@ pub fn stock_pans() {
 pub fn propose(sku: Str, price: Int) -> Reply {
   admin().post("/markdowns", json.object().text("sku", sku).int("price_cents", price).finish())
 }
+
+pub fn accept(id: Int) -> Reply { admin().post("/markdowns/{id}/accept", "") }
