@@ -103,3 +103,14 @@ pub type Changes {}
 Changes is tables.Shared { name = "price_change" }
 
 pub fn changes_for(_: Manager) -> sql.Writable<Changes, sql.Everyone> { Changes.rows() }
+
+// What the back room may know of a markdown: not its cost, and nothing until it's accepted.
+pub data Heading is Json, Row { id: Int, sku: Text, accepted_at: Moment }
+
+pub fn accepted_markdowns(_: Employee) -> sql.Rows<Heading> {
+  "select id, sku, accepted_at from {Markdowns.rows()} where accepted_at is not null"
+}
+
+pub fn changes_and_items(_: Employee) -> (sql.Rows<Changes>, sql.Rows<Items>) {
+  (Changes.rows().read_only(), Items.rows().read_only())
+}

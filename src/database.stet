@@ -89,5 +89,6 @@ pub Migrations is db.Schema {
         create index price_change_by_item on price_change (sku)
         """,
     ),
+    db.step("index_accepted", "create index markdown_by_acceptance on markdown (accepted_at, id)"),
   ]
 }

@@ -16,6 +16,7 @@ import ./endings
 import ./items
 import ./markdowns
 import ./refusals
+import ./retagging
 import ./rules
 
 fn add_routes(edit router: http.Router<Text>) {
@@ -27,6 +28,7 @@ fn add_routes(edit router: http.Router<Text>) {
   items.add_routes(edit router)
   rules.add_routes(edit router)
   markdowns.add_routes(edit router)
+  retagging.add_routes(edit router)
   router.health("/healthz", () => true)
 }
 

@@ -11,6 +11,7 @@ import server/verbs { Verbs }
 import ./access { Manager }
 import ./costing { Change }
 import ./fields { Code }
+import ./limits
 import ./money { Cents }
 import ./planning
 import ./reach
@@ -18,8 +19,7 @@ import ./reach
 pub fn add_routes(edit router: http.Router<Text>) {
   router.read("GET /markdowns", list)
 
-  // One markdown may reach the whole store.
-  router.with(http.Options { cpu: 10s, memory: 1 << 30 }, group => {
+  router.with(limits.whole_store, group => {
     group.change("POST /markdowns", add_proposal)
     group.query("GET /markdowns/:id", show)
     group.change("POST /markdowns/:id/accept", accept_proposal)
