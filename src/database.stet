@@ -90,5 +90,11 @@ pub Migrations is db.Schema {
         """,
     ),
     db.step("index_accepted", "create index markdown_by_acceptance on markdown (accepted_at, id)"),
+    // If most rules name one item, Postgres would expect the same of every item, and read all of
+    // this table for each one that a markdown reaches.
+    db.step(
+      "spread_part_estimates",
+      "alter table rule_part alter column sku set (n_distinct = -0.5)",
+    ),
   ]
 }

@@ -43,15 +43,19 @@ pub fn load(manager: Manager, edit tx: Tx, sku: Code) -> Reach? {
 
 // The rules that have the item as a part, then those that have any of their items as a part, and so
 // on. No other rule's sum can fall, so no other rule can break.
+//
+// The recursive step uses subqueries, since Postgres may run a join by reading both tables again
+// for each rung of a ladder.
 fn rules_downstream(manager: Manager, edit tx: Tx, sku: Code) -> List<StoredRule> {
   (rules, parts) = access.rules_to_follow(manager)
   tx.all<StoredRule>("""
     with recursive reached (sku) as (
       select {sku}::text
       union
-      select rule.sku from reached
-      join {parts} part on part.sku = reached.sku
-      join {rules} rule on rule.name = part.rule_name)
+      select unnest(array(
+        select (select rule.sku from {rules} rule where rule.name = part.rule_name)
+        from {parts} part where part.sku = reached.sku))
+      from reached)
     select rule.name, rule.sku,
       coalesce(array_agg(part.sku order by part.sku), '\{}') as part_skus,
       coalesce(array_agg(part.count order by part.sku), '\{}') as counts

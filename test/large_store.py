@@ -1,0 +1,111 @@
+#!/usr/bin/env python3
+"""Runs markdowns that reach a whole large store through the built program.
+
+The store is loaded with psql, since adding it by HTTP would take minutes. SIZE sets how large it is.
+"""
+import http.client
+import json
+import os
+import subprocess
+import time
+
+SIZE = int(os.environ.get("SIZE", 10_000))
+TOKEN = "a token for this script only"
+
+
+def call(method, path, body=None, status=200):
+    connection = http.client.HTTPConnection("127.0.0.1", int(os.environ["PORT"]), timeout=120)
+    headers = {"authorization": f"Bearer {TOKEN}", "content-type": "application/json"}
+    began = time.monotonic()
+    connection.request(method, path, None if body is None else json.dumps(body), headers)
+    response = connection.getresponse()
+    text = response.read()
+    print(f"{time.monotonic() - began:6.2f}s {method} {path} {response.status}", flush=True)
+    assert response.status == status, text[:500]
+    return json.loads(text)
+
+
+def wait_until_ready():
+    for _ in range(600):
+        try:
+            return call("GET", "/endings")
+        except ConnectionError:
+            time.sleep(0.1)
+    raise TimeoutError("the server didn't start")
+
+
+def sql(statements):
+    subprocess.run(["psql", "-q", "-1", "-v", "ON_ERROR_STOP=1", os.environ["DATABASE_URL"]],
+                   input=statements, text=True, check=True)
+
+
+def load(family, price, parent):
+    """Adds items family0 to familySIZE, each but the first with a rule that it's below another."""
+    sql(f"""
+        insert into item (sku, name, shelf, price_cents, floor_cents, on_hand)
+          select '{family}' || n, 'Item ' || n, 'Shelf ' || n % 100, {price}, 99, 2
+          from generate_series(0, {SIZE}) n;
+        insert into rule (name, sku)
+          select '{family}' || n, '{family}' || n from generate_series(1, {SIZE}) n;
+        insert into rule_part (rule_name, sku, count)
+          select '{family}' || n, '{family}' || {parent}, 1 from generate_series(1, {SIZE}) n;
+        """)
+    # Postgres would do this at some moment of its own, and its plans depend on the result.
+    sql("analyze item, rule, rule_part")
+
+
+def mark_down_all(sku, price, drop):
+    proposal = call("POST", "/markdowns", {"sku": sku, "price_cents": price}, 201)
+    assert proposal["total_cost_cents"] == (SIZE + 1) * drop * 2
+    accepted = call("POST", f"/markdowns/{proposal['id']}/accept")
+    assert accepted["changes"] == proposal["changes"]
+    shelves = call("GET", f"/retag-lists/{proposal['id']}")["shelves"]
+    tags = [tag for shelf in shelves for tag in shelf["items"]]
+    assert len(shelves) == 100 and len(tags) == SIZE + 1
+    assert all(tag["old_price_cents"] - tag["price_cents"] == drop for tag in tags)
+
+
+def everything_below_one_item():
+    load("star", "case when n = 0 then 5099 else 4999 end", "0")
+    mark_down_all("star0", 4099, drop=1000)
+
+
+def one_long_ladder():
+    load("rung", f"({SIZE} - n) * 100 + 199", "(n - 1)")
+    refused = call("POST", "/markdowns", {"sku": "rung0", "price_cents": SIZE * 100 - 1}, 422)
+    assert [link["sku"] for link in refused["chain"]] == [f"rung{n}" for n in range(SIZE + 1)]
+    mark_down_all("rung0", SIZE * 100 + 99, drop=100)
+
+
+def the_widest_rule():
+    below = [{"sku": f"star{n}", "count": 1000} for n in range(1, 101)]
+    item = {"name": "\N{PACKAGE}" * 200, "shelf": "S" * 200, "floor_cents": 1, "on_hand": 1_000_000}
+    call("POST", "/items", {**item, "sku": "p" * 64, "price_cents": 99_999_999}, 201)
+    call("POST", "/rules", {"name": "pallet", "sku": "p" * 64, "below": below}, 201)
+    proposal = call("POST", "/markdowns", {"sku": "star0", "price_cents": 299}, 201)
+    assert proposal["changes"][0]["new_price_cents"] == 199 * 100 * 1000 - 1
+
+
+def a_loop_that_never_settles():
+    # Every round also checks all the rules below star0, and the loop would take 500,000 rounds.
+    for sku, price in [("ring", 49_999_999), ("boxed", 50_000_099), ("box", 999)]:
+        item = {"name": sku, "shelf": "J1", "floor_cents": 1, "on_hand": 1}
+        call("POST", "/items", {**item, "sku": sku, "price_cents": price}, 201)
+    for sku, below in [("ring", ["boxed"]), ("boxed", ["ring", "box"]), ("star0", ["ring"])]:
+        rule = {"name": f"loop-{sku}", "sku": sku, "below": [{"sku": part} for part in below]}
+        call("POST", "/rules", rule, 201)
+    refused = call("POST", "/markdowns", {"sku": "box", "price_cents": 99}, 422)
+    assert refused["code"] == "unsettled"
+    assert {link["sku"] for link in refused["chain"]} == {"box", "ring", "boxed"}
+
+
+server = subprocess.Popen([os.environ["PROGRAM"]], env={**os.environ, "ADMIN_TOKEN": TOKEN})
+try:
+    wait_until_ready()
+    everything_below_one_item()
+    one_long_ladder()
+    the_widest_rule()
+    a_loop_that_never_settles()
+finally:
+    server.terminate()
+    server.wait()
