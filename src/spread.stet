@@ -43,16 +43,21 @@ spec fn holds(rule: Rule, prices: [Cents]) -> Bool {
   prices.get(rule.item) is some(price) and price < worth(rule.parts, prices)
 }
 
-// Whether the store could charge these prices after the markdown.
-spec fn is_acceptable(prices: [Cents], store: Store, markdown: Markdown) -> Bool {
+// The marked item is at most what was asked, and each price is allowed, and between its floor and
+// what it was.
+spec fn is_within_bounds(prices: [Cents], store: Store, markdown: Markdown) -> Bool {
   prices.size == store.items.size
     and prices.get(markdown.item) is some(marked)
     and marked <= markdown.asked
-    and every rule in store.rules { holds(rule, prices) }
     and every at in 0..prices.size {
       store.items[at].floor <= prices[at] <= store.items[at].price
         and store.endings.has(prices[at] % 100)
     }
+}
+
+// Whether the store could charge these prices after the markdown.
+spec fn is_acceptable(prices: [Cents], store: Store, markdown: Markdown) -> Bool {
+  is_within_bounds(prices, store, markdown) and every rule in store.rules { holds(rule, prices) }
 }
 
 spec fn is_at_most(lower: [Cents], higher: [Cents]) -> Bool {
@@ -130,16 +135,6 @@ fn drop_to(store: Store, item: Size, rule: Size?, limit: Int) -> Drop {
 fn price_above_floor(store: Store, drop: Drop) -> Cents? {
   price = try drop.price
   if price < store.items[drop.item].floor { none } else { price }
-}
-
-spec fn is_within_bounds(prices: [Cents], store: Store, markdown: Markdown) -> Bool {
-  prices.size == store.items.size
-    and prices.get(markdown.item) is some(marked)
-    and marked <= markdown.asked
-    and every at in 0..prices.size {
-      store.items[at].floor <= prices[at] <= store.items[at].price
-        and store.endings.has(prices[at] % 100)
-    }
 }
 
 // Whether all acceptable prices are at least this low.
