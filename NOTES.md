@@ -7,6 +7,7 @@
 - **What is a "price ending"?** Here it's the cents, 0 to 99, and one list covers the whole store.
 - **May the rules push the marked item below the price that was asked?** Here they may, when they
   form a loop. The manager sees that price before accepting it.
+- **How does a sale end?** The brief only lowers prices. Here a buyer raises them one at a time.
 
 ## Rules that must always hold
 1. Every rule that a buyer has recorded holds, in whole cents.
@@ -18,4 +19,26 @@
    than they were told.
 6. The back room's list has every item whose price changed and no other, under the shelf where it
    is, and never has them put an outdated price on a tag.
-7. Only a manager marks prices down or sees the cost, and the back room changes nothing.
+7. Only a manager marks prices down or is shown the total cost, and the back room changes nothing.
+
+## Other rules
+- The price that a manager asks for is rounded down to an allowed ending too.
+- A price may equal its floor. Every item has a floor, of at least one cent.
+- A new rule has to hold already. If it doesn't, mark its item down first.
+- An ending can't be dropped while a price has it.
+- Revising an item can raise its price, if its rules still hold, but can't lower it. A raise doesn't
+  spread, and makes no retagging list.
+- An item can't be removed while a rule, a proposal or an accepted markdown names it.
+- A refused markdown isn't kept. A proposal that can't be accepted stays, and can be tried again.
+- An accepted markdown records the stock and the cost as they were at its acceptance.
+- A retagging list shows today's price, shelf and stock, so an old one never undoes a later change.
+  It includes items with no stock, whose shelf still has a tag.
+- Shelves and SKUs are case-sensitive. A retagging list sorts them by bytes, so A10 comes before A2.
+- A chain through a sum has every part of it that had dropped. If several items would break their
+  floors, it leads to the first that's found.
+- In a chain, a rule that a loop used many times appears at its first and last uses, and
+  `repeats_left_out` counts the rest.
+- The work limit is a million drops, or 200 million additions of a rule's parts. It takes a loop that
+  keeps lowering its own prices, or sums nested thousands deep, to reach it.
+- A price is at most $1,000,000, and stock at most 1,000,000 units. A rule has up to 100 different
+  parts, each counted up to 1,000 times. A cost that doesn't fit in 64 bits is refused.
