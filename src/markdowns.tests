@@ -2,7 +2,8 @@ import keys { KeyChecks }
 import tasks
 import server/scenarios { kill, start }
 import ./scene {
-  accept, add_item, add_rule, admin, fake_keys, price_of, propose, refusal, stock_pans, with_server,
+  accept, add_counted_rule, add_item, add_rule, admin, fake_keys, price_of, propose, refusal,
+  stock_pans, with_server,
 }
 
 with scenarios
@@ -37,6 +38,24 @@ test "a proposal that would break a floor shows the chain, and isn't kept" {
         + `{"sku":"small","rule":"small-under-large","old_price_cents":3499,"at_most_cents":1998,"new_price_cents":1899,"floor_cents":1000},`
         + `{"sku":"set","rule":"set-under-pieces","old_price_cents":7999,"at_most_cents":3897,"new_price_cents":3799,"floor_cents":4000}]`
     expect admin().get("/markdowns").int_at("items.size") == 0
+  })
+}
+
+test "each part of a saved rule keeps its own count" {
+  with_server(() => {
+    _ = [add_item("bowl", 599), add_item("plate", 999), add_item("platter", 2499)]
+    _ = add_item("set", 7599)
+
+    // The parts are in neither the order of their SKUs nor that of their counts.
+    _ = add_counted_rule("set-under-pieces", "set", [("plate", 4), ("platter", 1), ("bowl", 2)])
+    expect admin().get("/rules").json_at("items.0.below")
+      == `[{"sku":"bowl","count":2},{"sku":"plate","count":4},{"sku":"platter","count":1}]`
+
+    // A dollar off a piece takes a dollar off the set for each time that the set holds it.
+    for (sku, asked, set) in [("plate", 899, 7199), ("platter", 2399, 7099), ("bowl", 499, 6899)] {
+      expect accept(propose(sku, asked).int_at("id")).status() == 200
+      expect price_of("set") == set
+    }
   })
 }
 

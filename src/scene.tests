@@ -46,8 +46,12 @@ pub fn price_of(sku: Str) -> Int { admin().get("/items/{sku}").int_at("price_cen
 pub fn refusal(reply: Reply) -> Text { "{reply.status()} {reply.text_at("code")}" }
 
 pub fn add_rule(name: Str, sku: Str, below: [Str], count: Int = 1) -> Reply {
-  parts = below.map(part => json.object().text("sku", part).int("count", count).finish()).join(",")
-  admin().post("/rules", "\{\"name\":\"{name}\",\"sku\":\"{sku}\",\"below\":[{parts}]}")
+  add_counted_rule(name, sku, below.map(part => (part, count)))
+}
+
+pub fn add_counted_rule(name: Str, sku: Str, below: [(Str, Int)]) -> Reply {
+  parts = below.map(((part, count)) => json.object().text("sku", part).int("count", count).finish())
+  admin().post("/rules", "\{\"name\":\"{name}\",\"sku\":\"{sku}\",\"below\":[{parts.join(",")}]}")
 }
 
 // The brief's saucepans, at $49.99 and $34.99, with their boxed set and a kettle that has no rule.
