@@ -1,6 +1,8 @@
 import keys { KeyChecks }
 import server/scenarios
-import ./scene { accept, admin, fake_keys, hire, propose, stock_pans, with_server }
+import ./scene {
+  accept, add_item, add_rule, admin, fake_keys, hire, propose, stock_pans, with_server,
+}
 
 with scenarios
 with Keys, KeyChecks = fake_keys()
@@ -34,5 +36,47 @@ test "an older list follows an item to its new shelf and its new price" {
     expect older.text_at("shelves.0.shelf") == "Clearance"
     expect older.int_at("shelves.0.items.0.price_cents") == 1999
     expect admin().get("/retag-lists").int_at("items.0.id") == second
+  })
+}
+
+test "a list shows today's stock and name, and keeps an item that has sold out" {
+  with_server(() => {
+    stock_pans()
+    id = accept(propose("kettle", 2499).int_at("id")).int_at("id")
+    for on_hand in [12, 0] {
+      body = json.object().text("name", "Red kettle").int("on_hand", on_hand).finish()
+      _ = admin().patch("/items/kettle", body)
+      expect admin().get("/retag-lists/{id}").json_at("shelves.0.items")
+        == `[{"sku":"kettle","name":"Red kettle","old_price_cents":2999,"price_cents":2499,`
+          + "\"on_hand\":{on_hand}}]"
+    }
+
+    // The markdown itself keeps the stock that it was costed with.
+    expect admin().get("/markdowns/{id}").int_at("changes.0.on_hand") == 1
+  })
+}
+
+// Each shelf of a list with its SKUs, as in "A1: lid pan".
+fn layout(id: Int) -> List<Text> {
+  list = admin().get("/retag-lists/{id}")
+  List.filled_by(list.int_at("shelves.size"), at => {
+    size = list.int_at("shelves.{at}.items.size")
+    skus = List.filled_by(size, place => list.text_at("shelves.{at}.items.{place}.sku"))
+    "{list.text_at("shelves.{at}.shelf")}: {skus.join(" ")}"
+  })
+}
+
+test "shelves and SKUs are sorted by bytes, and shelves that differ in case are each listed once" {
+  with_server(() => {
+    _ = add_item("top", 4999, shelf: "B1")
+
+    // In the order of their SKUs, these go back and forth between A1 and a1.
+    shelved = [("b", "A1"), ("c", "a1"), ("d", "A1"), ("E", "a1"), ("f", "A2"), ("g", "A10")]
+    for (sku, shelf) in shelved {
+      _ = [add_item(sku, 3999, shelf: shelf), add_rule("{sku}-under-top", sku, ["top"])]
+    }
+
+    id = accept(propose("top", 2999).int_at("id")).int_at("id")
+    expect layout(id) == ["A1: b d", "A10: g", "A2: f", "B1: top", "a1: E c"]
   })
 }
