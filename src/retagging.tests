@@ -1,7 +1,8 @@
 import keys { KeyChecks }
 import server/scenarios
 import ./scene {
-  accept, add_item, add_rule, admin, fake_keys, hire, propose, stock_pans, with_server,
+  accept, add_item, add_rule, admin, fake_keys, hire, propose, stock_pans, with_dictionary_order,
+  with_server,
 }
 
 with scenarios
@@ -67,7 +68,7 @@ fn layout(id: Int) -> List<Text> {
 }
 
 test "shelves and SKUs are sorted by bytes, and shelves that differ in case are each listed once" {
-  with_server(() => {
+  with_dictionary_order(() => {
     _ = add_item("top", 4999, shelf: "B1")
 
     // In the order of their SKUs, these go back and forth between A1 and a1.

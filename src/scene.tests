@@ -1,6 +1,7 @@
 // Helpers for tests that run the real server beside an empty database, on a simulated network.
 import json
 import keys { FakeKeys }
+import sql
 import server/db { Schema }
 import server/scenarios { Reply, TestClient, as_user }
 import server/test_db
@@ -15,6 +16,16 @@ pub fn fake_keys() -> FakeKeys {
 }
 
 pub fn with_server(scene: fn()) { test_db.run(main.main, database.Migrations.steps, scene) }
+
+// The test database sorts text by bytes. Most real ones sort it as a dictionary does, like this
+// one.
+pub fn with_dictionary_order(scene: fn()) {
+  recollate: Sql = """
+    alter table item alter shelf type text collate "en-x-icu";
+    alter table price_change alter sku type text collate "en-x-icu"
+    """
+  test_db.run(main.main, database.Migrations.steps, inserts: [recollate], scene)
+}
 
 fn with_token(name: Str, token: Str) -> TestClient {
   as_user(name).with_header("authorization", "Bearer {token}")
