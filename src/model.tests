@@ -1,94 +1,348 @@
 // Runs generated days at the store on the real server and on a model, which is written from the
-// brief and shares no code with it. It knows all the rules at once, and lowers a cent at a time.
+// brief and NOTES.md and shares no code with it. It knows all the rules at once, and lowers a cent
+// at a time.
+import json { Json }
 import keys { KeyChecks }
-import server/scenarios
-import ./scene {
-  accept, add_item, add_rule, admin, fake_keys, price_of, propose, refusal, with_server,
-}
+import server/scenarios { Reply }
+import ./scene { accept, add_counted_rule, admin, fake_keys, propose, refusal, with_server }
 
 with scenarios
 with Keys, KeyChecks = fake_keys()
 
+// ## The model
+
+// Both lists are sorted by bytes.
+const skus: List<Text> = ["B", "D", "a", "c", "e"]
+const shelves: List<Text> = ["A1", "A10", "a1"]
+
 type Index = Int where 0 <= it < 5
-type Times = Int where 1 <= it <= 2
-type Amount = Int where 1 <= it <= 400
-type Action = record(Index, Index, Index, Times) | mark_down(Index, Amount)
-type Actions = List<Action> where it.size <= 12
+type Times = Int where 1 <= it <= 3
 
-data ModelRule { item: Index, parts: List<Index>, times: Times }
-data Model { prices: List<Int>, rules: List<ModelRule> }
+data Item { sku: Text, name: Text, shelf: Text, price_cents: Int, floor_cents: Int, on_hand: Int }
+Item is Json
+data Change is Json { sku: Text, old_price_cents: Int, new_price_cents: Int, on_hand: Int }
+data Rule { name: Text, item: Index, parts: List<(Index, Times)> }
 
-const floors: List<Int> = [1, 150, 1, 400, 1]
+type Stage = proposed | accepted | withdrawn
+data Markdown { id: Int, item: Index, asked: Int, changes: List<Change>, stage: Stage = :proposed }
 
-fn Model.breaks(self, rule: ModelRule) -> Bool {
-  @prices[rule.item] >= rule.times * rule.parts.sum(part => @prices[part])
+data Model {
+  items: List<Item> = [],
+  endings: List<Int> = [],
+  rules: List<Rule> = [],
+  markdowns: List<Markdown> = [],
 }
 
-fn Model.too_dear(self) -> Int? {
-  @prices.find_where(price => price % 100 is not 49 | 99)
-    else @rules.first_where(rule => @breaks(rule))?.item
+fn Model.worth(self, rule: Rule) -> Int {
+  rule.parts.sum(((part, times)) => times * @items[part].price_cents)
 }
+
+fn Model.broken_rule(self) -> Rule? {
+  @rules.first_where(rule => @items[rule.item].price_cents >= @worth(rule))
+}
+
+fn Model.odd_ending(self) -> Int? {
+  @items.find_where(item => not @endings.has(item.price_cents % 100))
+}
+
+fn Model.is_under_a_floor(self) -> Bool { @items.any(item => item.price_cents < item.floor_cents) }
 
 fn Model.marked_down(self, item: Index, asked: Int) -> Model? {
   var next = copy self
-  next.prices[item] = asked
-  loop {
-    if [0, 1, 2, 3, 4].any(at => next.prices[at] < floors[at]) { return none }
-    next.prices[next.too_dear() else return next] -= 1
+  next.items[item].price_cents = asked
+  while not next.is_under_a_floor() {
+    too_dear = next.odd_ending() else next.broken_rule()?.item
+    next.items[too_dear else return next].price_cents -= 1
+  }
+
+  none
+}
+
+fn Model.changes_in(self, next: Model) -> List<Change> {
+  var changes = List<Change>()
+  for at, item in @items {
+    (old_price_cents, new_price_cents) = (item.price_cents, next.items[at].price_cents)
+    if new_price_cents == old_price_cents { continue }
+    changes.push(Change { sku: item.sku, old_price_cents, new_price_cents, on_hand: item.on_hand })
+  }
+
+  changes
+}
+
+fn cost(changes: [Change]) -> Int {
+  changes.sum(change => (change.old_price_cents - change.new_price_cents) * change.on_hand)
+}
+
+// ## What the server has to show
+
+fn expect_markdown(reply: Reply, markdown: Markdown) {
+  expect reply.json_at("changes") == json.encode(markdown.changes)
+  expect reply.int_at("total_cost_cents") == cost(markdown.changes)
+  expect (reply.json_at("accepted_at") != "null") == (markdown.stage == :accepted)
+}
+
+data Link is Json {
+  sku: Text,
+  rule: Text?,
+  old_price_cents: Int,
+  at_most_cents: Int,
+  new_price_cents: Int?,
+  floor_cents: Int,
+}
+
+// Replays the chain on the model. Where repeats are left out, the links that remain don't add up.
+fn expect_chain(reply: Reply, model: Model, marked: Index, asked: Int) {
+  expect refusal(reply) == "422 below_floor"
+  links = json.decode<List<Link>>(reply.json_at("chain"))
+  expect links[0].sku == skus[marked] and links[0].rule is none and links[0].at_most_cents == asked
+
+  var replayed = copy model
+  for place, link in links {
+    at = skus.find(link.sku) else panic("there's no such item")
+    expect link.old_price_cents == model.items[at].price_cents
+    expect link.floor_cents == model.items[at].floor_cents
+    if place > 0 {
+      rule = model.rules.first_where(rule => rule.name == link.rule) else panic("no such rule")
+      expect rule.item == at
+      expect reply.int_at("repeats_left_out") > 0 or link.at_most_cents == replayed.worth(rule) - 1
+    }
+
+    var price = link.at_most_cents
+    while price > 0 and not model.endings.has(price % 100) { price -= 1 }
+    expect (link.new_price_cents else 0) == price
+    expect (price < link.floor_cents) == (place == links.size - 1)
+    replayed.items[at].price_cents = price
   }
 }
 
-fn record(edit model: Model, rule: ModelRule) {
-  if rule.parts.has(rule.item) { return }
-  skus = rule.parts.map(part => "i{part}")
-  reply = add_rule("r{model.rules.size}", "i{rule.item}", skus.map(sku => sku[..]), rule.times)
-  expect reply.status() == if model.breaks(rule) { 409 } else { 201 }
-  if not model.breaks(rule) { model.rules.push(rule) }
+data Tag is Json { sku: Text, name: Text, old_price_cents: Int, price_cents: Int, on_hand: Int }
+data Shelf is Json { shelf: Text, items: List<Tag> }
+
+fn Model.tags_on(self, shelf: Str, changes: [Change]) -> List<Tag> {
+  @items.filter(item => item.shelf == shelf).filter_map(item => {
+    change = try changes.first_where(change => change.sku == item.sku)
+    Tag {
+      sku: item.sku,
+      name: item.name,
+      old_price_cents: change.old_price_cents,
+      price_cents: item.price_cents,
+      on_hand: item.on_hand,
+    }
+  })
 }
 
-fn mark_down(edit model: Model, item: Index, by: Amount) {
-  asked = max(model.prices[item] - by, 1)
-  reply = propose("i{item}", asked)
-  next = model.marked_down(item, asked) else {
-    expect refusal(reply) == "422 below_floor" and reply.text_at("chain.0.sku") == "i{item}"
-    return
+fn expect_records(model: Model, markdown: Markdown) {
+  saved = admin().get("/markdowns/{markdown.id}")
+  if markdown.stage == :withdrawn {
+    expect saved.status() == 404
+  } else {
+    expect_markdown(saved, markdown)
   }
 
-  // Item n has n units on hand, and a shelf of its own.
-  cost = [0, 1, 2, 3, 4].sum(at => (model.prices[at] - next.prices[at]) * at)
-  expect reply.int_at("total_cost_cents") == cost
-  expect accept(reply.int_at("id")).int_at("total_cost_cents") == cost
-
-  changed = [0, 1, 2, 3, 4].filter(at => model.prices[at] != next.prices[at])
-  list = admin().get("/retag-lists/{reply.int_at("id")}")
-  expect list.int_at("shelves.size") == changed.size
-  for place, at in changed {
-    expect list.text_at("shelves.{place}.items.0.sku") == "i{at}"
-    expect list.int_at("shelves.{place}.items.0.price_cents") == next.prices[at]
+  list = admin().get("/retag-lists/{markdown.id}")
+  if markdown.stage == :accepted {
+    all = shelves.map(shelf => Shelf { shelf, items: model.tags_on(shelf, markdown.changes) })
+    expect list.json_at("shelves") == json.encode(all.filter(shelf => not shelf.items.is_empty()))
+  } else {
+    expect list.status() == 404
   }
-
-  model = next
 }
+
+// ## What buyers do
+
+fn set_endings(edit model: Model, endings: [Int]) {
+  reply = admin().put("/endings", json.object().put("endings", endings).finish())
+  next = Model { ..model, endings: copy endings }
+  if next.odd_ending() is not none {
+    expect refusal(reply) == "409 ending_in_use"
+  } else {
+    expect reply.status() == 200
+    model = next
+  }
+}
+
+fn record(edit model: Model, rule: Rule) {
+  if rule.parts.any(((part, _)) => part == rule.item) { return }
+  below = rule.parts.map(((part, times)) => (skus[part][..], Int(times)))
+  reply = add_counted_rule(rule.name, skus[rule.item], below)
+  if model.items[rule.item].price_cents >= model.worth(rule) {
+    expect refusal(reply) == "409 rule_broken"
+  } else {
+    expect reply.status() == 201
+    model.rules.push(rule)
+  }
+}
+
+fn revise(edit model: Model, at: Index, change: fn(edit Item)) {
+  var next = copy model
+  change(edit next.items[at])
+  reply = admin().patch("/items/{skus[at]}", json.encode(next.items[at]))
+  if next.items[at].price_cents < model.items[at].price_cents {
+    expect refusal(reply) == "409 needs_markdown"
+  } else if next.is_under_a_floor() {
+    expect refusal(reply) == "422 below_floor"
+  } else if next.odd_ending() is not none {
+    expect refusal(reply) == "422 ending_not_allowed"
+  } else if next.broken_rule() is not none {
+    expect refusal(reply) == "409 rule_broken"
+  } else {
+    expect reply.status() == 200
+    model = next
+  }
+}
+
+// ## What managers do
+
+// Returns the store as the markdown would leave it, or else checks that the reply refused it.
+fn outcome(reply: Reply, model: Model, item: Index, asked: Int) -> Model? {
+  if asked >= model.items[item].price_cents {
+    expect refusal(reply) == "409 not_lower"
+    return none
+  }
+
+  next = model.marked_down(item, asked)
+  if next is none { expect_chain(reply, model, item, asked) }
+  next
+}
+
+fn add_proposal(edit model: Model, item: Index, less: Int) -> Bool {
+  asked = max(model.items[item].price_cents - less, 1)
+  reply = propose(skus[item], asked)
+  next = outcome(reply, model, item, asked) else return false
+  markdown = Markdown { id: reply.int_at("id"), item, asked, changes: model.changes_in(next) }
+  expect_markdown(reply, markdown)
+  model.markdowns.push(markdown)
+  true
+}
+
+fn accept_proposal(edit model: Model, at: Int) {
+  shown = copy model.markdowns[at]
+  reply = accept(shown.id)
+  match shown.stage {
+    :withdrawn => expect reply.status() == 404
+    :accepted => expect_markdown(reply, shown)
+    :proposed => {
+      next = outcome(reply, model, shown.item, shown.asked) else return
+      changes = model.changes_in(next)
+      if prices_in(changes) != prices_in(shown.changes) or cost(changes) > cost(shown.changes) {
+        expect refusal(reply) == "409 stale"
+        return
+      }
+
+      model = next
+      model.markdowns[at] = Markdown { ..shown, changes, stage: :accepted }
+      expect_markdown(reply, model.markdowns[at])
+    }
+  }
+}
+
+fn prices_in(changes: [Change]) -> List<Change> {
+  changes.map(change => Change { ..change, on_hand: 0 })
+}
+
+fn withdraw(edit markdown: Markdown) {
+  status = admin().delete("/markdowns/{markdown.id}").status()
+  expect status == match markdown.stage {
+    :proposed => 204
+    :accepted => 409
+    :withdrawn => 404
+  }
+
+  if markdown.stage == :proposed { markdown.stage = :withdrawn }
+}
+
+// ## A day
+
+type Amount = Int where 1 <= it <= 400
+type Few = Int where 0 <= it < 3
+type Steps = Int where -1 <= it <= 6
+
+// A rule or a markdown is picked by counting back from the latest.
+type Action =
+  | mark_down(Index, Amount)
+  | propose(Index, Amount)
+  | accept(Index)
+  | withdraw(Index)
+  | record(Index, (Index, Times), (Index, Times))
+  | remove_rule(Index)
+  | reprice(Index, Steps)
+  | set_floor(Index, Amount)
+  | restock(Index, Index)
+  | move(Index, Few)
+  | set_endings([Bool; 4])
+
+fn act(edit model: Model, action: Action, step: Int) {
+  latest = model.markdowns.size - 1
+  match action {
+    :mark_down(item, less) => if add_proposal(edit model, item, less) {
+      accept_proposal(edit model, latest + 1)
+    }
+    :propose(item, less) => _ = add_proposal(edit model, item, less)
+    :accept(back) => accept_proposal(edit model, max(latest - back, 0))
+    :withdraw(back) => withdraw(edit model.markdowns[max(latest - back, 0)])
+    :record(item, a, b) => {
+      record(edit model, Rule {
+        name: "r{step}",
+        item,
+        parts: if a.0 == b.0 { [a] } else { [a, b] },
+      })
+    }
+    :remove_rule(back) => if not model.rules.is_empty() {
+      rule = model.rules.remove(max(model.rules.size - 1 - back, 0))
+      expect admin().delete("/rules/{rule.name}").status() == 204
+    }
+    :reprice(at, steps) => {
+      revise(edit model, at, item => item.price_cents = max(item.price_cents + 50 * steps, 1))
+    }
+    :set_floor(at, cents) => revise(edit model, at, item => item.floor_cents = 2 * cents)
+    :restock(at, units) => revise(edit model, at, item => item.on_hand = units)
+    :move(at, shelf) => revise(edit model, at, item => item.shelf = shelves[shelf])
+    :set_endings(is_dropped) => {
+      kept = [0, 1, 2, 3].filter(at => not is_dropped[at]).map(at => [0, 49, 95, 99][at])
+      if not kept.is_empty() { set_endings(edit model, kept) }
+    }
+  }
+}
+
+// It has a set between one piece and all of them, and two proposals that are waiting, so that even
+// a short day has something to spread through and something to accept.
+fn open_store() -> Model {
+  var model = Model {}
+  set_endings(edit model, [49, 99])
+  for at, (price_cents, floor_cents) in [(499, 1), (549, 150), (649, 1), (1549, 1000), (1599, 1)] {
+    (sku, shelf) = (skus[at], shelves[at % 3])
+    item = Item { sku, name: "The {sku}", shelf, price_cents, floor_cents, on_hand: at }
+    expect admin().post("/items", json.encode(item)).status() == 201
+    model.items.push(item)
+  }
+
+  record(edit model, Rule { name: "set", item: 4, parts: [(1, 2), (2, 1)] })
+  record(edit model, Rule { name: "piece", item: 3, parts: [(4, 1)] })
+  expect add_proposal(edit model, 1, 200) and add_proposal(edit model, 2, 300)
+  model
+}
+
+fn run_day(actions: [Action]) {
+  with_server(() => {
+    var model = open_store()
+    for step, action in actions {
+      act(edit model, action, step)
+      expect admin().get("/items").json_at("items") == json.encode(model.items)
+    }
+
+    for markdown in model.markdowns { expect_records(model, markdown) }
+  })
+}
+
+type Actions = List<Action> where it.size <= 12
 
 test "the server agrees with a model" (actions: Actions) {
   set_time_limit(120s)
-  with_server(() => {
-    var model = Model { prices: [499, 549, 649, 699, 999], rules: [] }
-    _ = admin().put("/endings", `{"endings":[49,99]}`)
-    for at, price in model.prices { _ = add_item("i{at}", price, floors[at], "S{at}", at) }
+  run_day(actions)
+}
 
-    // A set between one piece and both, so that even a short day has something to spread through.
-    record(edit model, ModelRule { item: 4, parts: [1, 2], times: 1 })
-    record(edit model, ModelRule { item: 3, parts: [4], times: 1 })
-    for action in actions {
-      match action {
-        :record(item, a, b, times) => {
-          record(edit model, ModelRule { item, parts: if a == b { [a] } else { [a, b] }, times })
-        }
-        :mark_down(item, by) => mark_down(edit model, item, by)
-      }
-    }
-
-    for at, price in model.prices { expect price_of("i{at}") == price }
-  })
+// Generated lists tend to be short, and it takes several steps to make a proposal stale.
+test "the server agrees with a model through a long day" (actions: [Action; 40]) {
+  set_time_limit(120s)
+  run_day(actions)
 }
