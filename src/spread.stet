@@ -64,6 +64,51 @@ spec fn is_at_most(lower: [Cents], higher: [Cents]) -> Bool {
   lower.size == higher.size and every at in 0..lower.size { lower[at] <= higher[at] }
 }
 
+// What an item costs after these drops, or 0 if no allowed price was low enough.
+pub spec fn price_after(drops: [Drop], store: Store, item: Size) -> Int {
+  last = drops.last() else return store.items.get(item)?.price else 0
+  if last.item == item { return last.price else 0 }
+  price_after(drops[..drops.size - 1], store, item)
+}
+
+// Whether the drop lowers its item, to the highest allowed price that's within its limit.
+pub spec fn is_rounded(drop: Drop, store: Store) -> Bool {
+  opaque
+  store.items.get(drop.item) is some(item)
+    and drop.limit < item.price
+    and (if drop.price is some(price) { price <= drop.limit and store.endings.has(price % 100) })
+    and every other: Cents {
+      if other <= drop.limit and store.endings.has(other % 100) { other <= (drop.price else 0) }
+    }
+}
+
+pub spec fn is_markdown(drop: Drop, markdown: Markdown) -> Bool {
+  drop.rule is none and drop.item == markdown.item and drop.limit == markdown.asked
+}
+
+// Whether the drop's limit is what its rule allows at the prices that `earlier` left.
+pub spec fn is_due_to_rule(drop: Drop, earlier: [Drop], store: Store) -> Bool {
+  drop.rule is some(at)
+    and store.rules.get(at) is some(rule)
+    and rule.item == drop.item
+    and drop.limit
+      == rule.parts.sum(part => part.count * price_after(earlier, store, part.item)) - 1
+}
+
+// Whether each drop's numbers follow from the markdown and the drops before it.
+pub spec fn adds_up(drops: [Drop], store: Store, markdown: Markdown) -> Bool {
+  last = drops.last() else return true
+  earlier = drops[..drops.size - 1]
+  adds_up(earlier, store, markdown)
+    and is_rounded(last, store)
+    and ((earlier.is_empty() and is_markdown(last, markdown))
+      or is_due_to_rule(last, earlier, store))
+}
+
+pub spec fn breaks_floor(drop: Drop, store: Store) -> Bool {
+  store.items.get(drop.item) is some(item) and (drop.price else 0) < item.floor
+}
+
 // Each round goes through the rules in order, so it takes fewest if the dearest items' come first.
 pub fn follow(store: Store, markdown: Markdown, effort: Effort) -> Outcome {
   require markdown.item < store.items.size
@@ -87,6 +132,15 @@ pub fn follow(store: Store, markdown: Markdown, effort: Effort) -> Outcome {
   // It doesn't give up on a markdown that takes only a few drops.
   claim if result is :unsettled(drops) { drops.size > min(effort.rounds, effort.drops) }
 
+  // A refusal has the drops that were really made, and it stops at the first to break a floor.
+  claim if result is :below_floor(drops) | :unsettled(drops) {
+    drops.size > 0 and adds_up(drops, store, markdown)
+  }
+
+  claim if result is :below_floor(drops) {
+    every at, drop in drops { breaks_floor(drop, store) == (at == drops.size - 1) }
+  }
+
   var prices = store.items.map(item => item.price)
   first = drop_to(store, markdown.item, none, markdown.asked)
   var drops: List<Drop> = [first]
@@ -96,6 +150,7 @@ pub fn follow(store: Store, markdown: Markdown, effort: Effort) -> Outcome {
     invariant drops.size > round
     invariant is_within_bounds(prices, store, markdown)
     invariant is_forced(prices, store, markdown)
+    invariant is_history(drops, prices, store, markdown)
 
     if drops.size > effort.drops { break }
     drops_before = drops.size
@@ -103,6 +158,7 @@ pub fn follow(store: Store, markdown: Markdown, effort: Effort) -> Outcome {
       invariant drops.size >= drops_before
       invariant is_within_bounds(prices, store, markdown)
       invariant is_forced(prices, store, markdown)
+      invariant is_history(drops, prices, store, markdown)
       invariant if drops.size == drops_before {
         every earlier in 0..at { holds(store.rules[earlier], prices) }
       }
@@ -129,6 +185,8 @@ fn limit_of(rule: Rule, prices: [Cents]) -> Int {
 }
 
 fn drop_to(store: Store, item: Size, rule: Size?, limit: Int) -> Drop {
+  claim if item < store.items.size and limit < store.items[item].price { is_rounded(result, store) }
+
   Drop { item, rule, limit, price: round_down(limit, store.endings) }
 }
 
@@ -142,4 +200,11 @@ spec fn is_forced(prices: [Cents], store: Store, markdown: Markdown) -> Bool {
   every other: List<Cents> {
     if is_acceptable(other, store, markdown) { is_at_most(other, prices) }
   }
+}
+
+// Whether these drops, none of which broke a floor, led to these prices.
+spec fn is_history(drops: [Drop], prices: [Cents], store: Store, markdown: Markdown) -> Bool {
+  adds_up(drops, store, markdown)
+    and (every drop in drops { not breaks_floor(drop, store) })
+    and every at in 0..prices.size { prices[at] == price_after(drops, store, at) }
 }
