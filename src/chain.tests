@@ -74,3 +74,68 @@ test "the chain's rules are enough for the refusal" (
   blamed = chain.links.filter_map(link => link.rule).map(at => rules[at])
   expect refusal(store_of(items, blamed), asked * 100 + 49) is not none
 }
+
+type Times = Int where 1 <= it <= 3
+
+// Works each link out again from those before it, and checks that each but the last was needed.
+fn expect_to_add_up(links: [Drop], store: Store, asked: Cents) {
+  var prices: List<Int> = store.items.map(item => Int(item.price)), unused = Set<Size>()
+  for place, link in links {
+    if place == 0 {
+      expect link.rule is none and link.item == 0 and link.limit == asked
+    } else {
+      rule = store.rules[link.rule else panic("only the markdown has no rule")]
+      expect link.item == rule.item
+      expect link.limit == rule.parts.sum(part => part.count * prices[part.item]) - 1
+      for part in rule.parts { _ = unused.swap_remove(part.item) }
+    }
+
+    var price = link.limit
+    while price > 0 and not store.endings.has(price % 100) { price -= 1 }
+    expect (link.price else 0) == price and price < prices[link.item]
+    expect (price < store.items[link.item].floor) == (place == links.size - 1)
+    expect not unused.has(link.item)
+    prices[link.item] = price
+    unused.add(link.item)
+  }
+
+  expect unused.size == 1
+}
+
+test "each link follows from those before it, and none is a bystander" (
+  dollars: [Dollars; 5],
+  drawn: [(Index, Index, Times, Index?); 12],
+  fragile: Index,
+  asked: Dollars,
+  has_loop: Bool,
+) {
+  // Just one item has a floor to speak of, so that the others drop a long way before it does.
+  var items: List<(Cents, Cents)> = dollars.map(each => (each * 100 + 99, 1))
+  items[0] = (899, 1)
+  items[fragile].1 = max(items[fragile].0 - 100, 1)
+
+  var rules = drawn
+    .map(((item, first, count, second)) => {
+      var parts: List<Part> = [Part { item: first, count }]
+      if second is some(other) { parts.push(Part { item: other, count: 1 }) }
+      Rule { item, parts }
+    })
+    .filter(rule => items[rule.item].0 < rule.parts.sum(part => part.count * items[part.item].0))
+
+  // Random rules seldom make a loop that runs for several laps.
+  if has_loop {
+    (items[3], items[4]) = ((799, 1), (899, 1))
+    rules = rules.filter(rule => rule.item < 3) + [below(4, [0, 3]), below(3, [4])]
+  }
+
+  (store, markdown) = (store_of(items, rules), Markdown { item: 0, asked: asked * 100 + 60 })
+  :below_floor(drops) = spread.follow(store, markdown, plenty) else return
+  (whole, chain) = (causes_of_last(drops, rules), leading_to_last(drops, rules))
+  expect_to_add_up(whole, store, markdown.asked)
+
+  expect chain.links.size + chain.repeats_left_out == whole.size
+  for link in whole {
+    uses = whole.filter(other => other.rule == link.rule)
+    expect chain.links.has(link) == (uses.first() == link or uses.last() == link)
+  }
+}

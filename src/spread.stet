@@ -109,6 +109,17 @@ pub spec fn breaks_floor(drop: Drop, store: Store) -> Bool {
   store.items.get(drop.item) is some(item) and (drop.price else 0) < item.floor
 }
 
+pub spec fn ends_below_floor(drops: [Drop], store: Store, markdown: Markdown) -> Bool {
+  drops.size > 0
+    and adds_up(drops, store, markdown)
+    and every at, drop in drops { breaks_floor(drop, store) == (at == drops.size - 1) }
+}
+
+// Whether every rule holds before the markdown, as the database makes sure.
+pub spec fn rules_hold(store: Store) -> Bool {
+  every rule in store.rules { holds(rule, store.items.map(item => item.price)) }
+}
+
 // Each round goes through the rules in order, so it takes fewest if the dearest items' come first.
 pub fn follow(store: Store, markdown: Markdown, effort: Effort) -> Outcome {
   require markdown.item < store.items.size
@@ -133,13 +144,8 @@ pub fn follow(store: Store, markdown: Markdown, effort: Effort) -> Outcome {
   claim if result is :unsettled(drops) { drops.size > min(effort.rounds, effort.drops) }
 
   // A refusal has the drops that were really made, and it stops at the first to break a floor.
-  claim if result is :below_floor(drops) | :unsettled(drops) {
-    drops.size > 0 and adds_up(drops, store, markdown)
-  }
-
-  claim if result is :below_floor(drops) {
-    every at, drop in drops { breaks_floor(drop, store) == (at == drops.size - 1) }
-  }
+  claim if result is :below_floor(drops) { ends_below_floor(drops, store, markdown) }
+  claim if result is :unsettled(drops) { adds_up(drops, store, markdown) }
 
   var prices = store.items.map(item => item.price)
   first = drop_to(store, markdown.item, none, markdown.asked)

@@ -1,0 +1,52 @@
+part of chain
+
+proof fn put_first(drop: Drop, later: [Drop], rules: [Rule]) {
+  claim every item: Size {
+    is_used_by([drop] + later, item, rules)
+      == (has_as_part(drop, item, rules) or (item != drop.item and is_used_by(later, item, rules)))
+  }
+
+  claim if has_no_bystander(later, rules)
+      and (later.is_empty() or is_used_by(later, drop.item, rules)) {
+    has_no_bystander([drop] + later, rules)
+  }
+}
+
+// A drop only shows in its own item's price, and only until that drops again.
+proof fn prices_without(earlier: [Drop], drop: Drop, later: [Drop], store: Store, item: Size) {
+  require item != drop.item or any next in later { next.item == item }
+  claim price_after(earlier + [drop] + later, store, item)
+    == price_after(earlier + later, store, item)
+}
+
+// The rest still add up without a drop that none of them uses.
+proof fn leave_out(earlier: [Drop], drop: Drop, later: [Drop], store: Store, markdown: Markdown) {
+  require adds_up(earlier + [drop] + later, store, markdown)
+  require not is_used_by(later, drop.item, store.rules)
+  claim adds_up(earlier + later, store, markdown)
+
+  if later.last() is some(last) {
+    rest = later[..later.size - 1]
+    prove earlier + [drop] + later == (earlier + [drop] + rest) + [last]
+    prove earlier + later == (earlier + rest) + [last]
+    leave_out(earlier, drop, rest, store, markdown)
+    if last.rule is some(at) and store.rules.get(at) is some(rule) {
+      prove every part in rule.parts {
+        price_after(earlier + [drop] + rest, store, part.item)
+          == price_after(earlier + rest, store, part.item)
+      } by {
+        prices_without(earlier, drop, rest, store, part.item)
+      }
+    }
+  }
+}
+
+// A rule that holds can't force the first drop.
+proof fn begins_with_markdown(drops: [Drop], store: Store, markdown: Markdown) {
+  require rules_hold(store) and adds_up(drops, store, markdown) and drops.size > 0
+  claim is_markdown(drops[0], markdown)
+
+  if drops.size > 1 {
+    begins_with_markdown(drops[..drops.size - 1], store, markdown)
+  }
+}
