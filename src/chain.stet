@@ -1,9 +1,10 @@
 // Explains a refusal, by picking out the drops that led to it.
 part proofs/chain
 
+import ./money { Cents }
 import ./spread {
-  Drop, Markdown, Rule, Store, adds_up, breaks_floor, ends_below_floor, is_markdown, price_after,
-  rules_hold,
+  Drop, Markdown, Rule, Store, adds_up, breaks_floor, ends_below_floor, holds, is_markdown,
+  is_within_bounds, price_after, rules_hold,
 }
 
 // `links` runs from the markdown to the drop that was refused. A loop can use one rule thousands of
@@ -54,6 +55,32 @@ pub spec fn is_responsible(chain: Chain, store: Store, markdown: Markdown) -> Bo
     is_whole_chain(whole, store, markdown)
       and chain.links == abridged(whole, whole.size)
       and chain.links.size + chain.repeats_left_out == whole.size
+  }
+}
+
+// What a manager is shown, even where a loop's repeats are left out.
+pub proof fn links_explain_refusal(chain: Chain, store: Store, markdown: Markdown) {
+  require is_responsible(chain, store, markdown)
+
+  claim chain.links.first() is some(first) and is_markdown(first, markdown)
+  claim chain.links.last() is some(last) and breaks_floor(last, store)
+  claim if chain.repeats_left_out == 0 { is_whole_chain(chain.links, store, markdown) }
+
+  // Nobody is sent to the wrong rules: any prices that keep to the floors break one that's shown.
+  claim every prices: List<Cents> {
+    if is_within_bounds(prices, store, markdown) { breaks_a_rule_of(chain.links, prices, store) }
+  }
+
+  prove every whole: List<Drop> {
+    if is_whole_chain(whole, store, markdown) { survives_abridging(whole, store, markdown) }
+  } by {
+    whole_chain_survives(whole, store, markdown)
+  }
+}
+
+pub spec fn breaks_a_rule_of(links: [Drop], prices: [Cents], store: Store) -> Bool {
+  any link in links {
+    link.rule is some(at) and store.rules.get(at) is some(rule) and not holds(rule, prices)
   }
 }
 

@@ -39,13 +39,13 @@ spec fn worth(parts: [Part], prices: [Cents]) -> Int {
   parts.sum(part => part.count * (prices.get(part.item) else 0))
 }
 
-spec fn holds(rule: Rule, prices: [Cents]) -> Bool {
+pub spec fn holds(rule: Rule, prices: [Cents]) -> Bool {
   prices.get(rule.item) is some(price) and price < worth(rule.parts, prices)
 }
 
 // The marked item is at most what was asked, and each price is allowed, and between its floor and
 // what it was.
-spec fn is_within_bounds(prices: [Cents], store: Store, markdown: Markdown) -> Bool {
+pub spec fn is_within_bounds(prices: [Cents], store: Store, markdown: Markdown) -> Bool {
   prices.size == store.items.size
     and prices.get(markdown.item) is some(marked)
     and marked <= markdown.asked

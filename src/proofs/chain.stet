@@ -50,3 +50,53 @@ proof fn begins_with_markdown(drops: [Drop], store: Store, markdown: Markdown) {
     begins_with_markdown(drops[..drops.size - 1], store, markdown)
   }
 }
+
+spec fn survives_abridging(whole: [Drop], store: Store, markdown: Markdown) -> Bool {
+  links = abridged(whole, whole.size)
+  links.first() == whole.first()
+    and links.last() == whole.last()
+    and (if links.size == whole.size { links == whole })
+    and every prices: List<Cents> {
+      if is_within_bounds(prices, store, markdown) { breaks_a_rule_of(links, prices, store) }
+    }
+}
+
+proof fn whole_chain_survives(whole: [Drop], store: Store, markdown: Markdown) {
+  require is_whole_chain(whole, store, markdown)
+  claim survives_abridging(whole, store, markdown)
+
+  what_abridging_keeps(whole, whole.size)
+  prove every prices: List<Cents> {
+    if is_within_bounds(prices, store, markdown) { breaks_a_rule_of(whole, prices, store) }
+  } by {
+    rules_force_drops(whole, prices, store, markdown)
+  }
+}
+
+proof fn what_abridging_keeps(links: [Drop], count: Int) {
+  require 1 <= count <= links.size
+  claim abridged(links, count).first() == links[0]
+  claim if count == links.size { abridged(links, count).last() == links[count - 1] }
+  claim abridged(links, count).size <= count
+  claim if abridged(links, count).size == count { abridged(links, count) == links[..count] }
+  claim every at in 0..count {
+    any kept in abridged(links, count) { kept.rule == links[at].rule }
+  }
+
+  if count > 1 { what_abridging_keeps(links, count - 1) }
+}
+
+// Prices that keep these drops' rules are at least as low as the drops make them.
+proof fn rules_force_drops(drops: [Drop], prices: [Cents], store: Store, markdown: Markdown) {
+  require adds_up(drops, store, markdown) and is_within_bounds(prices, store, markdown)
+  claim breaks_a_rule_of(drops, prices, store)
+    or every item in 0..prices.size { prices[item] <= price_after(drops, store, item) }
+
+  if drops.last() is some(last) and not breaks_a_rule_of(drops, prices, store) {
+    earlier = drops[..drops.size - 1]
+    rules_force_drops(earlier, prices, store, markdown)
+    prove not breaks_a_rule_of(earlier, prices, store)
+    prove last.item < prices.size and prices[last.item] <= last.limit
+    prove prices[last.item] <= (last.price else 0)
+  }
+}
