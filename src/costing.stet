@@ -71,14 +71,24 @@ pub fn total_cost(listed: [Change]) -> Int? {
   )
 }
 
+pub spec fn has_same_prices(now: [Change], shown: [Change]) -> Bool {
+  now.size == shown.size and every at in 0..now.size {
+    now[at].sku == shown[at].sku
+      and now[at].old_price_cents == shown[at].old_price_cents
+      and now[at].new_price_cents == shown[at].new_price_cents
+  }
+}
+
 // Whether a manager who agreed to `shown` has agreed to `now`. Sales since then only lower the
 // cost, so they don't count against it.
 pub fn is_as_promised(now: [Change], shown: [Change]) -> Bool {
-  claim if result { cost_of(now) <= cost_of(shown) }
   claim if result {
-    now.size == shown.size and every at in 0..now.size {
-      now[at].sku == shown[at].sku and now[at].new_price_cents == shown[at].new_price_cents
-    }
+    has_same_prices(now, shown) and cost_of(now) <= cost_of(shown)
+  }
+
+  // It refuses nothing else.
+  claim if has_same_prices(now, shown) and 0 <= cost_of(now) <= cost_of(shown) <= Int.max_value() {
+    result
   }
 
   if now.size != shown.size { return false }
