@@ -63,7 +63,7 @@ fn refusal_for(reached: Reach, code: Obstacle, drops: [Drop]) -> Refusal {
     item = reached.stock[drop.item]
     Link {
       sku: item.sku,
-      rule: drop.rule.map(at => reached.rule_names[at]),
+      rule: drop.rule.map(at => reached.rules[at].name),
       old_price_cents: item.price_cents,
       at_most_cents: drop.limit,
       new_price_cents: drop.price,

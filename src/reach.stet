@@ -5,16 +5,41 @@ import ./access { Manager }
 import ./costing { Stock }
 import ./endings
 import ./fields { Code }
+import ./money { Ending }
 import ./spread { Count, Item, Part, Rule, Store }
 
-// `stock` and `rule_names` are in the order of the store's items and rules. `marked` is a position.
-pub data Reach { store: Store, stock: List<Stock>, rule_names: List<Code>, marked: Size }
+pub data StoredRule is Row { name: Code, sku: Code, part_skus: List<Code>, counts: List<Count> }
 
-data StoredRule is Row { name: Code, sku: Code, part_skus: List<Code>, counts: List<Count> }
+// `store` is `stock` and `rules` with positions in place of SKUs. `marked` is a position too.
+pub type Reach {
+  pub readonly stock: List<Stock>,
+  pub readonly rules: List<StoredRule>,
+  pub readonly store: Store,
+  pub readonly marked: Size,
+}
+  claim @marked < @stock.size and @store.items.size == @stock.size
+  claim every at, item in @stock {
+    @store.items.get(at) is some(same)
+      and same.price == item.price_cents
+      and same.floor == item.floor_cents
+  }
+  claim @store.rules.size == @rules.size
+  claim every at, stored in @rules {
+    @store.rules.get(at) is some(rule) and stands_for(rule, stored, @stock)
+  }
+
+// Whether the rule is about the same items as the stored one, each with its own count.
+pub spec fn stands_for(rule: Rule, stored: StoredRule, stock: [Stock]) -> Bool {
+  stock.get(rule.item)?.sku == stored.sku
+    and rule.parts.size == stored.part_skus.size
+    and every at, part in rule.parts {
+      stock.get(part.item)?.sku == stored.part_skus[at] and stored.counts.get(at) == part.count
+    }
+}
 
 // Returns none if there's no such item.
 pub fn load(manager: Manager, edit tx: Tx, sku: Code) -> Reach? {
-  var stored = rules_downstream(manager, edit tx, sku)
+  stored = rules_downstream(manager, edit tx, sku)
   var skus = Set.of([sku])
   for rule in stored {
     skus.add(rule.sku)
@@ -26,19 +51,36 @@ pub fn load(manager: Manager, edit tx: Tx, sku: Code) -> Reach? {
     where sku = any({skus.keys()}) order by sku collate "C"
     """)
 
-  var positions = Map<Code, Size>()
-  for at, item in stock { positions[item.sku] = at }
+  arrange(sku, stock, stored, endings.load(edit tx))
+}
+
+fn arrange(
+  sku: Code,
+  take stock: List<Stock>,
+  take rules: List<StoredRule>,
+  take allowed: List<Ending>,
+) -> Reach? {
+  // Nothing that was loaded is lost or altered.
+  claim (result is none) == every item in old stock { item.sku != sku }
+  claim if result is some(reached) {
+    reached.stock == old stock
+      and is_permutation(reached.rules, old rules)
+      and reached.store.endings == old allowed
+      and reached.stock[reached.marked].sku == sku
+  }
+
+  positions = positions_in(stock)
   marked = try positions.get(sku)
 
   // With the dearest first, a ladder of any length settles in one round.
-  stored.sort_by_int(rule => -stock[position_of(rule.sku, positions)].price_cents)
+  rules.sort_by_int(rule => -stock[position_of(rule.sku, positions)].price_cents)
   store = Store {
     items: stock.map(item => Item { price: item.price_cents, floor: item.floor_cents }),
-    rules: stored.map(rule => by_position(rule, positions)),
-    endings: endings.load(edit tx),
+    rules: rules.map(rule => by_position(rule, positions)),
+    endings: allowed,
   }
 
-  Reach { store, stock, rule_names: stored.map(rule => rule.name), marked }
+  Reach { stock, rules, store, marked }
 }
 
 // The rules that have the item as a part, then those that have any of their items as a part, and so
@@ -65,7 +107,21 @@ fn rules_downstream(manager: Manager, edit tx: Tx, sku: Code) -> List<StoredRule
     """)
 }
 
+fn positions_in(stock: [Stock]) -> Map<Code, Size> {
+  claim every sku, at in result { stock.get(at)?.sku == sku }
+  claim every item in stock { result.has(item.sku) }
+
+  var positions = Map<Code, Size>()
+  for at, item in stock { positions[item.sku] = at }
+  positions
+}
+
 fn by_position(rule: StoredRule, positions: Map<Code, Size>) -> Rule {
+  claim positions.get(rule.sku) == result.item and result.parts.size == rule.part_skus.size
+  claim every at, part in result.parts {
+    positions.get(rule.part_skus[at]) == part.item and rule.counts.get(at) == part.count
+  }
+
   var parts = List<Part>()
   for at, sku in rule.part_skus {
     parts.push(Part { item: position_of(sku, positions), count: rule.counts[at] })
