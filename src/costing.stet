@@ -8,11 +8,17 @@ pub data Stock is Row { sku: Code, price_cents: Cents, floor_cents: Cents, on_ha
 pub data Change { sku: Code, old_price_cents: Cents, new_price_cents: Cents, on_hand: Units }
 pub Change is Json, Row
 
-spec fn describes(change: Change, item: Stock, price: Cents) -> Bool {
+pub spec fn describes(change: Change, item: Stock, price: Cents) -> Bool {
   change.sku == item.sku
     and change.on_hand == item.on_hand
     and change.old_price_cents == item.price_cents
     and change.new_price_cents == price
+}
+
+pub spec fn has_distinct_skus(items: [Stock]) -> Bool {
+  every later in 0..items.size {
+    every at in 0..later { items[at].sku != items[later].sku }
+  }
 }
 
 // `prices` has each item's new price, at the item's position.
@@ -57,7 +63,7 @@ spec fn value_lost(items: [Stock], prices: [Cents], count: Int) -> Int {
   value_lost(items, prices, count - 1) + item.price_cents * item.on_hand - price * item.on_hand
 }
 
-spec fn cost_of(listed: [Change]) -> Int {
+pub spec fn cost_of(listed: [Change]) -> Int {
   listed.sum(change => (change.old_price_cents - change.new_price_cents) * change.on_hand)
 }
 

@@ -1,6 +1,7 @@
 // Works out what a markdown would do at today's prices, and saves nothing.
 import error
 import json { Json }
+import ./catalog
 import ./chain
 import ./costing { Change }
 import ./fields { Code }
@@ -37,6 +38,18 @@ const max_parts_added = 200_000_000
 const max_drops = 1_000_000
 
 pub fn judge(reached: Reach, asked: Cents) -> Verdict {
+  // After the changes, every rule in the whole store holds and every price is allowed. No other way
+  // to mark the item down leaves anything dearer.
+  claim if succeeds and result is :possible(plan) {
+    catalog.is_valid_for_store(plan.changes, reached, asked)
+      and catalog.is_highest_for_store(plan.changes, reached, asked)
+  }
+
+  // A floor is only blamed if there's no way to mark the item down.
+  claim if succeeds and result is :refused(refusal) and refusal.code == :below_floor {
+    catalog.is_impossible_for_store(reached, asked)
+  }
+
   if asked >= reached.stock[reached.marked].price_cents {
     fail error.conflict("That isn't below the item's price.", code: "not_lower")
   }
@@ -44,13 +57,22 @@ pub fn judge(reached: Reach, asked: Cents) -> Verdict {
   parts_per_round = 1 + reached.store.rules.sum(rule => rule.parts.size)
   effort = Effort { rounds: max_parts_added / parts_per_round, drops: max_drops }
   match spread.follow(reached.store, Markdown { item: reached.marked, asked }, effort) {
-    :settled(prices) => :possible(plan_for(reached, prices))
-    :below_floor(drops) => :refused(refusal_for(reached, :below_floor, drops))
+    :settled(prices) => {
+      plan = plan_for(reached, prices)
+      proof catalog.settled_prices_carry_over(reached, asked, prices, plan.changes)
+      :possible(plan)
+    }
+    :below_floor(drops) => {
+      proof catalog.refusal_carries_over(reached, asked)
+      :refused(refusal_for(reached, :below_floor, drops))
+    }
     :unsettled(drops) => :refused(refusal_for(reached, :unsettled, drops))
   }
 }
 
 fn plan_for(reached: Reach, prices: [Cents]) -> Plan {
+  claim if succeeds { catalog.lists(result.changes, prices, reached) }
+
   changes = costing.changes(reached.stock, prices)
   total_cost_cents = costing.total_cost(changes)
     else fail error.new(422, "The total cost is too large to record.", code: "cost_too_large")

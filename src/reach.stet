@@ -28,6 +28,8 @@ pub type Reach {
     @store.rules.get(at) is some(rule) and stands_for(rule, stored, @stock)
   }
 
+pub spec fn Reach.marked_sku(self) -> Code { @stock[@marked].sku }
+
 // Whether the rule is about the same items as the stored one, each with its own count.
 pub spec fn stands_for(rule: Rule, stored: StoredRule, stock: [Stock]) -> Bool {
   stock.get(rule.item)?.sku == stored.sku
@@ -66,7 +68,7 @@ fn arrange(
     reached.stock == old stock
       and is_permutation(reached.rules, old rules)
       and reached.store.endings == old allowed
-      and reached.stock[reached.marked].sku == sku
+      and reached.marked_sku() == sku
   }
 
   positions = positions_in(stock)

@@ -56,12 +56,18 @@ pub spec fn is_within_bounds(prices: [Cents], store: Store, markdown: Markdown) 
 }
 
 // Whether the store could charge these prices after the markdown.
-spec fn is_acceptable(prices: [Cents], store: Store, markdown: Markdown) -> Bool {
+pub spec fn is_acceptable(prices: [Cents], store: Store, markdown: Markdown) -> Bool {
   is_within_bounds(prices, store, markdown) and every rule in store.rules { holds(rule, prices) }
 }
 
-spec fn is_at_most(lower: [Cents], higher: [Cents]) -> Bool {
+pub spec fn is_at_most(lower: [Cents], higher: [Cents]) -> Bool {
   lower.size == higher.size and every at in 0..lower.size { lower[at] <= higher[at] }
+}
+
+pub spec fn moves_only_limited(prices: [Cents], store: Store, marked: Size) -> Bool {
+  every at, item in store.items {
+    prices.get(at) == item.price or at == marked or any rule in store.rules { rule.item == at }
+  }
 }
 
 // What an item costs after these drops, or 0 if no allowed price was low enough.
@@ -140,6 +146,9 @@ pub fn follow(store: Store, markdown: Markdown, effort: Effort) -> Outcome {
     }
   }
 
+  // Only the marked item, and those that a rule limits, have moved.
+  claim if result is :settled(prices) { moves_only_limited(prices, store, markdown.item) }
+
   // It doesn't give up on a markdown that takes only a few drops.
   claim if result is :unsettled(drops) { drops.size > min(effort.rounds, effort.drops) }
 
@@ -157,6 +166,7 @@ pub fn follow(store: Store, markdown: Markdown, effort: Effort) -> Outcome {
     invariant is_within_bounds(prices, store, markdown)
     invariant is_forced(prices, store, markdown)
     invariant is_history(drops, prices, store, markdown)
+    invariant moves_only_limited(prices, store, markdown.item)
 
     if drops.size > effort.drops { break }
     drops_before = drops.size
@@ -165,6 +175,7 @@ pub fn follow(store: Store, markdown: Markdown, effort: Effort) -> Outcome {
       invariant is_within_bounds(prices, store, markdown)
       invariant is_forced(prices, store, markdown)
       invariant is_history(drops, prices, store, markdown)
+      invariant moves_only_limited(prices, store, markdown.item)
       invariant if drops.size == drops_before {
         every earlier in 0..at { holds(store.rules[earlier], prices) }
       }
@@ -202,7 +213,7 @@ fn price_above_floor(store: Store, drop: Drop) -> Cents? {
 }
 
 // Whether all acceptable prices are at least this low.
-spec fn is_forced(prices: [Cents], store: Store, markdown: Markdown) -> Bool {
+pub spec fn is_forced(prices: [Cents], store: Store, markdown: Markdown) -> Bool {
   every other: List<Cents> {
     if is_acceptable(other, store, markdown) { is_at_most(other, prices) }
   }

@@ -1,0 +1,95 @@
+// The brief's rules, stated for the whole store and by SKU, and what it takes for the rows that one
+// markdown loads to stand in for all of it. Only claims use this module.
+part proofs/catalog
+
+import ./costing { Change, Stock }
+import ./fields { Code }
+import ./money { Cents, Ending }
+import ./reach { Reach, StoredRule, stands_for }
+import ./spread { Markdown }
+
+// ## The whole store
+
+data Catalog { items: Map<Code, Stock>, rules: List<StoredRule>, endings: List<Ending> }
+
+// Any way to price the store can be written as a list of changes.
+spec fn new_price(item: Stock, changes: [Change]) -> Cents {
+  changes.first_where(change => change.sku == item.sku)?.new_price_cents else item.price_cents
+}
+
+spec fn Catalog.price(self, sku: Code, changes: [Change]) -> Int {
+  item = @items.get(sku) else return 0
+  new_price(item, changes)
+}
+
+spec fn Catalog.keeps(self, rule: StoredRule, changes: [Change]) -> Bool {
+  @price(rule.sku, changes) < range_list(0, rule.part_skus.size).sum(at => {
+    (rule.counts.get(at) else 0) * @price(rule.part_skus[at], changes)
+  })
+}
+
+// Whether every rule holds after these changes, and every price is allowed, and between its floor
+// and what it was.
+spec fn Catalog.allows(self, changes: [Change]) -> Bool {
+  (every rule in @rules { @keeps(rule, changes) }) and every sku, item in @items {
+    item.sku == sku
+      and item.floor_cents <= new_price(item, changes) <= item.price_cents
+      and @endings.has(new_price(item, changes) % 100)
+  }
+}
+
+// Whether these changes are a way to mark the item down to at most what was asked.
+spec fn Catalog.is_marked_down(self, sku: Code, asked: Cents, changes: [Change]) -> Bool {
+  @allows(changes) and @price(sku, changes) <= asked
+}
+
+spec fn Catalog.is_no_dearer(self, lower: [Change], higher: [Change]) -> Bool {
+  every _, item in @items { new_price(item, lower) <= new_price(item, higher) }
+}
+
+// ## What the queries are trusted to load
+
+// Whether what was loaded is really in the store, with no item twice.
+spec fn Catalog.includes(self, reached: Reach) -> Bool {
+  reached.store.endings == @endings
+    and (every item in reached.stock { @items.get(item.sku) == item })
+    and costing.has_distinct_skus(reached.stock)
+    and every rule in reached.rules { @rules.has(rule) }
+}
+
+// Whether each rule was loaded that has the marked item, or a loaded rule's item, as a part.
+spec fn Catalog.is_covered_by(self, reached: Reach) -> Bool {
+  every rule in @rules {
+    if any sku in rule.part_skus { is_downstream(sku, reached) } { reached.rules.has(rule) }
+  }
+}
+
+spec fn is_downstream(sku: Code, reached: Reach) -> Bool {
+  sku == reached.marked_sku() or any rule in reached.rules { rule.sku == sku }
+}
+
+// ## What a verdict means for any store that these rows could have come from
+
+// `allows([])` says that the store was in order to begin with, as the database makes sure.
+pub spec fn is_valid_for_store(changes: [Change], reached: Reach, asked: Cents) -> Bool {
+  every catalog: Catalog {
+    if catalog.includes(reached) and catalog.is_covered_by(reached) and catalog.allows([]) {
+      catalog.is_marked_down(reached.marked_sku(), asked, changes)
+    }
+  }
+}
+
+// This and the next don't depend on every rule downstream having been found.
+pub spec fn is_highest_for_store(changes: [Change], reached: Reach, asked: Cents) -> Bool {
+  every catalog: Catalog, other: List<Change> {
+    if catalog.includes(reached) and catalog.is_marked_down(reached.marked_sku(), asked, other) {
+      catalog.is_no_dearer(other, changes)
+    }
+  }
+}
+
+pub spec fn is_impossible_for_store(reached: Reach, asked: Cents) -> Bool {
+  every catalog: Catalog, other: List<Change> {
+    not (catalog.includes(reached) and catalog.is_marked_down(reached.marked_sku(), asked, other))
+  }
+}
