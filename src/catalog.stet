@@ -70,6 +70,10 @@ spec fn is_downstream(sku: Code, reached: Reach) -> Bool {
 
 // ## What a verdict means for any store that these rows could have come from
 
+pub spec fn was_in_order(reached: Reach) -> Bool {
+  any catalog: Catalog { catalog.includes(reached) and catalog.allows([]) }
+}
+
 // `allows([])` says that the store was in order to begin with, as the database makes sure.
 pub spec fn is_valid_for_store(changes: [Change], reached: Reach, asked: Cents) -> Bool {
   every catalog: Catalog {
@@ -92,4 +96,18 @@ pub spec fn is_impossible_for_store(reached: Reach, asked: Cents) -> Bool {
   every catalog: Catalog, other: List<Change> {
     not (catalog.includes(reached) and catalog.is_marked_down(reached.marked_sku(), asked, other))
   }
+}
+
+// Whether each change lowers a loaded item from its real price, and the total is what the stock
+// loses by them.
+pub spec fn is_true_account(changes: [Change], total_cents: Int, reached: Reach) -> Bool {
+  (every change in changes {
+    change.new_price_cents < change.old_price_cents
+      and any item in reached.stock { costing.describes(change, item, change.new_price_cents) }
+  })
+    and total_cents == costing.cost_of(changes)
+    and if costing.has_distinct_skus(reached.stock) {
+      total_cents
+        == reached.stock.sum(item => (item.price_cents - new_price(item, changes)) * item.on_hand)
+    }
 }

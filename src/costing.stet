@@ -57,7 +57,7 @@ pub fn changes(items: [Stock], prices: [Cents]) -> List<Change> {
 }
 
 // What the first `count` items' stock was worth, less what it's worth at the new prices.
-spec fn value_lost(items: [Stock], prices: [Cents], count: Int) -> Int {
+pub spec fn value_lost(items: [Stock], prices: [Cents], count: Int) -> Int {
   item = items.get(count - 1) else return 0
   price = prices.get(count - 1) else return 0
   value_lost(items, prices, count - 1) + item.price_cents * item.on_hand - price * item.on_hand

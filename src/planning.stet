@@ -2,7 +2,7 @@
 import error
 import json { Json }
 import ./catalog
-import ./chain
+import ./chain { Chain }
 import ./costing { Change }
 import ./fields { Code }
 import ./money { Cents }
@@ -45,9 +45,29 @@ pub fn judge(reached: Reach, asked: Cents) -> Verdict {
       and catalog.is_highest_for_store(plan.changes, reached, asked)
   }
 
+  claim if succeeds and result is :possible(plan) {
+    catalog.is_true_account(plan.changes, plan.total_cost_cents, reached)
+  }
+
   // A floor is only blamed if there's no way to mark the item down.
   claim if succeeds and result is :refused(refusal) and refusal.code == :below_floor {
     catalog.is_impossible_for_store(reached, asked)
+  }
+
+  // The chain that's shown is the one responsible, with the right names and numbers.
+  claim if succeeds
+      and result is :refused(refusal)
+      and refusal.code == :below_floor
+      and catalog.was_in_order(reached) {
+    any found: Chain {
+      shows(refusal, found, reached)
+        and chain.is_responsible(found, reached.store, Markdown { item: reached.marked, asked })
+    }
+  }
+
+  // A lower price always gets a verdict, unless its cost could be too large for 64 bits.
+  claim if asked < reached.stock[reached.marked].price_cents and reached.stock.size <= 92_000 {
+    succeeds
   }
 
   if asked >= reached.stock[reached.marked].price_cents {
@@ -60,10 +80,12 @@ pub fn judge(reached: Reach, asked: Cents) -> Verdict {
     :settled(prices) => {
       plan = plan_for(reached, prices)
       proof catalog.settled_prices_carry_over(reached, asked, prices, plan.changes)
+      proof catalog.cost_carries_over(reached, prices, plan.changes)
       :possible(plan)
     }
     :below_floor(drops) => {
       proof catalog.refusal_carries_over(reached, asked)
+      proof catalog.loaded_rules_hold(reached)
       :refused(refusal_for(reached, :below_floor, drops))
     }
     :unsettled(drops) => :refused(refusal_for(reached, :unsettled, drops))
@@ -71,15 +93,34 @@ pub fn judge(reached: Reach, asked: Cents) -> Verdict {
 }
 
 fn plan_for(reached: Reach, prices: [Cents]) -> Plan {
-  claim if succeeds { catalog.lists(result.changes, prices, reached) }
+  claim if succeeds {
+    catalog.lists(result.changes, prices, reached)
+      and result.total_cost_cents == costing.cost_of(result.changes)
+      and result.total_cost_cents == costing.value_lost(reached.stock, prices, prices.size)
+  }
+
+  claim if reached.stock.size <= 92_000 and every at, item in reached.stock {
+    prices.get(at) is some(price) and price <= item.price_cents
+  } {
+    succeeds
+  }
 
   changes = costing.changes(reached.stock, prices)
+  prove if every at, item in reached.stock { prices[at] <= item.price_cents } {
+    every count in 0..=prices.size {
+      0 <= costing.value_lost(reached.stock, prices, count) <= count * 100_000_000_000_000
+    }
+  }
+
   total_cost_cents = costing.total_cost(changes)
     else fail error.new(422, "The total cost is too large to record.", code: "cost_too_large")
   Plan { changes, total_cost_cents }
 }
 
 fn refusal_for(reached: Reach, code: Obstacle, drops: [Drop]) -> Refusal {
+  claim result.code == code
+    and shows(result, chain.leading_to_last(drops, reached.store.rules), reached)
+
   found = chain.leading_to_last(drops, reached.store.rules)
   links = found.links.map(drop => {
     item = reached.stock[drop.item]
@@ -94,4 +135,20 @@ fn refusal_for(reached: Reach, code: Obstacle, drops: [Drop]) -> Refusal {
   })
 
   Refusal { error: code.message, code, chain: links, repeats_left_out: found.repeats_left_out }
+}
+
+spec fn shows(refusal: Refusal, found: Chain, reached: Reach) -> Bool {
+  refusal.repeats_left_out == found.repeats_left_out
+    and refusal.chain.size == found.links.size
+    and every at, link in refusal.chain { describes(link, found.links[at], reached) }
+}
+
+spec fn describes(link: Link, drop: Drop, reached: Reach) -> Bool {
+  reached.stock.get(drop.item) is some(item)
+    and link.sku == item.sku
+    and link.old_price_cents == item.price_cents
+    and link.floor_cents == item.floor_cents
+    and link.at_most_cents == drop.limit
+    and link.new_price_cents == drop.price
+    and link.rule == if drop.rule is some(at) { reached.rules.get(at)?.name } else { none }
 }

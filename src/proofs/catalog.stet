@@ -196,3 +196,45 @@ pub proof fn refusal_carries_over(reached: Reach, asked: Cents) {
     restrict(catalog, reached, asked, other)
   }
 }
+
+proof fn rules_hold_by_position(catalog: Catalog, reached: Reach) {
+  require catalog.includes(reached) and catalog.allows([])
+  claim spread.rules_hold(reached.store)
+
+  prove by_position([], reached) == reached.store.items.map(item => item.price)
+  prove every at, rule in reached.store.rules { spread.holds(rule, by_position([], reached)) } by {
+    rule_agrees(catalog, reached, at, [])
+  }
+}
+
+pub proof fn loaded_rules_hold(reached: Reach) {
+  claim if was_in_order(reached) { spread.rules_hold(reached.store) }
+
+  prove every catalog: Catalog {
+    if catalog.includes(reached) and catalog.allows([]) { spread.rules_hold(reached.store) }
+  } by {
+    rules_hold_by_position(catalog, reached)
+  }
+}
+
+proof fn value_lost_by_sku(changes: [Change], reached: Reach, count: Int) {
+  require 0 <= count <= reached.stock.size
+  claim costing.value_lost(reached.stock, by_position(changes, reached), count)
+    == reached.stock[..count].sum(
+      item => (item.price_cents - new_price(item, changes)) * item.on_hand
+    )
+
+  if count > 0 { value_lost_by_sku(changes, reached, count - 1) }
+}
+
+pub proof fn cost_carries_over(reached: Reach, prices: [Cents], changes: [Change]) {
+  require lists(changes, prices, reached)
+  require every at, item in reached.stock { prices[at] <= item.price_cents }
+  require costing.cost_of(changes) == costing.value_lost(reached.stock, prices, prices.size)
+  claim is_true_account(changes, costing.cost_of(changes), reached)
+
+  if costing.has_distinct_skus(reached.stock) {
+    changes_give_prices(changes, prices, reached)
+    value_lost_by_sku(changes, reached, prices.size)
+  }
+}
