@@ -19,6 +19,24 @@ import ./refusals
 import ./retagging
 import ./rules
 
+// A markdown's prices are only saved by accepting it.
+claim never uses markdowns.apply except [markdowns.accept_proposal]
+
+// A new way to write has to be listed here, so check then that it keeps the rules in NOTES.md.
+claim never uses Db.write except [
+  accounts.add_account,
+  accounts.replace_token,
+  endings.replace_all,
+  items.add,
+  items.revise,
+  items.remove,
+  rules.add,
+  rules.remove,
+  markdowns.add_proposal,
+  markdowns.accept_proposal,
+  markdowns.withdraw,
+]
+
 fn add_routes(edit router: http.Router<Text>) {
   // No write needs a key to be retried: a repeat is either refused or changes no price.
   router.ignore_idempotency_keys()

@@ -46,6 +46,15 @@ Markdown is Json { writes_null = true }
 data StoredChange is Row { markdown_id: Int, change: Change }
 
 fn add_proposal(manager: Manager, edit tx: Tx, proposal: Proposal) -> http.Response {
+  claim apply never called
+
+  // What's kept as the proposal is what was worked out for it, and what the manager is shown.
+  claim before save_changes(_, _, _, changes) {
+    was_worked_out(changes, proposal.sku, proposal.price_cents)
+  }
+
+  claim before reply(_, summary, changes) { save_changes(_, _, summary.id, changes) returned _ }
+
   reached = reach.load(manager, edit tx, proposal.sku)
     else fail error.new(422, "There's no such item.", code: "unknown_item")
   plan = match planning.judge(reached, proposal.price_cents) {
@@ -61,9 +70,46 @@ fn add_proposal(manager: Manager, edit tx: Tx, proposal: Proposal) -> http.Respo
   reply(201, summary, plan.changes)
 }
 
+// Whether these changes are the latest verdict on this markdown, for the rows that were last
+// loaded.
+spec fn was_worked_out(changes: [Change], sku: Code, asked: Cents) -> Bool {
+  last reach.load(_, _, loaded_sku) returned some(loaded)
+    and last planning.judge(judged, judged_price) returned :possible(plan)
+    and loaded_sku == sku
+    and judged == loaded
+    and judged_price == asked
+    and plan.changes == changes
+}
+
 // Prices, rules, floors and stock may all have moved since the proposal, so it's followed afresh.
 fn accept_proposal(manager: Manager, edit tx: Tx, id: Int) -> http.Response {
-  proposed = error.found(tx.find<Summary>(access.markdowns_for(manager), id))
+  // It only applies a proposal that's still waiting, and then just what it has worked out.
+  claim before apply(_, _, applied, changes) {
+    applied == id and any find(_, _, found) returned proposed {
+      found == id
+        and proposed.accepted_at is none
+        and was_worked_out(changes, proposed.sku, proposed.asked_cents)
+    }
+  }
+
+  // Those are the prices that the manager saw, at no greater cost.
+  claim before apply(_, _, _, changes) {
+    any load_changes(_, _, found) returned shown {
+      found == id
+        and costing.has_same_prices(changes, shown)
+        and costing.cost_of(changes) <= costing.cost_of(shown)
+    }
+  }
+
+  claim apply.calls.size <= 1
+
+  // It only says that a markdown is accepted if it was already, or has just been applied as shown.
+  claim before reply(_, _, changes) {
+    apply(_, _, id, changes) returned _
+      or any find(_, _, _) returned proposed { proposed.accepted_at is not none }
+  }
+
+  proposed = find(manager, edit tx, id)
   shown = load_changes(manager, edit tx, id)
   if proposed.accepted_at is not none { return reply(200, proposed, shown) }
 
@@ -89,6 +135,10 @@ fn accept_proposal(manager: Manager, edit tx: Tx, id: Int) -> http.Response {
 
 // The changes are saved again first, since they have today's stock.
 fn apply(manager: Manager, edit tx: Tx, id: Int, changes: [Change]) {
+  claim if succeeds {
+    save_changes(_, _, id, changes) returned _ and save_changes.calls.size == 1
+  }
+
   saved = access.changes_for(manager)
   tx.execute("delete from {saved} where markdown_id = {id}")
   save_changes(manager, edit tx, id, changes)
@@ -101,13 +151,12 @@ fn apply(manager: Manager, edit tx: Tx, id: Int, changes: [Change]) {
 }
 
 fn withdraw(manager: Manager, edit tx: Tx, id: Int) {
-  markdowns = access.markdowns_for(manager)
-  proposed = error.found(tx.find<Summary>(markdowns, id))
+  proposed = find(manager, edit tx, id)
   if proposed.accepted_at is not none {
     fail error.conflict("It has been accepted.", code: "already_accepted")
   }
 
-  tx.delete(markdowns, proposed)
+  tx.delete(access.markdowns_for(manager), proposed)
 }
 
 fn list(manager: Manager, paging: owned.Wanted<100>) -> Page<Summary> {
@@ -115,12 +164,16 @@ fn list(manager: Manager, paging: owned.Wanted<100>) -> Page<Summary> {
 }
 
 fn show(manager: Manager, edit tx: Tx, id: Int) -> http.Response {
-  summary = error.found(tx.find<Summary>(access.markdowns_for(manager), id))
+  summary = find(manager, edit tx, id)
   reply(200, summary, load_changes(manager, edit tx, id))
 }
 
 fn reply(status: u16, summary: Summary, changes: [Change]) -> http.Response {
   http.json(status, json.encode(Markdown { summary: format.Flat(summary), changes: copy changes }))
+}
+
+fn find(manager: Manager, edit tx: Tx, id: Int) -> Summary {
+  error.found(tx.find<Summary>(access.markdowns_for(manager), id))
 }
 
 // These are in the order that a plan's are.
@@ -131,6 +184,13 @@ fn load_changes(manager: Manager, edit tx: Tx, id: Int) -> List<Change> {
 }
 
 fn save_changes(manager: Manager, edit tx: Tx, id: Int, changes: [Change]) {
+  claim before db.Tx.insert_all<access.Changes, sql.Everyone, StoredChange>(_, _, items) {
+    items.size == changes.size
+      and every at, stored in items { stored.markdown_id == id and stored.change == changes[at] }
+  }
+
+  claim if succeeds { db.Tx.insert_all returned _ }
+
   rows = changes.map(change => StoredChange { markdown_id: id, change })
   _ = tx.insert_all(access.changes_for(manager), rows)
 }
