@@ -96,5 +96,13 @@ pub Migrations is db.Schema {
       "spread_part_estimates",
       "alter table rule_part alter column sku set (n_distinct = -0.5)",
     ),
+    // No route should be able to break these two either. They don't compare a markdown with its
+    // changes, since a rule that read those made a large acceptance take half as long again.
+    db_rules.on_update(
+      "accepted_once",
+      "markdown",
+      "old.accepted_at is null and new.total_cost_cents <= old.total_cost_cents",
+    ),
+    db_rules.on_delete("acceptance_is_kept", "markdown", "old.accepted_at is null"),
   ]
 }

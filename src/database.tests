@@ -1,16 +1,21 @@
 import error
 import keys { KeyChecks }
+import sql
 import server/scenarios
 import server/test_db
-import ./scene { fake_keys, price_of, stock_pans, with_server }
+import ./scene { accept, admin, fake_keys, price_of, propose, stock_pans, with_server }
 
 with scenarios
 with Keys, KeyChecks = fake_keys()
 
-fn set_price(sku: Str, cents: Int) {
+fn send(statement: sql.Statement) {
   with db.Pool = db.new_pool(), db.Db = test_db.of_scene() {
-    db.transaction(tx => tx.execute("update item set price_cents = {cents} where sku = {sku}"))
+    db.transaction(tx => tx.execute(statement))
   }
+}
+
+fn set_price(sku: Str, cents: Int) {
+  send("update item set price_cents = {cents} where sku = {sku}")
 }
 
 test "the database refuses a price that breaks a rule, an ending or a floor" {
@@ -22,5 +27,22 @@ test "the database refuses a price that breaks a rule, an ending or a floor" {
     expect set_price("set", 3999) fails error.Error { cause: :constraint("keeps_floor"), .. }
     set_price("set", 4099)
     expect price_of("set") == 4099
+  })
+}
+
+test "the database refuses to raise a markdown's cost, or to change or remove an accepted one" {
+  with_server(() => {
+    stock_pans()
+    id = propose("large", 3000).int_at("id")
+    expect send("update markdown set total_cost_cents = 38601") fails error.Error {
+      status: 500,
+      ..,
+    }
+
+    accepted = accept(id)
+    expect send("update markdown set accepted_at = null") fails error.Error { status: 500, .. }
+    expect send("update markdown set accepted_at = now()") fails error.Error { status: 500, .. }
+    expect send("delete from markdown") fails error.Error { status: 500, .. }
+    expect accepted.status() == 200 and admin().get("/markdowns/{id}").body == accepted.body
   })
 }
