@@ -46,3 +46,25 @@ test "the database refuses to raise a markdown's cost, or to change or remove an
     expect accepted.status() == 200 and admin().get("/markdowns/{id}").body == accepted.body
   })
 }
+
+test "an acceptance is undone if the database saves other prices than were worked out" {
+  with_server(() => {
+    stock_pans()
+    id = propose("large", 3000).int_at("id")
+
+    // This takes a dollar too much off the set, which breaks no rule, ending or floor.
+    send("""
+      create function slip() returns trigger language plpgsql
+      as 'begin new.price_cents = new.price_cents - 100; return new; end'
+      """)
+    send("""
+      create trigger slip before update on item for each row when (new.sku = 'set')
+      execute function slip()
+      """)
+    expect accept(id).status() == 500
+    expect price_of("large") == 4999 and price_of("set") == 7999
+
+    send("drop trigger slip on item")
+    expect accept(id).status() == 200 and price_of("set") == 5799
+  })
+}

@@ -44,6 +44,7 @@ data Markdown { summary: format.Flat<Summary>, changes: List<Change> }
 Markdown is Json { writes_null = true }
 
 data StoredChange is Row { markdown_id: Int, change: Change }
+data Repriced is Row { sku: Code, price_cents: Cents }
 
 fn add_proposal(manager: Manager, edit tx: Tx, proposal: Proposal) -> http.Response {
   claim apply never called
@@ -142,12 +143,29 @@ fn apply(manager: Manager, edit tx: Tx, id: Int, changes: [Change]) {
   saved = access.changes_for(manager)
   tx.execute("delete from {saved} where markdown_id = {id}")
   save_changes(manager, edit tx, id, changes)
-  tx.execute("""
+  var repriced = tx.execute_all<Repriced>("""
     update {access.catalog_for(manager)} set price_cents = (
       select change.new_price_cents from {saved} change
       where change.markdown_id = {id} and change.sku = item.sku)
     where sku in (select change.sku from {saved} change where change.markdown_id = {id})
+    returning sku, price_cents
     """)
+
+  // A proof can't see what a statement does, and a price that's too low breaks no constraint.
+  repriced.sort_by(item => item.sku[..])
+  if not is_exactly(repriced, changes) {
+    fail error.other("the prices that were saved aren't those that were worked out")
+  }
+}
+
+fn is_exactly(repriced: [Repriced], changes: [Change]) -> Bool {
+  claim result
+    == (repriced.size == changes.size and every at, item in repriced {
+      item.sku == changes[at].sku and item.price_cents == changes[at].new_price_cents
+    })
+
+  repriced
+    == changes.map(change => Repriced { sku: change.sku, price_cents: change.new_price_cents })
 }
 
 fn withdraw(manager: Manager, edit tx: Tx, id: Int) {
