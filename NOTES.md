@@ -8,6 +8,10 @@
 - **May the rules push the marked item below the price that was asked?** Here they may, when they
   form a loop. The manager sees that price before accepting it.
 - **How does a sale end?** The brief only lowers prices. Here a buyer raises them one at a time.
+- **May a buyer lower a price by removing an item and adding it again?** Here they may, unless a
+  proposal or an accepted markdown names it, and they can remove the rules that do. It's how to mend
+  a price that was typed wrongly, but it needs no manager, and makes no cost and no retagging list.
+  To stop it, only let a manager remove an item.
 
 ## Rules that must always hold
 1. Every rule that a buyer has recorded holds, in whole cents.
@@ -19,7 +23,10 @@
    than they were told.
 6. The back room's list has every item whose price changed and no other, under the shelf where it
    is, and never has them put an outdated price on a tag.
-7. Only a manager marks prices down or is shown the total cost, and the back room changes nothing.
+7. While an item is in the catalog, its price only falls by a markdown that a manager accepts. A buyer
+   chooses a new item's price, even under the SKU of one that they've removed.
+8. Only a manager is shown a proposal or a markdown's total cost, and the back room changes nothing.
+   The cost isn't a secret, though: until prices or stock move, a retagging list has all its terms.
 
 ## Other rules
 - The price that a manager asks for is rounded down to an allowed ending too.

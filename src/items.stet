@@ -2,7 +2,7 @@
 import error
 import json { Json }
 import sql { Row }
-import server/db { Page, Tx }
+import server/db { Db, Page, Tx }
 import server/http { Created }
 import server/owned
 import server/verbs { Verbs }
@@ -52,6 +52,14 @@ fn list(buyer: Buyer, paging: owned.Wanted<500>) -> Page<Item> {
 fn show(buyer: Buyer, edit tx: Tx, sku: Code) -> Item { error.found(find(buyer, edit tx, sku)) }
 
 fn revise(buyer: Buyer, edit tx: Tx, sku: Code, patch: http.Patch<Item>) -> Item {
+  // A revision never lowers a price.
+  claim never uses Db.write except [db.Tx.save]
+  claim before db.Tx.save<access.Items, sql.Everyone, Item>(_, _, _, saved) {
+    any find(_, _, _) returned some(stored) {
+      saved.sku == stored.sku and saved.price_cents >= stored.price_cents
+    }
+  }
+
   before = error.found(find(buyer, edit tx, sku))
   after = patch.applied_to(before)
   if after.sku != before.sku {

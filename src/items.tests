@@ -1,6 +1,8 @@
 import keys { KeyChecks }
 import server/scenarios
-import ./scene { add_item, admin, fake_keys, price_of, refusal, with_server }
+import ./scene {
+  accept, add_item, admin, fake_keys, hire, price_of, propose, refusal, stock_pans, with_server,
+}
 
 with scenarios
 with Keys, KeyChecks = fake_keys()
@@ -45,5 +47,30 @@ test "a revision can raise a price, but can't lower it or leave it invalid" {
     expect admin().patch("/items/pan", `{"sku":"pot"}`).status() == 400
     expect admin().patch("/items/pan", `{"price_cents":5999}`).status() == 200
     expect price_of("pan") == 5999
+  })
+}
+
+// This is where rule 7 in NOTES.md stops.
+test "a buyer can only start an item afresh at a lower price while nothing names it" {
+  with_server(() => {
+    stock_pans()
+    buyer = hire("bea", "buyer")
+    cheap =
+      `{"sku":"kettle","name":"Kettle","shelf":"A1","price_cents":99,"floor_cents":1,"on_hand":1}`
+    expect refusal(buyer.post("/items", cheap)) == "409 sku_taken"
+
+    // A rule, a proposal and an accepted markdown each keep an item.
+    expect buyer.delete("/items/small").status() == 409
+    waiting = propose("kettle", 1999).int_at("id")
+    expect buyer.delete("/items/kettle").status() == 409
+    _ = admin().delete("/markdowns/{waiting}")
+
+    expect buyer.delete("/items/kettle").status() == 204
+    expect buyer.post("/items", cheap).status() == 201 and price_of("kettle") == 99
+    expect admin().get("/retag-lists").int_at("items.size") == 0
+
+    _ = accept(propose("large", 3000).int_at("id"))
+    expect buyer.delete("/rules/set-under-pieces").status() == 204
+    expect buyer.delete("/items/set").status() == 409
   })
 }
