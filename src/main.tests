@@ -1,7 +1,11 @@
 // Who may call what.
+import json
 import server/access_test { Customer }
-import server/scenarios { anonymous }
-import ./scene { accept, add_item, add_rule, admin, fake_keys, hire, propose, with_server }
+import server/scenarios { Reply, anonymous }
+import server/two_worlds
+import ./scene {
+  accept, add_item, add_rule, admin, fake_keys, hire, propose, stock_pans, with_server,
+}
 
 with scenarios
 with Keys, KeyChecks = fake_keys()
@@ -32,7 +36,7 @@ fn set_up_staff(name: Str) -> Customer {
       (buyer, "/accounts/*"),
       (buyer, "/markdowns/*"),
       (back_room, "/* except /retag-lists/* /endings /healthz"),
-      (back_room, "PUT /endings"),
+      (back_room, "POST PUT PATCH DELETE /*"),
     ],
   }
 }
@@ -41,4 +45,44 @@ fn set_up_staff(name: Str) -> Customer {
 test "each role is kept to its own routes" {
   set_time_limit(5m)
   access_test.run(with_server, set_up_staff, [:shared("/*")])
+}
+
+test "the back room can't tell that a markdown has been proposed" {
+  set_time_limit(5m)
+  two_worlds.run(with_server, worlds => {
+    stock_pans()
+    (ann, rob) = (hire("ann", "manager"), hire("rob", "back_room"))
+    _ = accept(propose("kettle", 2499).int_at("id"))
+    _ = worlds.secretly(owner: ann, outsiders: [rob, anonymous()], () => {
+      ann.post("/markdowns", `{"sku":"large","price_cents":3000}`)
+    })
+
+    for outsider in [rob, anonymous()] { _ = outsider.delete("/items/large") }
+    worlds.also_get(["/retag-lists/2", "/markdowns/2"])
+  })
+}
+
+// Leaves the catalog the same whatever it's given, with one markdown accepted and one waiting.
+fn mark_down_pans(on_hand: Int, asked: Int) -> Reply {
+  _ = admin().patch("/items/small", json.object().int("on_hand", on_hand).finish())
+  _ = accept(propose("large", 3000).int_at("id"))
+  _ = admin().patch("/items/small", `{"on_hand":1}`)
+  propose("kettle", asked)
+}
+
+test "only a manager can tell what a markdown cost, or what price is proposed" {
+  set_time_limit(5m)
+  two_worlds.run(with_server, worlds => {
+    stock_pans()
+    outsiders = [hire("bea", "buyer"), hire("rob", "back_room"), anonymous()]
+    _ = worlds.secretly_either(
+      owner: admin(),
+      outsiders: outsiders,
+      () => mark_down_pans(20, 2499),
+      () => mark_down_pans(35, 1999),
+    )
+
+    for outsider in outsiders { _ = outsider.delete("/items/kettle") }
+    worlds.also_get(["/retag-lists/1", "/retag-lists/2", "/markdowns/1", "/markdowns/2"])
+  })
 }
