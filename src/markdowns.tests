@@ -158,6 +158,42 @@ test "of a markdown and a new rule that it would break, only one gets in" {
   })
 }
 
+test "two managers who accept one proposal together apply it once" {
+  with_server(() => {
+    stock_pans()
+    id = propose("large", 3000).int_at("id")
+    replies = simulate(only: [], () => tasks.map_index(2, _ => accept(id)))
+    expect replies.all(reply => reply.status() == 200) and replies[0].body == replies[1].body
+    expect pan_prices() == [2999, 2899, 5799, 2999]
+  })
+}
+
+test "of an acceptance and a withdrawal or a higher floor, only one gets in" {
+  is_withdrawal = each(true, false)
+  with_server(() => {
+    stock_pans()
+    id = propose("large", 3000).int_at("id")
+    replies = simulate(only: [], () => tasks.map_index(2, at => {
+      if at == 0 {
+        accept(id)
+      } else if is_withdrawal {
+        admin().delete("/markdowns/{id}")
+      } else {
+        admin().patch("/items/small", `{"floor_cents":2900}`)
+      }
+    }))
+
+    statuses = replies.map(reply => reply.status())
+    if statuses[0] == 200 {
+      expect statuses[1] == if is_withdrawal { 409 } else { 422 }
+      expect pan_prices() == [2999, 2899, 5799, 2999]
+    } else {
+      expect statuses == if is_withdrawal { [404, 204] } else { [422, 200] }
+      expect pan_prices() == [4999, 3499, 7999, 2999]
+    }
+  })
+}
+
 test "whatever fails during an acceptance, it's applied whole or not at all" {
   set_time_limit(120s)
   with_server(() => {
