@@ -150,12 +150,12 @@ fn causes_of_last(drops: [Drop], rules: [Rule]) -> List<Drop> {
   for at, drop in reverse drops {
     invariant found == causes.reversed()
     invariant if at == drops.size { found.is_empty() } else { found.last() == last }
-    invariant every cause in found[..max(found.size - 1, 0)] { drops[..drops.size - 1].has(cause) }
     invariant every item: Size {
       unexplained.has(item)
         == if at == drops.size { item == last.item } else { is_used_by(found, item, rules) }
     }
 
+    // A drop is only kept if a later one uses it, and only left out if the rest add up without it.
     invariant has_no_bystander(found, rules)
     invariant every store: Store, markdown: Markdown {
       if store.rules == rules and adds_up(drops, store, markdown) {
@@ -169,15 +169,12 @@ fn causes_of_last(drops: [Drop], rules: [Rule]) -> List<Drop> {
           adds_up(drops[..at] + found, store, markdown)
         }
       } by {
-        prove drops[..at + 1] + found == drops[..at] + [drop] + found
         leave_out(drops[..at], drop, found, store, markdown)
       }
 
       continue
     }
 
-    proof put_first(drop, found, rules)
-    prove drops[..at + 1] + found == drops[..at] + ([drop] + found)
     spec found = [drop] + found
     causes.push(drop)
     pass_to_parts(edit unexplained, drop, rules)

@@ -84,7 +84,6 @@ pub fn judge(reached: Reach, asked: Cents) -> Verdict {
       :possible(plan)
     }
     :below_floor(drops) => {
-      proof catalog.refusal_carries_over(reached, asked)
       proof catalog.loaded_rules_hold(reached)
       :refused(refusal_for(reached, :below_floor, drops))
     }
@@ -106,12 +105,6 @@ fn plan_for(reached: Reach, prices: [Cents]) -> Plan {
   }
 
   changes = costing.changes(reached.stock, prices)
-  prove if every at, item in reached.stock { prices[at] <= item.price_cents } {
-    every count in 0..=prices.size {
-      0 <= costing.value_lost(reached.stock, prices, count) <= count * 100_000_000_000_000
-    }
-  }
-
   total_cost_cents = costing.total_cost(changes)
     else fail error.new(422, "The total cost is too large to record.", code: "cost_too_large")
   Plan { changes, total_cost_cents }

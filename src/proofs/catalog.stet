@@ -13,13 +13,10 @@ proof fn rule_agrees(catalog: Catalog, reached: Reach, at: Int, changes: [Change
 
   (rule, stored) = (reached.store.rules[at], reached.rules[at])
   prices = by_position(changes, reached)
-  prove stands_for(rule, stored, reached.stock)
   prove every place, part in rule.parts {
     prices.get(part.item) is some(price)
       and price == catalog.price(stored.part_skus[place], changes)
   }
-
-  prove prices.get(rule.item) is some(price) and price == catalog.price(stored.sku, changes)
 }
 
 // So the calculation's "highest prices" and "no such prices" cover every way to price the store.
@@ -69,21 +66,6 @@ proof fn extend(catalog: Catalog, reached: Reach, asked: Cents, changes: [Change
       and catalog.endings.has(new_price(item, changes) % 100)
   }
 
-  prove every _, item in catalog.items {
-    reached.stock.has(item) or new_price(item, changes) == item.price_cents
-  }
-
-  prove every sku, item in catalog.items {
-    item.sku == sku
-      and item.floor_cents <= new_price(item, changes) <= item.price_cents
-      and catalog.endings.has(new_price(item, changes) % 100)
-  }
-
-  prove every sku: Code { catalog.price(sku, changes) <= catalog.price(sku, []) }
-  prove every sku: Code {
-    is_downstream(sku, reached) or catalog.price(sku, changes) == catalog.price(sku, [])
-  }
-
   prove every at, rule in reached.rules { catalog.keeps(rule, changes) } by {
     rule_agrees(catalog, reached, at, changes)
   }
@@ -113,22 +95,12 @@ pub spec fn lists(changes: [Change], prices: [Cents], reached: Reach) -> Bool {
 proof fn changes_give_prices(changes: [Change], prices: [Cents], reached: Reach) {
   require costing.has_distinct_skus(reached.stock) and lists(changes, prices, reached)
   claim by_position(changes, reached) == prices
-
-  prove every at, item in reached.stock { new_price(item, changes) == prices[at] }
 }
 
 proof fn changes_are_downstream(changes: [Change], prices: [Cents], reached: Reach) {
   require lists(changes, prices, reached)
   require spread.moves_only_limited(prices, reached.store, reached.marked)
   claim moves_only_downstream(changes, reached)
-
-  prove every at, rule in reached.store.rules {
-    reached.stock[rule.item].sku == reached.rules[at].sku
-  }
-
-  prove every at, item in reached.stock {
-    prices[at] == item.price_cents or is_downstream(item.sku, reached)
-  }
 }
 
 // An item that wasn't loaded keeps its price, and none may rise.
@@ -138,11 +110,6 @@ proof fn stays_highest(catalog: Catalog, reached: Reach, other: [Change], change
     and moves_only_downstream(changes, reached)
   require spread.is_at_most(by_position(other, reached), by_position(changes, reached))
   claim catalog.is_no_dearer(other, changes)
-
-  prove every item in reached.stock { new_price(item, other) <= new_price(item, changes) }
-  prove every _, item in catalog.items {
-    reached.stock.has(item) or new_price(item, changes) == item.price_cents
-  }
 }
 
 pub proof fn settled_prices_carry_over(
@@ -178,30 +145,10 @@ pub proof fn settled_prices_carry_over(
   }
 }
 
-pub proof fn refusal_carries_over(reached: Reach, asked: Cents) {
-  require every prices: List<Cents> {
-    not spread.is_acceptable(prices, reached.store, Markdown { item: reached.marked, asked })
-  }
-
-  claim is_impossible_for_store(reached, asked)
-
-  prove every catalog: Catalog, other: List<Change> {
-    if catalog.includes(reached) and catalog.is_marked_down(reached.marked_sku(), asked, other) {
-      spread.is_acceptable(by_position(other, reached), reached.store, Markdown {
-        item: reached.marked,
-        asked,
-      })
-    }
-  } by {
-    restrict(catalog, reached, asked, other)
-  }
-}
-
 proof fn rules_hold_by_position(catalog: Catalog, reached: Reach) {
   require catalog.includes(reached) and catalog.allows([])
   claim spread.rules_hold(reached.store)
 
-  prove by_position([], reached) == reached.store.items.map(item => item.price)
   prove every at, rule in reached.store.rules { spread.holds(rule, by_position([], reached)) } by {
     rule_agrees(catalog, reached, at, [])
   }
@@ -217,24 +164,11 @@ pub proof fn loaded_rules_hold(reached: Reach) {
   }
 }
 
-proof fn value_lost_by_sku(changes: [Change], reached: Reach, count: Int) {
-  require 0 <= count <= reached.stock.size
-  claim costing.value_lost(reached.stock, by_position(changes, reached), count)
-    == reached.stock[..count].sum(
-      item => (item.price_cents - new_price(item, changes)) * item.on_hand
-    )
-
-  if count > 0 { value_lost_by_sku(changes, reached, count - 1) }
-}
-
 pub proof fn cost_carries_over(reached: Reach, prices: [Cents], changes: [Change]) {
   require lists(changes, prices, reached)
   require every at, item in reached.stock { prices[at] <= item.price_cents }
   require costing.cost_of(changes) == costing.value_lost(reached.stock, prices, prices.size)
   claim is_true_account(changes, costing.cost_of(changes), reached)
 
-  if costing.has_distinct_skus(reached.stock) {
-    changes_give_prices(changes, prices, reached)
-    value_lost_by_sku(changes, reached, prices.size)
-  }
+  if costing.has_distinct_skus(reached.stock) { changes_give_prices(changes, prices, reached) }
 }

@@ -1,17 +1,5 @@
 part of chain
 
-proof fn put_first(drop: Drop, later: [Drop], rules: [Rule]) {
-  claim every item: Size {
-    is_used_by([drop] + later, item, rules)
-      == (has_as_part(drop, item, rules) or (item != drop.item and is_used_by(later, item, rules)))
-  }
-
-  claim if has_no_bystander(later, rules)
-      and (later.is_empty() or is_used_by(later, drop.item, rules)) {
-    has_no_bystander([drop] + later, rules)
-  }
-}
-
 // A drop only shows in its own item's price, and only until that drops again.
 proof fn prices_without(earlier: [Drop], drop: Drop, later: [Drop], store: Store, item: Size) {
   require item != drop.item or any next in later { next.item == item }
@@ -27,8 +15,6 @@ proof fn leave_out(earlier: [Drop], drop: Drop, later: [Drop], store: Store, mar
 
   if later.last() is some(last) {
     rest = later[..later.size - 1]
-    prove earlier + [drop] + later == (earlier + [drop] + rest) + [last]
-    prove earlier + later == (earlier + rest) + [last]
     leave_out(earlier, drop, rest, store, markdown)
     if last.rule is some(at) and store.rules.get(at) is some(rule) {
       prove every part in rule.parts {
@@ -97,6 +83,5 @@ proof fn rules_force_drops(drops: [Drop], prices: [Cents], store: Store, markdow
     rules_force_drops(earlier, prices, store, markdown)
     prove not breaks_a_rule_of(earlier, prices, store)
     prove last.item < prices.size and prices[last.item] <= last.limit
-    prove prices[last.item] <= (last.price else 0)
   }
 }
