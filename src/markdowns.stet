@@ -140,6 +140,17 @@ fn apply(manager: Manager, edit tx: Tx, id: Int, changes: [Change]) {
     save_changes(_, _, id, changes) returned _ and save_changes.calls.size == 1
   }
 
+  // It only succeeds if the database says that just these items now have just these prices.
+  claim if succeeds {
+    any db.Tx.execute_all<Repriced>(_, _) returned rows {
+      rows.size == changes.size and every change in changes {
+        any item in rows {
+          item.sku == change.sku and item.price_cents == change.new_price_cents
+        }
+      }
+    }
+  }
+
   saved = access.changes_for(manager)
   tx.execute("delete from {saved} where markdown_id = {id}")
   save_changes(manager, edit tx, id, changes)
