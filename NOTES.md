@@ -21,7 +21,7 @@
    chain responsible. No other markdown is blamed on a floor.
 5. A markdown is applied whole and once, at the prices that the manager saw, and never costs more
    than they were told.
-6. The back room's list has every item whose price changed and no other, under the shelf where it
+6. A markdown's retagging list has every item that it changed and no other, under the shelf where it
    is, and never has them put an outdated price on a tag.
 7. While an item is in the catalog, its price only falls by a markdown that a manager accepts. A buyer
    chooses a new item's price, even under the SKU of one that they've removed.
@@ -43,8 +43,8 @@
 - Shelves and SKUs are case-sensitive. A retagging list sorts them by bytes, so A10 comes before A2.
 - A chain through a sum has every part of it that had dropped. If several items would break their
   floors, it leads to the first that's found.
-- In a chain, a rule that a loop used many times appears at its first and last uses, and
-  `repeats_left_out` counts the rest.
+- In a chain, a rule that was used more than twice, as in a loop, appears at its first and last uses,
+  and `repeats_left_out` counts the rest. The links that remain may then not add up by themselves.
 - The work limit is a million drops, or 200 million additions of a rule's parts. It takes a loop that
   keeps lowering its own prices, or sums nested thousands deep, to reach it.
 - A price is at most $1,000,000, and stock at most 1,000,000 units. A rule has up to 100 different

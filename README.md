@@ -65,24 +65,49 @@ message, and the store's own refusals have a `code`. These are a markdown's:
 | 409 `stale` | Since it was proposed, its changes have come to differ or its cost has risen. Propose it again |
 
 ## What's proved, checked and tested
-**Proved,** for any items, rules and endings that the calculation is given, even rules in a loop:
-- In the prices that it works out, every rule holds, every ending is allowed, the marked item costs
-  at most what was asked, and nothing has risen or is below its floor.
+**Proved of working out a markdown,** for any store, even one whose rules form a loop:
+- After the changes, every rule in the whole store holds, every ending is allowed, the marked item
+  costs at most what was asked, and nothing has risen or is below its floor. So it's enough to load
+  the rules downstream of the marked item, and the items that they name.
 - No other prices that meet those conditions leave any item dearer.
-- It only blames a floor if no such prices exist.
-- The changes that it lists are exactly the prices that moved, and the total cost is exactly the
-  value that the stock loses.
-- The test that an acceptance has to pass only lets through the same items at the same new prices as
-  were shown, at no greater cost.
+- A floor is only blamed if no such prices exist.
+- Each change lowers an item from its real price, and the total cost is exactly the value that the
+  stock loses.
+- A `below_floor` chain starts at the markdown and ends below a floor, and its rules alone are enough
+  to make the markdown impossible. Each link's numbers follow from the links before it, and each link
+  but the last is used by a later one. Where repeats are left out, that's true of the whole chain,
+  of which each rule's first and last uses are shown.
 
-**Checked by the database** at every commit: every rule holds, every price has an allowed ending, and
-none is below its floor.
+These proofs stop at the queries. They suppose that the store was in order beforehand, and that
+`reach.load` reads its real rows, with no item twice. The first also supposes that it finds every
+rule downstream. src/catalog.stet states those conditions. The proofs allow a markdown to end as
+`unsettled`, and don't cover the chain that's shown then.
+
+**Proved of saving one:**
+- A proposal records and shows the changes that were worked out for it.
+- An acceptance only applies a proposal that it read as still waiting. It records just the changes
+  that it has worked out afresh, and only if they have the same items and prices as the proposal's,
+  at no greater cost. That comparison never refuses a proposal that's unchanged.
+- Revising an item never saves a lower price than it read.
+
+These are about the values that go to and come from the database, and not what the SQL does with
+them. Only the handlers that src/main.stet lists can write at all, which the compiler checks.
+
+**Checked at run time:**
+- By the database, at every commit: every rule holds, every price has an allowed ending, and none is
+  below its floor. A markdown's total cost never rises, and once it's accepted, its own row can't be
+  changed or removed.
+- By each acceptance: the database has to report that just the changed items were updated, each to
+  its new price. Otherwise it's undone.
 
 **Only tested:**
-- Loading the items and rules that a markdown can reach, saving its prices, and writing the replies.
-  Generated sequences of rules and markdowns are compared with a plain model.
-- That a markdown finishes within the work limit, and that an unchanged proposal can be accepted.
-- The chain that's shown, the retagging lists, and what each role may call.
+- The queries, the saved total cost, the replies' JSON and the retagging lists. Generated days of
+  markdowns, late acceptances, raises, and changes to rules, floors, stock, shelves and endings are
+  compared with a plain model. The lists' order is also tested under a dictionary's collation.
+- That a markdown finishes within the work limit, and the chain that's shown if it doesn't.
+- What each role may call, and that no reply to a buyer or the back room depends on a markdown's
+  recorded cost or a proposed price. A buyer can tell that a proposal names an item, since it can't
+  then be removed.
 - That an acceptance is whole and happens once, through races, crashes and lost replies.
-- Size. test/large_store.py runs markdowns that change 10,000 prices, which take under a second.
-  With 100,000, a proposal took about 2 seconds and its acceptance about 10.
+- Size. test/large_store.py runs markdowns that change 10,000 prices, which take about a second.
+  With 100,000, a proposal took 3 or 4 seconds and its acceptance about 15.
