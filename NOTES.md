@@ -22,7 +22,7 @@
 5. A markdown is applied whole and once, at the prices that the manager saw, and never costs more
    than they were told.
 6. A markdown's retagging list has every item that it changed and no other, under the shelf where it
-   is, and never has them put an outdated price on a tag.
+   is, and never has the back room put an outdated price on a tag.
 7. While an item is in the catalog, its price only falls by a markdown that a manager accepts. A buyer
    chooses a new item's price, even under the SKU of one that they've removed.
 8. Only a manager is shown a proposal or a markdown's total cost, and the back room changes nothing.
