@@ -8,6 +8,7 @@ import json
 import os
 import subprocess
 import time
+from concurrent.futures import ThreadPoolExecutor, wait
 
 SIZE = int(os.environ.get("SIZE", 10_000))
 TOKEN = "a token for this script only"
@@ -39,16 +40,16 @@ def sql(statements):
                    input=statements, text=True, check=True)
 
 
-def load(family, price, parent):
-    """Adds items family0 to familySIZE, each but the first with a rule that it's below another."""
+def load(family, price, parent, size=SIZE):
+    """Adds items family0 to family{size}, each but the first with a rule that it's below another."""
     sql(f"""
         insert into item (sku, name, shelf, price_cents, floor_cents, on_hand)
           select '{family}' || n, 'Item ' || n, 'Shelf ' || n % 100, {price}, 99, 2
-          from generate_series(0, {SIZE}) n;
+          from generate_series(0, {size}) n;
         insert into rule (name, sku)
-          select '{family}' || n, '{family}' || n from generate_series(1, {SIZE}) n;
+          select '{family}' || n, '{family}' || n from generate_series(1, {size}) n;
         insert into rule_part (rule_name, sku, count)
-          select '{family}' || n, '{family}' || {parent}, 1 from generate_series(1, {SIZE}) n;
+          select '{family}' || n, '{family}' || {parent}, 1 from generate_series(1, {size}) n;
         """)
     # Postgres would do this at some moment of its own, and its plans depend on the result.
     sql("analyze item, rule, rule_part")
@@ -99,6 +100,33 @@ def a_loop_that_never_settles():
     assert {link["sku"] for link in refused["chain"]} == {"box", "ring", "boxed"}
 
 
+def accept_during(sku, price, other_write):
+    """Calls other_write(1), other_write(2) and so on until the markdown has been accepted."""
+    proposal = call("POST", "/markdowns", {"sku": sku, "price_cents": price}, 201)
+    writes = 0
+    with ThreadPoolExecutor() as pool:
+        accepting = pool.submit(call, "POST", f"/markdowns/{proposal['id']}/accept")
+        while wait([accepting], timeout=0.5).not_done:
+            writes += 1
+            other_write(writes)
+    assert len(accepting.result()["changes"]) == len(proposal["changes"])
+    return writes
+
+
+def markdowns_while_the_store_is_open():
+    # An acceptance has to take seconds, since the database library helps a quick one past conflicts.
+    size = 60_000
+    load("open", "case when n = 0 then 5099 else 4999 end", "0", size)
+    item = {"name": "New", "shelf": "N1", "price_cents": 999, "floor_cents": 1, "on_hand": 1}
+    accept_during("open0", 4099, lambda n: call("POST", "/items", {**item, "sku": f"new{n}"}, 201))
+
+    sales = accept_during("open0", 3099,
+                          lambda n: call("PATCH", f"/items/open{size - n}", {"on_hand": 1}))
+    for n in range(1, sales + 1):
+        sold = call("GET", f"/items/open{size - n}")
+        assert (sold["price_cents"], sold["on_hand"]) == (2999, 1)
+
+
 server = subprocess.Popen([os.environ["PROGRAM"]], env={**os.environ, "ADMIN_TOKEN": TOKEN})
 try:
     wait_until_ready()
@@ -106,6 +134,7 @@ try:
     one_long_ladder()
     the_widest_rule()
     a_loop_that_never_settles()
+    markdowns_while_the_store_is_open()
 finally:
     server.terminate()
     server.wait()
