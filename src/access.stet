@@ -62,6 +62,11 @@ pub fn accounts_for(admin: Admin) -> sql.Writable<Accounts, sql.Everyone> {
   Accounts.whole().for_staff(admin)
 }
 
+pub type Turn {}
+Turn is tables.Shared { name = "turn" }
+
+pub fn turn() -> sql.Writable<Turn, sql.Everyone> { Turn.rows() }
+
 pub type Endings {}
 Endings is tables.Shared { name = "ending" }
 

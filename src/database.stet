@@ -104,5 +104,13 @@ pub Migrations is db.Schema {
       "old.accepted_at is null and new.total_cost_cents <= old.total_cost_cents",
     ),
     db_rules.on_delete("acceptance_is_kept", "markdown", "old.accepted_at is null"),
+    // Each change locks this one row.
+    db.step(
+      "create_turn",
+      """
+        create table turn (is_only bool primary key check (is_only), taken bigint not null);
+        insert into turn (is_only, taken) values (true, 0)
+        """,
+    ),
   ]
 }

@@ -9,6 +9,7 @@ import system
 import server/config
 import server/db { Db }
 import server/http
+import server/verbs
 import ./access { Role }
 import ./accounts
 import ./database
@@ -18,9 +19,13 @@ import ./markdowns
 import ./refusals
 import ./retagging
 import ./rules
+import ./turns
 
 // A markdown's prices are only saved by accepting it.
 claim never uses markdowns.apply except [markdowns.accept_proposal]
+
+// A change waits for its turn before it reads or writes anything.
+claim before Db.write inside verbs.Verbs.change { turns.lock returned _ }
 
 // A new way to write has to be listed here, so check then that it keeps the rules in NOTES.md.
 claim never uses Db.write except [
