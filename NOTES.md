@@ -37,6 +37,8 @@
   spread, and makes no retagging list.
 - An item can't be removed while a rule, a proposal or an accepted markdown names it.
 - A refused markdown isn't kept. A proposal that can't be accepted stays, and can be tried again.
+- Changes take turns. While a large markdown is being proposed or accepted, others wait, for up to
+  30 seconds. Reads don't wait.
 - An accepted markdown records the stock and the cost as they were at its acceptance.
 - A retagging list shows today's price, shelf and stock, so an old one never undoes a later change.
   It includes items with no stock, whose shelf still has a tag.

@@ -2,11 +2,11 @@
 import json { Json }
 import sql { Row }
 import server/auth
-import server/db { Tx }
 import server/http { Created }
 import server/row
 import server/verbs { Verbs }
 import ./access { Admin, Role }
+import ./turns { Queued }
 
 pub fn add_routes(edit router: http.Router<Text>) {
   router.change("POST /accounts", add_account)
@@ -18,7 +18,8 @@ type Name = Text where 1 <= it.char_count() <= 100
 data NewAccount is Json { name: Name, role: Role }
 data Added is Json, Row { id: Int }
 
-fn add_account(admin: Admin, edit tx: Tx, new: NewAccount) -> Created<Added> {
+fn add_account(admin: Admin, edit queued: Queued, new: NewAccount) -> Created<Added> {
+  edit tx = queued.wait()
   Created(row.required(tx.execute_one<Added>("""
     insert into {access.accounts_for(admin)} (name, role) values ({new.name}, {new.role})
     returning *
@@ -26,7 +27,8 @@ fn add_account(admin: Admin, edit tx: Tx, new: NewAccount) -> Created<Added> {
 }
 
 // The account's last token stops working. `must_change` fails with 404 if no row matches.
-fn replace_token(admin: Admin, edit tx: Tx, id: Int) -> http.Response {
+fn replace_token(admin: Admin, edit queued: Queued, id: Int) -> http.Response {
+  edit tx = queued.wait()
   token = auth.new_token()
   tx.must_change(
     "update {access.accounts_for(admin)} set token_hash = {token.hash} where id = {id}"

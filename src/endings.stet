@@ -7,6 +7,7 @@ import server/verbs { Verbs }
 import ./access { Buyer, Employee }
 import ./money { Ending }
 import ./refusals
+import ./turns { Queued }
 
 pub fn add_routes(edit router: http.Router<Text>) {
   router.query("GET /endings", show)
@@ -22,7 +23,8 @@ data Allowed is Json { endings: Endings }
 
 fn show(_: Employee, edit tx: Tx) -> Allowed { Allowed { endings: load(edit tx) } }
 
-fn replace_all(buyer: Buyer, edit tx: Tx, allowed: Allowed) -> Allowed {
+fn replace_all(buyer: Buyer, edit queued: Queued, allowed: Allowed) -> Allowed {
+  edit tx = queued.wait()
   stranded = tx.one<Text>("""
     select sku from {access.items_for(buyer)} where ending <> all({allowed.endings})
     order by sku limit 1

@@ -11,6 +11,7 @@ import ./endings
 import ./fields { Code, Label, Units }
 import ./money { Cents }
 import ./rules
+import ./turns { Queued }
 
 pub fn add_routes(edit router: http.Router<Text>) {
   router.change("POST /items", add)
@@ -35,7 +36,8 @@ fn find(buyer: Buyer, edit tx: Tx, sku: Code) -> Item? {
   tx.find<Item>(access.items_for(buyer), sku)
 }
 
-fn add(buyer: Buyer, edit tx: Tx, item: Item) -> Created<Item> {
+fn add(buyer: Buyer, edit queued: Queued, item: Item) -> Created<Item> {
+  edit tx = queued.wait()
   if find(buyer, edit tx, item.sku) is not none {
     fail error.conflict("Another item has that SKU.", code: "sku_taken")
   }
@@ -51,7 +53,7 @@ fn list(buyer: Buyer, paging: owned.Wanted<500>) -> Page<Item> {
 
 fn show(buyer: Buyer, edit tx: Tx, sku: Code) -> Item { error.found(find(buyer, edit tx, sku)) }
 
-fn revise(buyer: Buyer, edit tx: Tx, sku: Code, patch: http.Patch<Item>) -> Item {
+fn revise(buyer: Buyer, edit queued: Queued, sku: Code, patch: http.Patch<Item>) -> Item {
   // A revision never lowers a price.
   claim never uses Db.write except [db.Tx.save]
   claim before db.Tx.save<access.Items, sql.Everyone, Item>(_, _, _, saved) {
@@ -60,6 +62,7 @@ fn revise(buyer: Buyer, edit tx: Tx, sku: Code, patch: http.Patch<Item>) -> Item
     }
   }
 
+  edit tx = queued.wait()
   before = error.found(find(buyer, edit tx, sku))
   after = patch.applied_to(before)
   if after.sku != before.sku {
@@ -77,7 +80,8 @@ fn revise(buyer: Buyer, edit tx: Tx, sku: Code, patch: http.Patch<Item>) -> Item
 }
 
 // A foreign key refuses this with 409 while anything refers to the item.
-fn remove(buyer: Buyer, edit tx: Tx, sku: Code) {
+fn remove(buyer: Buyer, edit queued: Queued, sku: Code) {
+  edit tx = queued.wait()
   tx.must_change("delete from {access.items_for(buyer)} where sku = {sku}")
 }
 

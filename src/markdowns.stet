@@ -15,6 +15,7 @@ import ./limits
 import ./money { Cents }
 import ./planning
 import ./reach
+import ./turns { Queued }
 
 pub fn add_routes(edit router: http.Router<Text>) {
   router.read("GET /markdowns", list)
@@ -46,7 +47,7 @@ Markdown is Json { writes_null = true }
 data StoredChange is Row { markdown_id: Int, change: Change }
 data Repriced is Row { sku: Code, price_cents: Cents }
 
-fn add_proposal(manager: Manager, edit tx: Tx, proposal: Proposal) -> http.Response {
+fn add_proposal(manager: Manager, edit queued: Queued, proposal: Proposal) -> http.Response {
   claim apply never called
 
   // What's kept as the proposal is what was worked out for it, and what the manager is shown.
@@ -56,6 +57,7 @@ fn add_proposal(manager: Manager, edit tx: Tx, proposal: Proposal) -> http.Respo
 
   claim before reply(_, summary, changes) { save_changes(_, _, summary.id, changes) returned _ }
 
+  edit tx = queued.wait()
   reached = reach.load(manager, edit tx, proposal.sku)
     else fail error.new(422, "There's no such item.", code: "unknown_item")
   plan = match planning.judge(reached, proposal.price_cents) {
@@ -83,7 +85,7 @@ spec fn was_worked_out(changes: [Change], sku: Code, asked: Cents) -> Bool {
 }
 
 // Prices, rules, floors and stock may all have moved since the proposal, so it's followed afresh.
-fn accept_proposal(manager: Manager, edit tx: Tx, id: Int) -> http.Response {
+fn accept_proposal(manager: Manager, edit queued: Queued, id: Int) -> http.Response {
   // It only applies a proposal that's still waiting, and then just what it has worked out.
   claim before apply(_, _, applied, changes) {
     applied == id and any find(_, _, found) returned proposed {
@@ -110,6 +112,7 @@ fn accept_proposal(manager: Manager, edit tx: Tx, id: Int) -> http.Response {
       or any find(_, _, _) returned proposed { proposed.accepted_at is not none }
   }
 
+  edit tx = queued.wait()
   proposed = find(manager, edit tx, id)
   shown = load_changes(manager, edit tx, id)
   if proposed.accepted_at is not none { return reply(200, proposed, shown) }
@@ -126,9 +129,11 @@ fn accept_proposal(manager: Manager, edit tx: Tx, id: Int) -> http.Response {
   }
 
   apply(manager, edit tx, id, plan.changes)
+
+  // This is the time of its turn, and not of its request, so a new retagging list is always first.
   accepted = row.required(tx.execute_one<Summary>("""
     update {access.markdowns_for(manager)}
-    set accepted_at = now(), total_cost_cents = {plan.total_cost_cents}
+    set accepted_at = statement_timestamp(), total_cost_cents = {plan.total_cost_cents}
     where id = {id} returning *
     """))
   reply(200, accepted, plan.changes)
@@ -179,7 +184,8 @@ fn is_exactly(repriced: [Repriced], changes: [Change]) -> Bool {
     == changes.map(change => Repriced { sku: change.sku, price_cents: change.new_price_cents })
 }
 
-fn withdraw(manager: Manager, edit tx: Tx, id: Int) {
+fn withdraw(manager: Manager, edit queued: Queued, id: Int) {
+  edit tx = queued.wait()
   proposed = find(manager, edit tx, id)
   if proposed.accepted_at is not none {
     fail error.conflict("It has been accepted.", code: "already_accepted")

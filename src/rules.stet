@@ -10,6 +10,7 @@ import ./access { Buyer }
 import ./fields { Code }
 import ./refusals
 import ./spread { Count }
+import ./turns { Queued }
 
 pub fn add_routes(edit router: http.Router<Text>) {
   router.change("POST /rules", add)
@@ -24,7 +25,8 @@ data Rule is Json { name: Code, sku: Code, below: Parts }
 data RuleRow is Row { name: Code, sku: Code }
 data PartRow is Row { rule_name: Code, sku: Code, count: Count }
 
-fn add(buyer: Buyer, edit tx: Tx, rule: Rule) -> Created<Rule> {
+fn add(buyer: Buyer, edit queued: Queued, rule: Rule) -> Created<Rule> {
+  edit tx = queued.wait()
   check_items(buyer, edit tx, [rule.sku] + rule.below.map(part => part.sku))
   rules = access.rules_for(buyer)
   if tx.one<Text>("select name from {rules} where name = {rule.name}") is not none {
@@ -95,6 +97,7 @@ fn with_parts(rule: RuleRow, parts: [PartRow]) -> Rule {
   Rule { name: rule.name, sku: rule.sku, below }
 }
 
-fn remove(buyer: Buyer, edit tx: Tx, name: Code) {
+fn remove(buyer: Buyer, edit queued: Queued, name: Code) {
+  edit tx = queued.wait()
   tx.must_change("delete from {access.rules_for(buyer)} where name = {name}")
 }
