@@ -1,0 +1,79 @@
+// The order in which rules are followed decides whether a markdown finishes within the work limit.
+import ./money { Cents }
+import ./planning { Verdict }
+
+data Shop { stock: List<Stock> = [], rules: List<StoredRule> = [] }
+
+fn Shop.add_item(edit self, sku: Str, price_cents: Cents, floor_cents: Cents = 1) {
+  @stock.push(Stock { sku: copy sku, price_cents, floor_cents, on_hand: 1 })
+}
+
+fn Shop.add_rule(edit self, sku: Str, below: [Text]) {
+  @rules.push(StoredRule {
+    name: "rule-{@rules.size}",
+    sku: copy sku,
+    part_skus: below.map(part => part),
+    counts: below.map(_ => 1),
+  })
+}
+
+// Adds items that each have to cost less than `sku`.
+fn Shop.add_followers(edit self, count: Int, sku: Str, price: Cents, floor: Cents = 1) {
+  for n in 0..count {
+    @add_item("follower-{n}", price, floor)
+    @add_rule("follower-{n}", [copy sku])
+  }
+}
+
+fn Shop.reached_from(self, sku: Str) -> Reach {
+  arrange(copy sku, @stock, @rules, [99]) else panic("there's no such item")
+}
+
+fn Shop.mark_down(self, sku: Str, asked: Cents) -> Verdict {
+  planning.judge(@reached_from(sku), asked)
+}
+
+test "a markdown that reaches many items through nested sets isn't given up on" {
+  // Each set is the one before it and another pan.
+  var shop = Shop {}
+  shop.add_item("pan", 10_099)
+  shop.add_item("set-0", 10_099)
+  for n in 1..=110 {
+    shop.add_item("set-{n}", 10_099 + 10_000 * n)
+    shop.add_rule("set-{n}", ["set-{n - 1}", "pan"])
+  }
+
+  shop.add_followers(10_000, "set-110", 1_109_999)
+  :possible(plan) = shop.mark_down("pan", 9_099) else panic("it should be possible")
+  expect plan.changes.size == 10_111
+  expect plan.changes.last()?.new_price_cents == 999_999
+}
+
+// Once the box costs 99 cents, no allowed price is between the ring's and the boxed ring's.
+fn boxed_ring(price: Cents, floor: Cents) -> Shop {
+  var shop = Shop {}
+  shop.add_item("box", 999)
+  shop.add_item("ring", price, floor)
+  shop.add_item("boxed", price + 100, floor)
+  shop.add_rule("ring", ["boxed"])
+  shop.add_rule("boxed", ["ring", "box"])
+  shop
+}
+
+// A refusal's code, and the item that its chain ends at.
+fn ending_of(verdict: Verdict) -> Text {
+  :refused(refusal) = verdict else panic("it should be refused")
+  "{refusal.code.name} {refusal.chain.last()?.sku else ""}"
+}
+
+test "a loop is followed to its floor, however many items follow it" {
+  var shop = boxed_ring(499_999, floor: 100_000)
+  shop.add_followers(300, "ring", 499_899)
+  expect ending_of(shop.mark_down("box", 99)) == "below_floor ring"
+}
+
+test "a loop that outlasts the work limit still shows a floor that it has broken further on" {
+  var shop = boxed_ring(99_999_899, floor: 1)
+  shop.add_followers(1, "ring", 99_999_799, floor: 99_000_000)
+  expect ending_of(shop.mark_down("box", 99)) == "below_floor follower-0"
+}
