@@ -1,6 +1,7 @@
 // The order in which rules are followed decides whether a markdown finishes within the work limit.
 import ./money { Cents }
 import ./planning { Verdict }
+import ./spread { Effort, Markdown }
 
 data Shop { stock: List<Stock> = [], rules: List<StoredRule> = [] }
 
@@ -76,4 +77,53 @@ test "a loop that outlasts the work limit still shows a floor that it has broken
   var shop = boxed_ring(99_999_899, floor: 1)
   shop.add_followers(1, "ring", 99_999_799, floor: 99_000_000)
   expect ending_of(shop.mark_down("box", 99)) == "below_floor follower-0"
+}
+
+// Whether lowering the rule's item can come back to one of its parts.
+fn is_on_loop(rule: Rule, store: Store) -> Bool {
+  var lowered = Set.of([rule.item])
+  for _ in store.rules {
+    for other in store.rules {
+      if other.parts.any(part => lowered.has(part.item)) { lowered.add(other.item) }
+    }
+  }
+
+  rule.parts.any(part => lowered.has(part.item))
+}
+
+type Index = Int where 0 <= it < 7
+type Dollars = Int where 0 <= it < 12
+
+test "only a loop's rules are used twice, and only a loop reaches the work limit" (
+  dollars: [Dollars; 7],
+  drawn: [(Index, Index, Index); 14],
+  rule_count: Index,
+  asked: Dollars,
+  max_drops: Dollars,
+) {
+  prices: List<Cents> = [1299] + dollars[1..].map(each => each * 100 + 99)
+  var shop = Shop {}
+  for at, price in prices { shop.add_item("{at}", price) }
+  for (item, a, b) in drawn.first_items(2 * rule_count + 2) {
+    parts: List<Index> = if a == b { [a] } else { [a, b] }
+    if not parts.has(item) and prices[item] < parts.sum(part => prices[part]) {
+      shop.add_rule("{item}", parts.map(part => "{part}"))
+    }
+  }
+
+  store = shop.reached_from("0").store
+  effort = Effort { rounds: 1_000, drops: max_drops }
+  outcome = spread.follow(store, Markdown { item: 0, asked: asked * 100 + 99 }, effort)
+  drops = match outcome {
+    :settled(_) => return
+    :below_floor(made) | :unsettled(made) => made
+  }
+
+  for at, rule in store.rules {
+    expect is_on_loop(rule, store) or drops.count(drop => drop.rule == at) <= 1
+  }
+
+  if outcome is :unsettled(_) {
+    expect drops.last()?.rule is some(at) and is_on_loop(store.rules[at], store)
+  }
 }

@@ -126,6 +126,16 @@ pub spec fn rules_hold(store: Store) -> Bool {
   every rule in store.rules { holds(rule, store.items.map(item => item.price)) }
 }
 
+// Whether a rule's parts are only limited by earlier rules. Any rules with no loop have such an
+// order.
+pub spec fn is_in_dependency_order(rules: [Rule]) -> Bool {
+  every at, rule in rules {
+    every part in rule.parts {
+      every later in at..rules.size { rules[later].item != part.item }
+    }
+  }
+}
+
 // Each round goes through the rules in order, so it takes fewest if the dearest items' come first.
 pub fn follow(store: Store, markdown: Markdown, effort: Effort) -> Outcome {
   require markdown.item < store.items.size
@@ -151,6 +161,9 @@ pub fn follow(store: Store, markdown: Markdown, effort: Effort) -> Outcome {
 
   // It doesn't give up on a markdown that takes only a few drops.
   claim if result is :unsettled(drops) { drops.size > min(effort.rounds, effort.drops) }
+
+  // Nor on one whose rules have no loop and are in order, however many there are.
+  claim if is_in_dependency_order(store.rules) { result is not :unsettled(_) }
 
   // A refusal has the drops that were really made, and it stops at the first to break a floor.
   claim if result is :below_floor(drops) { ends_below_floor(drops, store, markdown) }
