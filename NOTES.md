@@ -47,7 +47,7 @@
   floors, it leads to the first that's found.
 - In a chain, a rule that was used more than twice, as in a loop, appears at its first and last uses,
   and `repeats_left_out` counts the rest. The links that remain may then not add up by themselves.
-- The work limit is a million drops, or 200 million additions of a rule's parts. It takes a loop that
-  keeps lowering its own prices, or sums nested thousands deep, to reach it.
+- The work limit is a million drops, or 200 million additions of a rule's parts. Only a loop that
+  keeps lowering its own prices is stopped by it. A floor that has broken by then is still shown.
 - A price is at most $1,000,000, and stock at most 1,000,000 units. A rule has up to 100 different
   parts, each counted up to 1,000 times. A cost that doesn't fit in 64 bits is refused.

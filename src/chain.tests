@@ -1,7 +1,7 @@
 import ./money { Cents }
 import ./spread { Effort, Item, Markdown, Part, Store }
 
-const plenty = Effort { rounds: 10_000, drops: 10_000 }
+const plenty = Effort { additions: 1_000_000, drops: 10_000 }
 
 fn below(item: Size, others: [Size]) -> Rule {
   Rule { item, parts: others.map(other => Part { item: other, count: 1 }) }

@@ -33,9 +33,8 @@ pub data Link {
 
 pub Link is Json { writes_null = true }
 
-// These keep one markdown to about a second of work and 100 MB.
-const max_parts_added = 200_000_000
-const max_drops = 1_000_000
+// This keeps a markdown's loops to about a second of work and 100 MB.
+const effort = Effort { additions: 200_000_000, drops: 1_000_000 }
 
 pub fn judge(reached: Reach, asked: Cents) -> Verdict {
   // After the changes, every rule in the whole store holds and every price is allowed. No other way
@@ -74,8 +73,6 @@ pub fn judge(reached: Reach, asked: Cents) -> Verdict {
     fail error.conflict("That isn't below the item's price.", code: "not_lower")
   }
 
-  parts_per_round = 1 + reached.store.rules.sum(rule => rule.parts.size)
-  effort = Effort { rounds: max_parts_added / parts_per_round, drops: max_drops }
   match spread.follow(reached.store, Markdown { item: reached.marked, asked }, effort) {
     :settled(prices) => {
       plan = plan_for(reached, prices)

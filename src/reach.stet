@@ -1,4 +1,5 @@
 // Loads the part of the store that a markdown of one item could touch.
+import graph
 import sql { Row }
 import server/db { Tx }
 import ./access { Manager }
@@ -74,8 +75,14 @@ fn arrange(
   positions = positions_in(stock)
   marked = try positions.get(sku)
 
-  // With the dearest first, a ladder of any length settles in one round.
-  rules.sort_by_int(rule => -stock[position_of(rule.sku, positions)].price_cents)
+  // An item's rules come after those of its parts. Among items that form a loop the dearest come
+  // first, so that a ladder of any length takes one round.
+  ranks = dependency_ranks(rules, positions, stock.size)
+  rules.sort_by(rule => {
+    at = position_of(rule.sku, positions)
+    (ranks[at], -stock[at].price_cents)
+  })
+
   store = Store {
     items: stock.map(item => Item { price: item.price_cents, floor: item.floor_cents }),
     rules: rules.map(rule => by_position(rule, positions)),
@@ -116,6 +123,22 @@ fn positions_in(stock: [Stock]) -> Map<Code, Size> {
   var positions = Map<Code, Size>()
   for at, item in stock { positions[item.sku] = at }
   positions
+}
+
+// An item ranks above all those that can lower it, except that the items in a loop share one rank.
+fn dependency_ranks(
+  rules: [StoredRule],
+  positions: Map<Code, Size>,
+  item_count: Size,
+) -> List<u32> {
+  var needs = List<(Int, Int)>()
+  for rule in rules {
+    limited = position_of(rule.sku, positions)
+    for sku in rule.part_skus { needs.push((limited, position_of(sku, positions))) }
+  }
+
+  items = graph.Graph.from_edges(item_count, needs) else panic("each position is an item's")
+  items.strongly_connected_components().labels
 }
 
 fn by_position(rule: StoredRule, positions: Map<Code, Size>) -> Rule {

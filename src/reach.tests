@@ -100,8 +100,9 @@ test "only a loop's rules are used twice, and only a loop reaches the work limit
   rule_count: Index,
   asked: Dollars,
   max_drops: Dollars,
+  has_loop: Bool,
 ) {
-  prices: List<Cents> = [1299] + dollars[1..].map(each => each * 100 + 99)
+  prices: List<Cents> = [1399] + dollars[1..].map(each => each * 100 + 99)
   var shop = Shop {}
   for at, price in prices { shop.add_item("{at}", price) }
   for (item, a, b) in drawn.first_items(2 * rule_count + 2) {
@@ -111,9 +112,21 @@ test "only a loop's rules are used twice, and only a loop reaches the work limit
     }
   }
 
+  // Random rules seldom make a loop that runs for several laps.
+  if has_loop {
+    shop.add_item("ring", 1299)
+    shop.add_item("boxed", 1399)
+    shop.add_item("box", 199)
+    for (sku, below) in [("ring", "boxed"), ("box", "0"), ("1", "ring")] {
+      shop.add_rule(sku, [copy below])
+    }
+
+    shop.add_rule("boxed", ["ring", "box"])
+  }
+
   store = shop.reached_from("0").store
-  effort = Effort { rounds: 1_000, drops: max_drops }
-  outcome = spread.follow(store, Markdown { item: 0, asked: asked * 100 + 99 }, effort)
+  effort = Effort { additions: 1_000_000, drops: max_drops }
+  outcome = spread.follow(store, Markdown { item: 0, asked: asked * 100 + 199 }, effort)
   drops = match outcome {
     :settled(_) => return
     :below_floor(made) | :unsettled(made) => made

@@ -32,8 +32,9 @@ pub type Outcome =
   | below_floor(List<Drop>)  // Every drop so far. The last is the one that broke a floor.
   | unsettled(List<Drop>)    // The effort ran out.
 
-// Rules in a loop can take a cent off each other for millions of rounds, so the work is bounded.
-pub data Effort { rounds: Size, drops: Size }
+// Rules in a loop can take a cent off each other for millions of rounds, so that work is bounded.
+// `additions` counts the parts that are added up in going round again.
+pub data Effort { additions: Size, drops: Size }
 
 spec fn worth(parts: [Part], prices: [Cents]) -> Int {
   parts.sum(part => part.count * (prices.get(part.item) else 0))
@@ -136,7 +137,8 @@ pub spec fn is_in_dependency_order(rules: [Rule]) -> Bool {
   }
 }
 
-// Each round goes through the rules in order, so it takes fewest if the dearest items' come first.
+// The rules are taken in stages, and each stage is gone round until it holds. Any order gives the
+// same prices, but in dependency order a stage is one loop, or one rule that's on none.
 pub fn follow(store: Store, markdown: Markdown, effort: Effort) -> Outcome {
   require markdown.item < store.items.size
   require markdown.asked < store.items[markdown.item].price
@@ -160,7 +162,7 @@ pub fn follow(store: Store, markdown: Markdown, effort: Effort) -> Outcome {
   claim if result is :settled(prices) { moves_only_limited(prices, store, markdown.item) }
 
   // It doesn't give up on a markdown that takes only a few drops.
-  claim if result is :unsettled(drops) { drops.size > min(effort.rounds, effort.drops) }
+  claim if result is :unsettled(drops) { is_beyond(effort, drops.size, store) }
 
   // Nor on one whose rules have no loop and are in order, however many there are.
   claim if is_in_dependency_order(store.rules) { result is not :unsettled(_) }
@@ -174,36 +176,170 @@ pub fn follow(store: Store, markdown: Markdown, effort: Effort) -> Outcome {
   var drops: List<Drop> = [first]
   prices[markdown.item] = price_above_floor(store, first) else return :below_floor(drops)
 
-  for round in 0..effort.rounds {
-    invariant drops.size > round
+  final_from = positions_after_last_rules(store)
+  var start = 0, additions = 0, given_up_at: Size? = none
+  while start < store.rules.size {
+    invariant is_progress(drops, prices, store, markdown)
+    invariant 0 <= start <= store.rules.size
+    invariant 0 <= additions <= drops.size * parts_in(store.rules)
+    invariant is_closed(store.rules, start)
+    invariant if given_up_at is some(count) {
+      was_given_up(drops, count, store, markdown, effort)
+    } else {
+      all_hold(store, 0, start, prices)
+    }
+
+    end = end_of_stage(store.rules, start, final_from)
+    var is_repeat = false
+    loop {
+      invariant is_progress(drops, prices, store, markdown)
+      invariant 0 <= additions <= drops.size * parts_in(store.rules)
+      invariant if given_up_at is some(count) {
+        was_given_up(drops, count, store, markdown, effort)
+      } else {
+        all_hold(store, 0, start, prices)
+      }
+
+      invariant if is_repeat and is_in_dependency_order(store.rules) {
+        all_hold(store, start, end, prices)
+      }
+
+      drops_before = drops.size
+      keeps_floors = go_round(store, markdown, start, end, edit prices, edit drops)
+      if not keeps_floors { return :below_floor(drops) }
+
+      // Once the effort has run out, each later stage gets one round, in case a floor has broken.
+      if drops.size == drops_before or given_up_at is not none { break }
+      if is_repeat {
+        additions += store.rules[start..end].sum(rule => rule.parts.size)
+        if additions > effort.additions or drops.size > effort.drops {
+          given_up_at = drops.size
+          break
+        }
+      }
+
+      is_repeat = true
+    }
+
+    start = end
+  }
+
+  drops.truncate(given_up_at else return :settled(prices))
+  :unsettled(drops)
+}
+
+// Mends each broken rule of a stage in turn. It returns false as soon as a drop breaks a floor.
+fn go_round(
+  store: Store,
+  markdown: Markdown,
+  start: Size,
+  end: Size,
+  edit prices: List<Cents>,
+  edit drops: List<Drop>,
+) -> Bool {
+  proved require start < end <= store.rules.size and is_closed(store.rules, start)
+  proved require is_progress(drops, prices, store, markdown)
+
+  claim if result { is_progress(drops, prices, store, markdown) }
+  claim if not result { ends_below_floor(drops, store, markdown) }
+  claim every other: List<Cents> { result or not is_acceptable(other, store, markdown) }
+  claim drops.starts_with(old drops)
+  claim if result and all_hold(store, 0, start, old prices) { all_hold(store, 0, start, prices) }
+  claim if result and drops.size == (old drops).size { all_hold(store, start, end, prices) }
+  claim if all_hold(store, start, end, old prices) { drops.size == (old drops).size }
+  claim if result and end == start + 1 and is_in_dependency_order(store.rules) {
+    all_hold(store, start, end, prices)
+  }
+
+  for at in start..end {
     invariant is_within_bounds(prices, store, markdown)
     invariant is_forced(prices, store, markdown)
     invariant is_history(drops, prices, store, markdown)
     invariant moves_only_limited(prices, store, markdown.item)
-
-    if drops.size > effort.drops { break }
-    drops_before = drops.size
-    for at, rule in store.rules {
-      invariant drops.size >= drops_before
-      invariant is_within_bounds(prices, store, markdown)
-      invariant is_forced(prices, store, markdown)
-      invariant is_history(drops, prices, store, markdown)
-      invariant moves_only_limited(prices, store, markdown.item)
-      invariant if drops.size == drops_before {
-        every earlier in 0..at { holds(store.rules[earlier], prices) }
-      }
-
-      limit = limit_of(rule, prices)
-      if prices[rule.item] <= limit { continue }
-      drop = drop_to(store, rule.item, at, limit)
-      drops.push(drop)
-      prices[rule.item] = price_above_floor(store, drop) else return :below_floor(drops)
+    invariant drops.starts_with(old drops)
+    invariant if all_hold(store, 0, start, old prices) { all_hold(store, 0, start, prices) }
+    invariant if drops.size == (old drops).size {
+      prices == old prices and all_hold(store, start, at, prices)
     }
 
-    if drops.size == drops_before { return :settled(prices) }
+    invariant if all_hold(store, start, end, old prices) { drops.size == (old drops).size }
+    invariant if at == start + 1 and is_in_dependency_order(store.rules) {
+      all_hold(store, start, at, prices)
+    }
+
+    rule = store.rules[at]
+    limit = limit_of(rule, prices)
+    if prices[rule.item] <= limit { continue }
+    drop = drop_to(store, rule.item, at, limit)
+    drops.push(drop)
+    prices[rule.item] = price_above_floor(store, drop) else return false
   }
 
-  :unsettled(drops)
+  true
+}
+
+spec fn all_hold(store: Store, start: Int, end: Int, prices: [Cents]) -> Bool {
+  every at, rule in store.rules {
+    if start <= at < end { holds(rule, prices) }
+  }
+}
+
+// For each item, the position from which no rule limits it.
+fn positions_after_last_rules(store: Store) -> List<Size> {
+  claim result.size == store.items.size
+  claim every item, from in result { is_after_last_rule(from, item, store.rules) }
+
+  var after = List.filled(store.items.size, Size(0))
+  for at, rule in store.rules {
+    invariant after.size == store.items.size
+    invariant every item, from in after { is_after_last_rule(from, item, store.rules[..at]) }
+
+    after[rule.item] = at + 1
+  }
+
+  after
+}
+
+spec fn is_after_last_rule(from: Size, item: Int, rules: [Rule]) -> Bool {
+  (from == 0 or rules.get(from - 1)?.item == item)
+    and every later in from..rules.size { rules[later].item != item }
+}
+
+// Whether no rule from `end` on can lower a part of an earlier rule.
+spec fn is_closed(rules: [Rule], end: Int) -> Bool {
+  every at, rule in rules {
+    if at < end {
+      every part in rule.parts {
+        every later in max(end, 0)..rules.size { rules[later].item != part.item }
+      }
+    }
+  }
+}
+
+// A stage takes in rules until no later one can lower any of its parts.
+fn end_of_stage(rules: [Rule], start: Size, final_from: [Size]) -> Size {
+  proved require start < rules.size and is_closed(rules, start)
+  proved require every item, from in final_from { is_after_last_rule(from, item, rules) }
+  proved require every rule in rules {
+    every part in rule.parts { part.item < final_from.size }
+  }
+
+  claim start < result <= rules.size and is_closed(rules, result)
+  claim if is_in_dependency_order(rules) { result == start + 1 }
+
+  var at = start, end = start + 1
+  while at < end {
+    invariant start <= at <= end <= rules.size and start < end
+    invariant if is_in_dependency_order(rules) { end == start + 1 }
+    invariant every done in start..at {
+      every part in rules[done].parts { final_from[part.item] <= end }
+    }
+
+    for part in rules[at].parts { end = max(end, final_from[part.item]) }
+    at += 1
+  }
+
+  end
 }
 
 // The most that a rule lets its item cost.
@@ -237,4 +373,31 @@ spec fn is_history(drops: [Drop], prices: [Cents], store: Store, markdown: Markd
   adds_up(drops, store, markdown)
     and (every drop in drops { not breaks_floor(drop, store) })
     and every at in 0..prices.size { prices[at] == price_after(drops, store, at) }
+}
+
+spec fn is_progress(drops: [Drop], prices: [Cents], store: Store, markdown: Markdown) -> Bool {
+  is_within_bounds(prices, store, markdown)
+    and is_forced(prices, store, markdown)
+    and is_history(drops, prices, store, markdown)
+    and moves_only_limited(prices, store, markdown.item)
+}
+
+spec fn parts_in(rules: [Rule]) -> Int { rules.sum(rule => rule.parts.size) }
+
+// Whether this many drops could use up the effort, if each took a round of all the rules.
+pub spec fn is_beyond(effort: Effort, drops: Int, store: Store) -> Bool {
+  drops > effort.drops or drops * parts_in(store.rules) > effort.additions
+}
+
+spec fn was_given_up(
+  drops: [Drop],
+  count: Size,
+  store: Store,
+  markdown: Markdown,
+  effort: Effort,
+) -> Bool {
+  count <= drops.size
+    and adds_up(drops[..count], store, markdown)
+    and is_beyond(effort, count, store)
+    and not is_in_dependency_order(store.rules)
 }

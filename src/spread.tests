@@ -1,4 +1,4 @@
-const plenty = Effort { rounds: 10_000, drops: 10_000 }
+const plenty = Effort { additions: 1_000_000, drops: 10_000 }
 
 fn below(item: Size, others: [Size]) -> Rule {
   Rule { item, parts: others.map(other => Part { item: other, count: 1 }) }
@@ -46,7 +46,7 @@ test "a loop that never settles reaches a floor, or runs out of effort" {
   store = store_of([4999, 499, 5299], [below(2, [0, 1]), below(0, [2])])
   markdown = Markdown { item: 1, asked: 49 }
   expect follow(store, markdown, plenty) is :below_floor(_)
-  expect follow(store, markdown, Effort { ..plenty, rounds: 5 }) is :unsettled(_)
+  expect follow(store, markdown, Effort { ..plenty, additions: 15 }) is :unsettled(_)
   expect follow(store, markdown, Effort { ..plenty, drops: 5 }) is :unsettled(_)
 }
 

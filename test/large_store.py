@@ -23,7 +23,7 @@ def call(method, path, body=None, status=200):
     text = response.read()
     print(f"{time.monotonic() - began:6.2f}s {method} {path} {response.status}", flush=True)
     assert response.status == status, text[:500]
-    return json.loads(text)
+    return json.loads(text) if text else None
 
 
 def wait_until_ready():
@@ -88,13 +88,23 @@ def the_widest_rule():
 
 
 def a_loop_that_never_settles():
-    # Every round also checks all the rules below star0, and the loop would take 500,000 rounds.
+    # The loop takes 500,000 rounds to reach its floor, and everything below star0 depends on it.
     for sku, price in [("ring", 49_999_999), ("boxed", 50_000_099), ("box", 999)]:
         item = {"name": sku, "shelf": "J1", "floor_cents": 1, "on_hand": 1}
         call("POST", "/items", {**item, "sku": sku, "price_cents": price}, 201)
     for sku, below in [("ring", ["boxed"]), ("boxed", ["ring", "box"]), ("star0", ["ring"])]:
         rule = {"name": f"loop-{sku}", "sku": sku, "below": [{"sku": part} for part in below]}
         call("POST", "/rules", rule, 201)
+    refused = call("POST", "/markdowns", {"sku": "box", "price_cents": 99}, 422)
+    assert refused["code"] == "below_floor"
+    assert {link["sku"] for link in refused["chain"]} == {"box", "ring", "boxed"}
+
+    # At twice the price, it would take twice as many.
+    call("DELETE", "/rules/loop-boxed", status=204)
+    call("PATCH", "/items/boxed", {"price_cents": 99_999_999})
+    call("PATCH", "/items/ring", {"price_cents": 99_999_899})
+    below = [{"sku": "ring"}, {"sku": "box"}]
+    call("POST", "/rules", {"name": "loop-boxed", "sku": "boxed", "below": below}, 201)
     refused = call("POST", "/markdowns", {"sku": "box", "price_cents": 99}, 422)
     assert refused["code"] == "unsettled"
     assert {link["sku"] for link in refused["chain"]} == {"box", "ring", "boxed"}
