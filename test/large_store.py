@@ -87,6 +87,23 @@ def the_widest_rule():
     assert proposal["changes"][0]["new_price_cents"] == 199 * 100 * 1000 - 1
 
 
+def many_sets_of_the_most_pieces():
+    load("piece", "case when n = 0 then 5099 else 4999 end", "0", size=2000)
+    sql("""
+        insert into item (sku, name, shelf, price_cents, floor_cents, on_hand)
+          select 'set' || n, 'Set ' || n, 'Sets', 490099, 99, 1 from generate_series(1, 3000) n;
+        insert into rule (name, sku) select 'set' || n, 'set' || n from generate_series(1, 3000) n;
+        insert into rule_part (rule_name, sku, count)
+          select 'set' || n, 'piece' || 1 + (7 * n + at) % 2000, 1
+          from generate_series(1, 3000) n, generate_series(1, 100) at;
+        analyze item, rule, rule_part
+        """)
+    proposal = call("POST", "/markdowns", {"sku": "piece0", "price_cents": 4099}, 201)
+    assert len(proposal["changes"]) == 5001
+    assert call("POST", f"/markdowns/{proposal['id']}/accept")["changes"] == proposal["changes"]
+    assert call("GET", "/items/set3000")["price_cents"] == 100 * 3999 - 1
+
+
 def a_loop_that_never_settles():
     # The loop takes 500,000 rounds to reach its floor, and everything below star0 depends on it.
     for sku, price in [("ring", 49_999_999), ("boxed", 50_000_099), ("box", 999)]:
@@ -143,6 +160,7 @@ try:
     everything_below_one_item()
     one_long_ladder()
     the_widest_rule()
+    many_sets_of_the_most_pieces()
     a_loop_that_never_settles()
     markdowns_while_the_store_is_open()
 finally:
