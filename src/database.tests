@@ -1,6 +1,7 @@
 import error
 import keys { KeyChecks }
 import sql
+import server/row
 import server/scenarios
 import server/test_db
 import ./scene { accept, admin, fake_keys, price_of, propose, stock_pans, with_server }
@@ -27,6 +28,103 @@ test "the database refuses a price that breaks a rule, an ending or a floor" {
     expect set_price("set", 3999) fails error.Error { cause: :constraint("keeps_floor"), .. }
     set_price("set", 4099)
     expect price_of("set") == 4099
+  })
+}
+
+test "the database refuses any other write that would leave a rule broken" {
+  with_server(() => {
+    stock_pans()
+    expect send("update rule set sku = 'set' where sku = 'small'") fails error.Error {
+      status: 500,
+      ..,
+    }
+
+    expect send("insert into rule (name, sku) values ('bare', 'kettle')") fails error.Error {
+      status: 500,
+      ..,
+    }
+
+    expect send("delete from rule_part where sku = 'small'") fails error.Error { status: 500, .. }
+    expect send("update rule_part set sku = 'kettle' where sku = 'small'") fails error.Error {
+      status: 500,
+      ..,
+    }
+
+    expect send(
+      "update rule_part set rule_name = 'small-under-large' where sku = 'small'"
+    ) fails error.Error { status: 500, .. }
+    expect send("truncate rule_part") fails error.Error { status: 500, .. }
+
+    send("update rule_part set count = 2 where sku = 'large'")
+    send("delete from rule_part where sku = 'small'")
+    expect send("update rule_part set count = 1") fails error.Error { status: 500, .. }
+  })
+}
+
+type Dollars = Int where 40 <= it <= 110
+
+test "the database takes new prices just if every rule holds at them" (tries: [[Dollars?; 3]; 6]) {
+  with_server(() => {
+    stock_pans()
+    var prices = [4999, 3499, 7999]
+    for dollars in tries {
+      [large, small, set] = [0, 1, 2].map(at => dollars[at].map(n => n * 100 + 99) else prices[at])
+        else panic("there are three")
+      is_saved = {
+        send("""
+          update item set price_cents = case sku
+            when 'large' then {large} when 'small' then {small} else {set} end
+          where sku <> 'kettle'
+          """)
+        true
+      } catch error.Error { status: 500, .. } {
+        false
+      }
+
+      expect is_saved == (small < large and set < large + small)
+      if is_saved { prices = [large, small, set] }
+    }
+  })
+}
+
+fn rows_read(edit tx: db.Tx) -> Int {
+  row.required(tx.one<Int>("""
+    select coalesce(sum(seq_tup_read + idx_tup_fetch), 0)::bigint from pg_stat_xact_user_tables
+    where relname in ('item', 'rule', 'rule_part')
+    """))
+}
+
+type UpTo100 = Int where 1 <= it <= 100
+
+test "checking new prices reads each row a few times, however wide the rules are" (
+  pieces: UpTo100,
+  sets: UpTo100,
+  lowered: UpTo100,
+) {
+  with_server(() => with db.Pool = db.new_pool(), db.Db = test_db.of_scene() {
+    db.transaction(tx => {
+      tx.execute("""
+        insert into item (sku, name, shelf, price_cents, floor_cents, on_hand)
+        select n::text, 'Item', 'A1', case when n = 0 then 99 else 999 end, 1, 1
+        from generate_series(0, {pieces}::int) n
+        """)
+      tx.execute(
+        "insert into rule (name, sku) select n::text, '0' from generate_series(1, {sets}::int) n"
+      )
+      tx.execute("""
+        insert into rule_part (rule_name, sku, count)
+        select rule.name, item.sku, 1 from rule, item where item.sku <> '0'
+        """)
+    })
+
+    rows = db.transaction(tx => {
+      before = rows_read(edit tx)
+      tx.execute("set constraints all immediate")
+      tx.execute("update item set price_cents = 899 where sku::int between 1 and {lowered}")
+      rows_read(edit tx) - before
+    })
+
+    expect sets * pieces <= rows <= 10 * (sets + 1) * (pieces + 1)
   })
 }
 
