@@ -1,4 +1,5 @@
 // The tables, and the constraints that hold whichever route or program writes to them.
+import sql
 import server/db
 import server/db_rules
 
@@ -57,7 +58,7 @@ pub Migrations is db.Schema {
         create index rule_part_by_item on rule_part (sku)
         """,
     ),
-    // The routes refuse such a change first, so if this one fails, there's a bug.
+    // `rule_checks` has since replaced this.
     db_rules.always(
       "rule_holds",
       "rule",
@@ -112,5 +113,82 @@ pub Migrations is db.Schema {
         insert into turn (is_only, taken) values (true, 0)
         """,
     ),
+    db.step("create_rule_checks", rule_checks),
+    db_rules.drop("rule_holds"),
   ]
 }
+
+// The routes refuse a change that breaks a rule, so if one of these triggers does, there's a bug.
+// They aren't a db_rules step, since that adds a rule up again for each part that has changed.
+//
+// Lower prices are checked together, as their statement ends. All else is checked at the commit,
+// and a new part needs no check, since it can only raise a sum. Each check first takes the turn, so
+// that it also covers a program that doesn't wait for one. It does that by an update, which fails a
+// transaction whose snapshot is older than the last check.
+const rule_checks: Sql = """
+  create function take_turn() returns void language sql set search_path from current as $$
+    update turn set taken = taken + 1 where xmin <> pg_current_xact_id()::xid
+  $$;
+
+  create function check_rules(names text[], limited text[], parts text[]) returns void
+  language plpgsql
+  set search_path from current
+  set enable_seqscan = off set jit = off set plan_cache_mode = force_generic_plan as $$
+  begin
+    perform take_turn();
+    names := names
+      || array(select name from rule where sku = any(limited))
+      || array(select rule_name from rule_part where sku = any(parts));
+    if exists (
+      select from rule where name = any(names) and (
+        (select price_cents from item where item.sku = rule.sku) < (
+          select sum(part.count * (select price_cents from item where item.sku = part.sku))
+          from rule_part part where part.rule_name = rule.name)
+      ) is not true
+    ) then
+      raise 'a price rule would be broken';
+    end if;
+  end $$;
+
+  create function check_lower_prices() returns trigger language plpgsql
+  set search_path from current as $$
+  declare
+    lowered text[] := array(
+      select sku from (
+        select sku, price_cents from new_items
+        union all select sku, -price_cents from old_items) moves
+      group by sku having sum(price_cents) < 0);
+  begin
+    if cardinality(lowered) > 0 then perform check_rules(null, null, lowered); end if;
+    return null;
+  end $$;
+
+  create function check_row() returns trigger language plpgsql set search_path from current as $$
+  begin
+    if tg_op = 'TRUNCATE' then
+      perform check_rules(array(select name from rule), null, null);
+    elsif tg_table_name = 'item' then
+      perform check_rules(null, array[new.sku], array[new.sku]);
+    elsif tg_table_name = 'rule' then
+      perform check_rules(array[new.name], null, null);
+    else
+      perform check_rules(array[old.rule_name], null, null);
+    end if;
+    return null;
+  end $$;
+
+  create trigger lower_prices after update on item
+    referencing old table as old_items new table as new_items
+    for each statement execute function check_lower_prices();
+  create constraint trigger higher_price after update on item initially deferred
+    for each row when (new.price_cents > old.price_cents or new.sku <> old.sku)
+    execute function check_row();
+  create constraint trigger new_item after insert on item initially deferred
+    for each row execute function check_row();
+  create constraint trigger new_rule after insert or update on rule initially deferred
+    for each row execute function check_row();
+  create constraint trigger lost_part after update or delete on rule_part initially deferred
+    for each row execute function check_row();
+  create trigger no_parts after truncate on rule_part
+    for each statement execute function check_row()
+  """

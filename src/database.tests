@@ -1,6 +1,7 @@
 import error
 import keys { KeyChecks }
 import sql
+import tasks
 import server/row
 import server/scenarios
 import server/test_db
@@ -58,6 +59,28 @@ test "the database refuses any other write that would leave a rule broken" {
     send("update rule_part set count = 2 where sku = 'large'")
     send("delete from rule_part where sku = 'small'")
     expect send("update rule_part set count = 1") fails error.Error { status: 500, .. }
+  })
+}
+
+test "two programs that don't wait for a turn can't break a rule between them" {
+  with_server(() => {
+    stock_pans()
+
+    // The set has room for either piece to drop $4, but not for both.
+    were_saved = simulate(only: [], () => tasks.map_index(2, at => {
+      (sku, cents) = [("large", 4599), ("small", 3099)][at]
+      with db.Pool = db.new_pool(), db.Db = test_db.of_scene() {
+        db.read_committed(tx => {
+          tx.execute("update item set price_cents = {cents} where sku = {sku}")
+          _ = tx.one<Int>("select 1")  // The other can start before this one commits.
+          true
+        }) catch error.Error { status: 500, .. } {
+          false
+        }
+      }
+    }))
+
+    expect were_saved[0] != were_saved[1]
   })
 }
 
