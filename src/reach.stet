@@ -42,6 +42,8 @@ pub spec fn stands_for(rule: Rule, stored: StoredRule, stock: [Stock]) -> Bool {
 
 // Returns none if there's no such item.
 pub fn load(manager: Manager, edit tx: Tx, sku: Code) -> Reach? {
+  claim if succeeds and result is some(reached) { reached.marked_sku() == sku }
+
   stored = rules_downstream(manager, edit tx, sku)
   var skus = Set.of([sku])
   for rule in stored {
