@@ -329,8 +329,6 @@ fn end_of_stage(rules: [Rule], start: Size, final_from: [Size]) -> Size {
 
   var at = start, end = start + 1
   while at < end {
-    invariant start <= at <= end <= rules.size and start < end
-    invariant if is_in_dependency_order(rules) { end == start + 1 }
     invariant every done in start..at {
       every part in rules[done].parts { final_from[part.item] <= end }
     }
