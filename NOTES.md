@@ -12,6 +12,19 @@
   proposal or an accepted markdown names it, and they can remove the rules that do. It's how to mend
   a price that was typed wrongly, but it needs no manager, and makes no cost and no retagging list.
   To stop it, only let a manager remove an item.
+- **May a buyer undo a markdown by raising the price?** Here they may, even by accident: a client that
+  read an item before a markdown, and sends all of it back to change the shelf, restores the old
+  price. To stop that, have a raise name the price that it replaces.
+- **Should a raise tell the back room?** Here it makes no list, so the tag stays lower than the price.
+- **Should a delivery make a proposal stale?** Here one more unit of any changed item does, unless
+  sales have made up for it. A large markdown may need some allowance.
+- **Should the total cost be kept from the back room?** Here they can add it up (rule 8). To stop
+  that, take the old price or the stock off the retagging list.
+- **Is `unsettled` a good enough answer for a very long loop?** Here a loop that needs over a million
+  drops is refused with the loop's chain, and not followed to a floor. With every ending allowed, a
+  loop of two $5,000 items can need that many.
+- **Are shelves that only look alike the same shelf?** Here they aren't: "A1" with an invisible
+  character after it, or "Café" with its accent encoded another way, is listed apart.
 
 ## Rules that must always hold
 1. Every rule that a buyer has recorded holds, in whole cents.
@@ -42,6 +55,8 @@
 - An accepted markdown records the stock and the cost as they were at its acceptance.
 - A retagging list shows today's price, shelf and stock, so an old one never undoes a later change.
   It includes items with no stock, whose shelf still has a tag.
+- Account 1 is the admin's. A token that's made for it works beside ADMIN_TOKEN, and outlasts a change
+  to that setting. An account can't be removed, so to shut someone out, give theirs a new token.
 - Shelves and SKUs are case-sensitive. A retagging list sorts them by bytes, so A10 comes before A2.
 - A chain through a sum has every part of it that had dropped. If several items would break their
   floors, it leads to the first that's found.

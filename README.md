@@ -52,7 +52,7 @@ The roles are `back_room`, `buyer`, `manager` and `admin`. Each may do all that 
 | `GET`, `DELETE /markdowns/:id` | manager | Shows one with its changes and cost, or withdraws a proposal |
 | `POST /markdowns/:id/accept` | manager | Applies it. A repeat changes nothing |
 | `POST /accounts`, `/accounts/:id/token` | admin | Adds an account, or gives it a new token and ends its last |
-| `GET /healthz` | anyone | Says whether the server is ready |
+| `GET /healthz` | anyone | Says whether the server is ready. It doesn't check the database |
 
 A list has `items` and, if there are more, a `next` to pass as `?after=`. An error has an `error`
 message, and the store's own refusals have a `code`. These are a markdown's:
@@ -60,7 +60,9 @@ message, and the store's own refusals have a `code`. These are a markdown's:
 | Status and code | Meaning |
 |-|-|
 | 422 `below_floor` | `chain` runs from the marked item to one that would fall below its floor. Each link has the `rule` that forced it, the most that the rule allows, the rounded price and the floor |
-| 422 `unsettled` | The rules were still lowering prices at the work limit. `chain` shows which |
+| 422 `unsettled` | A loop of rules was still lowering prices at the work limit. `chain` leads to it |
+| 422 `unknown_item` | There's no such item |
+| 422 `cost_too_large` | The total cost doesn't fit in 64 bits |
 | 409 `not_lower` | The price asked isn't below the item's |
 | 409 `stale` | Since it was proposed, its changes have come to differ or its cost has risen. Propose it again |
 
@@ -80,8 +82,10 @@ message, and the store's own refusals have a `code`. These are a markdown's:
 
 These proofs stop at the queries. They suppose that the store was in order beforehand, and that
 `reach.load` reads its real rows, with no item twice. The first also supposes that it finds every
-rule downstream. src/catalog.stet states those conditions. The proofs allow a markdown to end as
-`unsettled`, and don't cover the chain that's shown then.
+rule downstream. src/catalog.stet states those conditions.
+
+A markdown may also end as `unsettled`. It's proved that this can't happen if each item's rules come
+after those of its parts. Putting rules that have no loop in that order is only tested.
 
 **Proved of saving one:**
 - A proposal records and shows the changes that were worked out for it.
@@ -89,12 +93,13 @@ rule downstream. src/catalog.stet states those conditions. The proofs allow a ma
   that it has worked out afresh, and only if they have the same items and prices as the proposal's,
   at no greater cost. That comparison never refuses a proposal that's unchanged.
 - Revising an item never saves a lower price than it read.
+- No handler writes until it has waited for its turn, which keeps changes from overlapping.
 
 These are about the values that go to and come from the database, and not what the SQL does with
 them. Only the handlers that src/main.stet lists can write at all, which the compiler checks.
 
 **Checked at run time:**
-- By the database, at every commit: every rule holds, every price has an allowed ending, and none is
+- By the database, before any change is committed: every rule holds, every price has an allowed ending, and none is
   below its floor. A markdown's total cost never rises, and once it's accepted, its own row can't be
   changed or removed.
 - By each acceptance: the database has to report that just the changed items were updated, each to
@@ -104,10 +109,10 @@ them. Only the handlers that src/main.stet lists can write at all, which the com
 - The queries, the saved total cost, the replies' JSON and the retagging lists. Generated days of
   markdowns, late acceptances, raises, and changes to rules, floors, stock, shelves and endings are
   compared with a plain model. The lists' order is also tested under a dictionary's collation.
-- That a markdown finishes within the work limit, and the chain that's shown if it doesn't.
+- That only a loop reaches the work limit, and the chain that's shown then.
 - What each role may call, and that no reply to a buyer or the back room depends on a markdown's
   recorded cost or a proposed price. A buyer can tell that a proposal names an item, since it can't
   then be removed.
 - That an acceptance is whole and happens once, through races, crashes and lost replies.
-- Size. test/large_store.py runs markdowns that change 10,000 prices, which take about a second.
-  With 100,000, a proposal took 3 or 4 seconds and its acceptance about 15.
+- Size. test/large_store.py changes 10,000 prices in under a second, and 60,000 while other changes
+  keep arriving. With 100,000, a proposal took about 2 seconds and its acceptance 4.

@@ -105,7 +105,7 @@ pub Migrations is db.Schema {
       "old.accepted_at is null and new.total_cost_cents <= old.total_cost_cents",
     ),
     db_rules.on_delete("acceptance_is_kept", "markdown", "old.accepted_at is null"),
-    // Each change locks this one row.
+    // Each change locks this one row, in src/turns.stet.
     db.step(
       "create_turn",
       """
