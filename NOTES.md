@@ -22,7 +22,7 @@
   that, take the old price or the stock off the retagging list.
 - **Is `unsettled` a good enough answer for a very long loop?** Here a loop that needs over a million
   drops is refused with the loop's chain, and not followed to a floor. With every ending allowed, a
-  loop of two $5,000 items can need that many.
+  loop of two $10,000 items can need that many.
 - **Are shelves that only look alike the same shelf?** Here they aren't: "A1" with an invisible
   character after it, or "Café" with its accent encoded another way, is listed apart.
 

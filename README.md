@@ -93,15 +93,15 @@ after those of its parts. Putting rules that have no loop in that order is only 
   that it has worked out afresh, and only if they have the same items and prices as the proposal's,
   at no greater cost. That comparison never refuses a proposal that's unchanged.
 - Revising an item never saves a lower price than it read.
-- No handler writes until it has waited for its turn, which keeps changes from overlapping.
+- No handler writes until it has waited for its turn.
 
 These are about the values that go to and come from the database, and not what the SQL does with
 them. Only the handlers that src/main.stet lists can write at all, which the compiler checks.
 
 **Checked at run time:**
-- By the database, before any change is committed: every rule holds, every price has an allowed ending, and none is
-  below its floor. A markdown's total cost never rises, and once it's accepted, its own row can't be
-  changed or removed.
+- By the database, before any change is committed: every rule holds, every price has an allowed
+  ending, and none is below its floor. A markdown's total cost never rises, and once it's accepted,
+  its own row can't be changed or removed.
 - By each acceptance: the database has to report that just the changed items were updated, each to
   its new price. Otherwise it's undone.
 
@@ -113,6 +113,7 @@ them. Only the handlers that src/main.stet lists can write at all, which the com
 - What each role may call, and that no reply to a buyer or the back room depends on a markdown's
   recorded cost or a proposed price. A buyer can tell that a proposal names an item, since it can't
   then be removed.
-- That an acceptance is whole and happens once, through races, crashes and lost replies.
+- That taking turns keeps changes from overlapping, and that an acceptance is whole and happens once,
+  through races, crashes and lost replies.
 - Size. test/large_store.py changes 10,000 prices in under a second, and 60,000 while other changes
   keep arriving. With 100,000, a proposal took about 2 seconds and its acceptance 4.

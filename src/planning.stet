@@ -53,6 +53,11 @@ pub fn judge(reached: Reach, asked: Cents) -> Verdict {
     catalog.is_impossible_for_store(reached, asked)
   }
 
+  // Rules that have no loop and are in order are never given up on.
+  claim if succeeds and spread.is_in_dependency_order(reached.store.rules) {
+    result is not :refused(Refusal { code: :unsettled, .. })
+  }
+
   // The chain that's shown is the one responsible, with the right names and numbers.
   claim if succeeds
       and result is :refused(refusal)
