@@ -1,13 +1,6 @@
 # Notes
 
 ## Open questions about the spec
-- **Does "below" allow a tie?** Here it doesn't: a price has to be at least one cent lower.
-- **What is a markdown's "total cost"?** Here it's each price's drop times the units on hand, added
-  up. The labor of retagging isn't counted.
-- **What is a "price ending"?** Here it's the cents, 0 to 99, and one list covers the whole store.
-- **May the rules push the marked item below the price that was asked?** Here they may, when they
-  form a loop. The manager sees that price before accepting it.
-- **How does a sale end?** The brief only lowers prices. Here a buyer raises them one at a time.
 - **May a buyer lower a price by removing an item and adding it again?** Here they may, unless a
   proposal or an accepted markdown names it, and they can remove the rules that do. It's how to mend
   a price that was typed wrongly, but it needs no manager, and makes no cost and no retagging list.
@@ -15,16 +8,6 @@
 - **May a buyer undo a markdown by raising the price?** Here they may, even by accident: a client that
   read an item before a markdown, and sends all of it back to change the shelf, restores the old
   price. To stop that, have a raise name the price that it replaces.
-- **Should a raise tell the back room?** Here it makes no list, so the tag stays lower than the price.
-- **Should a delivery make a proposal stale?** Here one more unit of any changed item does, unless
-  sales have made up for it. A large markdown may need some allowance.
-- **Should the total cost be kept from the back room?** Here they can add it up (rule 8). To stop
-  that, take the old price or the stock off the retagging list.
-- **Is `unsettled` a good enough answer for a very long loop?** Here a loop that needs over a million
-  drops is refused with the loop's chain, and not followed to a floor. With every ending allowed, a
-  loop of two $10,000 items can need that many.
-- **Are shelves that only look alike the same shelf?** Here they aren't: "A1" with an invisible
-  character after it, or "Café" with its accent encoded another way, is listed apart.
 
 ## Rules that must always hold
 1. Every rule that a buyer has recorded holds, in whole cents.
@@ -42,27 +25,39 @@
    The cost isn't a secret, though: until prices or stock move, a retagging list has all its terms.
 
 ## Other rules
+- "Below" allows no tie: a price has to be at least one cent lower.
+- A markdown's total cost is each price's drop times the units on hand, added up. The labor of
+  retagging isn't counted.
+- A price's ending is its cents, 0 to 99. One list of endings covers the whole store.
 - The price that a manager asks for is rounded down to an allowed ending too.
+- A loop of rules may take the marked item under the price that was asked. The manager sees that
+  price before accepting it.
 - A price may equal its floor. Every item has a floor, of at least one cent.
 - A new rule has to hold already. If it doesn't, mark its item down first.
 - An ending can't be dropped while a price has it.
-- Revising an item can raise its price, if its rules still hold, but can't lower it. A raise doesn't
-  spread, and makes no retagging list.
+- Revising an item can raise its price, if its rules still hold, but can't lower it.
+- For now, prices are raised one at a time, even to end a sale. A raise doesn't spread, and makes no
+  retagging list.
 - An item can't be removed while a rule, a proposal or an accepted markdown names it.
 - A refused markdown isn't kept. A proposal that can't be accepted stays, and can be tried again.
+- Any rise in a proposal's cost makes it stale, even from one delivered unit.
 - Changes take turns. While a large markdown is being proposed or accepted, others wait, for up to
   30 seconds. Reads don't wait.
 - An accepted markdown records the stock and the cost as they were at its acceptance.
 - A retagging list shows today's price, shelf and stock, so an old one never undoes a later change.
   It includes items with no stock, whose shelf still has a tag.
+- The back room's lists keep the old price and the stock, though it could add up the cost from them.
 - Account 1 is the admin's. A token that's made for it works beside ADMIN_TOKEN, and outlasts a change
   to that setting. An account can't be removed, so to shut someone out, give theirs a new token.
-- Shelves and SKUs are case-sensitive. A retagging list sorts them by bytes, so A10 comes before A2.
+- Two shelves are the same only if their text is exactly the same. So "a1" is listed apart from "A1",
+  and so is "A1" with an invisible character after it. SKUs are case-sensitive too.
+- A retagging list sorts shelves and SKUs by bytes, so A10 comes before A2.
 - A chain through a sum has every part of it that had dropped. If several items would break their
   floors, it leads to the first that's found.
 - In a chain, a rule that was used more than twice, as in a loop, appears at its first and last uses,
   and `repeats_left_out` counts the rest. The links that remain may then not add up by themselves.
 - The work limit is a million drops, or 200 million additions of a rule's parts. Only a loop that
-  keeps lowering its own prices is stopped by it. A floor that has broken by then is still shown.
+  keeps lowering its own prices is stopped by it. It ends as `unsettled`, and isn't followed to a
+  floor, though one that has broken by then is still shown.
 - A price is at most $1,000,000, and stock at most 1,000,000 units. A rule has up to 100 different
   parts, each counted up to 1,000 times. A cost that doesn't fit in 64 bits is refused.
