@@ -1,7 +1,8 @@
 import keys { KeyChecks }
 import server/scenarios
 import ./scene {
-  accept, add_item, admin, fake_keys, hire, price_of, propose, refusal, stock_pans, with_server,
+  accept, add_item, add_rule, admin, fake_keys, hire, price_of, propose, refusal, stock_pans,
+  with_server,
 }
 
 with scenarios
@@ -47,6 +48,42 @@ test "a revision can raise a price, but can't lower it or leave it invalid" {
     expect admin().patch("/items/pan", `{"sku":"pot"}`).status() == 400
     expect admin().patch("/items/pan", `{"price_cents":5999}`).status() == 200
     expect price_of("pan") == 5999
+  })
+}
+
+// README.md's store, with a kettle that no rule names.
+fn open_store() {
+  expect admin().put("/endings", `{"endings":[49,99]}`).status() == 200
+  replies = [
+    add_item("large", 4999, floor: 1500, shelf: "B2", on_hand: 10),
+    add_item("small", 3499, floor: 1000, shelf: "A1", on_hand: 20),
+    add_item("set", 7999, floor: 4000, shelf: "B2", on_hand: 3),
+    add_item("kettle", 4999, floor: 2500),
+    add_rule("small-under-large", "small", ["large"]),
+    add_rule("set-under-pieces", "set", ["large", "small"]),
+  ]
+
+  expect replies.all(reply => reply.status() == 201)
+}
+
+fn mark_down_large() {
+  expect accept(propose("large", 3000).int_at("id")).status() == 200
+  expect [price_of("large"), price_of("small"), price_of("set")] == [2999, 2949, 5899]
+}
+
+test "sending back an item that was read before a markdown doesn't undo the markdown" {
+  with_server(() => {
+    open_store()
+    buyer = hire("bea", "buyer")
+    moved = buyer.get("/items/large").body.replace("B2", "C1")
+    mark_down_large()
+
+    marked = buyer.get("/items/large").body
+    for caller in [buyer, hire("ann", "manager"), admin()] {
+      reply = caller.patch("/items/large", moved)
+      expect buyer.get("/items/large").body == marked
+      expect refusal(reply) == "409 unconfirmed_raise"
+    }
   })
 }
 
