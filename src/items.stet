@@ -1,5 +1,6 @@
 // Buyers keep the catalog.
 import error
+import format
 import json { Json }
 import sql { Row }
 import server/db { Db, Page, Tx }
@@ -53,7 +54,11 @@ fn list(buyer: Buyer, paging: owned.Wanted<500>) -> Page<Item> {
 
 fn show(buyer: Buyer, edit tx: Tx, sku: Code) -> Item { error.found(find(buyer, edit tx, sku)) }
 
-fn revise(buyer: Buyer, edit queued: Queued, sku: Code, patch: http.Patch<Item>) -> Item {
+// The item as it's to be saved, and the price that the caller takes it to have now.
+data Revision { item: format.Flat<Item>, replaces_price_cents: Cents? = none }
+Revision is Json { null_is_none = false }
+
+fn revise(buyer: Buyer, edit queued: Queued, sku: Code, patch: http.Patch<Revision>) -> Item {
   // A revision never lowers a price.
   claim never uses Db.write except [db.Tx.save]
   claim before db.Tx.save<access.Items, sql.Everyone, Item>(_, _, _, saved) {
@@ -62,9 +67,21 @@ fn revise(buyer: Buyer, edit queued: Queued, sku: Code, patch: http.Patch<Item>)
     }
   }
 
+  // It only changes a price that the caller named, and saves nothing if they named another.
+  claim before db.Tx.save<access.Items, sql.Everyone, Item>(_, _, _, saved) {
+    last find(_, _, _) returned some(stored)
+      and last http.Patch<Revision>.applied_to(_, defaults) returned sent
+      and defaults.replaces_price_cents is none
+      and match sent.replaces_price_cents {
+        some(named) => named == stored.price_cents
+        none => saved.price_cents == stored.price_cents
+      }
+  }
+
   edit tx = queued.wait()
   before = error.found(find(buyer, edit tx, sku))
-  after = patch.applied_to(before)
+  revision = patch.applied_to(Revision { item: format.Flat(before) })
+  after = revision.item.value
   if after.sku != before.sku {
     fail error.with_field(error.bad_request("can't be changed"), "sku")
   }

@@ -1,6 +1,7 @@
 // Runs generated days at the store on the real server and on a model, which is written from the
 // brief and NOTES.md and shares no code with it. It knows all the rules at once, and lowers a cent
 // at a time.
+import format
 import json { Json }
 import keys { KeyChecks }
 import server/scenarios { Reply }
@@ -173,11 +174,18 @@ fn record(edit model: Model, rule: Rule) {
   }
 }
 
-fn revise(edit model: Model, at: Index, change: fn(edit Item)) {
+data Revision is Json { item: format.Flat<Item>, replaces_price_cents: Int? }
+
+fn revise(edit model: Model, at: Index, change: fn(edit Item), replaces: Int? = none) {
   var next = copy model
   change(edit next.items[at])
-  reply = admin().patch("/items/{skus[at]}", json.encode(next.items[at]))
-  if next.items[at].price_cents < model.items[at].price_cents {
+  sent = Revision { item: format.Flat(next.items[at]), replaces_price_cents: replaces }
+  reply = admin().patch("/items/{skus[at]}", json.encode(sent))
+  if replaces is some(named) and named != model.items[at].price_cents {
+    expect refusal(reply) == "409 price_changed"
+  } else if replaces is none and next.items[at].price_cents > model.items[at].price_cents {
+    expect refusal(reply) == "409 unconfirmed_raise"
+  } else if next.items[at].price_cents < model.items[at].price_cents {
     expect refusal(reply) == "409 needs_markdown"
   } else if next.is_under_a_floor() {
     expect refusal(reply) == "422 below_floor"
@@ -189,6 +197,13 @@ fn revise(edit model: Model, at: Index, change: fn(edit Item)) {
     expect reply.status() == 200
     model = next
   }
+}
+
+// Both prices are in steps of 50 cents from today's.
+fn reprice(edit model: Model, at: Index, steps: Int, named: Int?) {
+  today = model.items[at].price_cents
+  replaces = named.map(off => max(today + 50 * off, 1))
+  revise(edit model, at, item => item.price_cents = max(today + 50 * steps, 1), replaces)
 }
 
 // ## What managers do
@@ -266,6 +281,7 @@ type Action =
   | record(Index, (Index, Times), (Index, Times))
   | remove_rule(Index)
   | reprice(Index, Steps)
+  | reprice_from_memory(Index, Steps, Steps?)
   | set_floor(Index, Amount)
   | restock(Index, Index)
   | move(Index, Few)
@@ -291,9 +307,8 @@ fn act(edit model: Model, action: Action, step: Int) {
       rule = model.rules.remove(max(model.rules.size - 1 - back, 0))
       expect admin().delete("/rules/{rule.name}").status() == 204
     }
-    :reprice(at, steps) => {
-      revise(edit model, at, item => item.price_cents = max(item.price_cents + 50 * steps, 1))
-    }
+    :reprice(at, steps) => reprice(edit model, at, steps, 0)
+    :reprice_from_memory(at, steps, named) => reprice(edit model, at, steps, named)
     :set_floor(at, cents) => revise(edit model, at, item => item.floor_cents = 2 * cents)
     :restock(at, units) => revise(edit model, at, item => item.on_hand = units)
     :move(at, shelf) => revise(edit model, at, item => item.shelf = shelves[shelf])
