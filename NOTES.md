@@ -5,9 +5,6 @@
   proposal or an accepted markdown names it, and they can remove the rules that do. It's how to mend
   a price that was typed wrongly, but it needs no manager, and makes no cost and no retagging list.
   To stop it, only let a manager remove an item.
-- **May a buyer undo a markdown by raising the price?** Here they may, even by accident: a client that
-  read an item before a markdown, and sends all of it back to change the shelf, restores the old
-  price. To stop that, have a raise name the price that it replaces.
 
 ## Rules that must always hold
 1. Every rule that a buyer has recorded holds, in whole cents.
@@ -23,6 +20,8 @@
    chooses a new item's price, even under the SKU of one that they've removed.
 8. Only a manager is shown a proposal or a markdown's total cost, and the back room changes nothing.
    The cost isn't a secret, though: until prices or stock move, a retagging list has all its terms.
+9. A price only rises at the request of someone who named the price that it replaces, whatever their
+   role.
 
 ## Other rules
 - "Below" allows no tie: a price has to be at least one cent lower.

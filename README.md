@@ -32,6 +32,9 @@ admin, who may do everything:
     api /markdowns/1/accept -X POST
     api /retag-lists/1
 
+    # A raise names the price that it replaces.
+    api /items/large -X PATCH --json '{"price_cents": 4999, "replaces_price_cents": 2999}'
+
     # Give someone an account, and then their bearer token.
     api /accounts --json '{"name": "rob", "role": "back_room"}'
     api /accounts/2/token -X POST
@@ -66,6 +69,19 @@ message, and the store's own refusals have a `code`. These are a markdown's:
 | 409 `not_lower` | The price asked isn't below the item's |
 | 409 `stale` | Since it was proposed, its changes have come to differ or its cost has risen. Propose it again |
 
+A revision has any of an item's fields. It may also have `replaces_price_cents`, from 1 to 100000000,
+which a raise needs and which isn't stored. A refused revision saves nothing. After 400, 403 and 404,
+these are its refusals, in order:
+
+| Status and code | Meaning |
+|-|-|
+| 409 `price_changed` | `replaces_price_cents` isn't the item's price now, even if the revision has no price |
+| 409 `unconfirmed_raise` | It raises the price without `replaces_price_cents`, as an item that was read before a markdown would |
+| 409 `needs_markdown` | It lowers the price |
+| 422 `below_floor` | The price would be below the floor |
+| 422 `ending_not_allowed` | The price doesn't have an allowed ending |
+| 409 `rule_broken` | The price is too high for the `rule` that's named |
+
 ## What's proved, checked and tested
 **Proved of working out a markdown,** for any store, even one whose rules form a loop:
 - After the changes, every rule in the whole store holds, every ending is allowed, the marked item
@@ -92,7 +108,8 @@ after those of its parts. Putting rules that have no loop in that order is only 
 - An acceptance only applies a proposal that it read as still waiting. It records just the changes
   that it has worked out afresh, and only if they have the same items and prices as the proposal's,
   at no greater cost. That comparison never refuses a proposal that's unchanged.
-- Revising an item never saves a lower price than it read.
+- Revising an item never saves a lower price than it read. It only saves a higher one if the request
+  named the price that it read, and saves nothing if the request named another.
 - No handler writes until it has waited for its turn.
 
 These are about the values that go to and come from the database, and not what the SQL does with

@@ -86,6 +86,14 @@ fn revise(buyer: Buyer, edit queued: Queued, sku: Code, patch: http.Patch<Revisi
     fail error.with_field(error.bad_request("can't be changed"), "sku")
   }
 
+  if revision.replaces_price_cents is some(named) {
+    if named != before.price_cents {
+      fail error.conflict("That isn't the item's price now. Read it again.", code: "price_changed")
+    }
+  } else if after.price_cents > before.price_cents {
+    fail error.conflict("A raise needs replaces_price_cents.", code: "unconfirmed_raise")
+  }
+
   if after.price_cents < before.price_cents {
     fail error.conflict("Only a markdown can lower a price.", code: "needs_markdown")
   }

@@ -1,8 +1,8 @@
 import keys { KeyChecks }
 import server/scenarios
 import ./scene {
-  accept, add_item, add_rule, admin, fake_keys, hire, price_of, propose, refusal, stock_pans,
-  with_server,
+  accept, add_item, add_rule, admin, fake_keys, hire, price_of, propose, refusal, reprice,
+  stock_pans, with_server,
 }
 
 with scenarios
@@ -43,10 +43,10 @@ test "a revision can raise a price, but can't lower it or leave it invalid" {
   with_server(() => {
     _ = add_item("pan", 4999)
     expect refusal(admin().patch("/items/pan", `{"price_cents":3999}`)) == "409 needs_markdown"
-    expect refusal(admin().patch("/items/pan", `{"price_cents":5000}`)) == "422 ending_not_allowed"
+    expect refusal(reprice(admin(), "pan", 5000, replaces: 4999)) == "422 ending_not_allowed"
     expect refusal(admin().patch("/items/pan", `{"floor_cents":5000}`)) == "422 below_floor"
     expect admin().patch("/items/pan", `{"sku":"pot"}`).status() == 400
-    expect admin().patch("/items/pan", `{"price_cents":5999}`).status() == 200
+    expect reprice(admin(), "pan", 5999, replaces: 4999).status() == 200
     expect price_of("pan") == 5999
   })
 }
@@ -84,6 +84,87 @@ test "sending back an item that was read before a markdown doesn't undo the mark
       expect buyer.get("/items/large").body == marked
       expect refusal(reply) == "409 unconfirmed_raise"
     }
+  })
+}
+
+test "a revision that names an outdated price saves nothing, even if it has no price" {
+  with_server(() => {
+    open_store()
+    mark_down_large()
+    buyer = hire("bea", "buyer")
+    marked = buyer.get("/items/large").body
+    for price in [`"price_cents":4999,`, `"price_cents":2999,`, ""] {
+      body = `{"shelf":"C1",` + price + `"replaces_price_cents":4999}`
+      expect refusal(buyer.patch("/items/large", body)) == "409 price_changed"
+      expect buyer.get("/items/large").body == marked
+    }
+
+    // Repeating today's price needs nothing more.
+    moved = marked.replace("B2", "C1")
+    expect buyer.patch("/items/large", moved).status() == 200
+    expect buyer.get("/items/large").body == moved
+    expect buyer.patch("/items/large", `{"replaces_price_cents":2999}`).body == moved
+  })
+}
+
+test "a raise has to name today's price, and still to keep the rules and the endings" {
+  with_server(() => {
+    open_store()
+    mark_down_large()
+    buyer = hire("bea", "buyer")
+    expect refusal(buyer.patch("/items/small", `{"price_cents":3499}`)) == "409 unconfirmed_raise"
+    broken = reprice(buyer, "small", 3499, replaces: 2949)
+    expect refusal(broken) == "409 rule_broken" and broken.text_at("rule") == "small-under-large"
+    expect refusal(reprice(buyer, "small", 2950, replaces: 2949)) == "422 ending_not_allowed"
+    expect price_of("small") == 2949
+
+    raised = reprice(buyer, "large", 4999, replaces: 2999)
+    expect raised.status() == 200
+      and raised.body
+        == `{"sku":"large","name":"The large","shelf":"B2","price_cents":4999,"floor_cents":1500,"on_hand":10}`
+    expect refusal(reprice(buyer, "large", 4999, replaces: 2999)) == "409 price_changed"
+    expect buyer.get("/items/large").body == raised.body
+  })
+}
+
+test "the price that's named is judged after 400, 403 and 404, and before other refusals" {
+  with_server(() => {
+    open_store()
+    buyer = hire("bea", "buyer")
+    expect refusal(reprice(buyer, "large", 3999, replaces: 4999)) == "409 needs_markdown"
+    expect refusal(reprice(buyer, "large", 3999, replaces: 2999)) == "409 price_changed"
+    expect reprice(buyer, "wok", 5999, replaces: 4999).status() == 404
+    expect reprice(hire("rob", "back_room"), "large", 5999, replaces: 2999).status() == 403
+
+    for (fields, code) in [
+      (`"price_cents":5999`, "unconfirmed_raise"),
+      (`"replaces_price_cents":2999`, "price_changed"),
+    ] {
+      for bad in [`"sku":"pot"`, `"on_hand":-1`, `"color":"red"`] {
+        expect buyer.patch("/items/large", "\{{fields},{bad}}").status() == 400
+      }
+
+      expect refusal(buyer.patch("/items/large", "\{{fields},\"floor_cents\":9999}"))
+        == "409 {code}"
+    }
+  })
+}
+
+test "the price that's named has to be a price, and a new item can't name one" {
+  with_server(() => {
+    open_store()
+    buyer = hire("bea", "buyer")
+    for bad in ["0", "null", `"4999"`, "-1", "4999.5", "100000001", "true"] {
+      expect buyer.patch("/items/large", "\{\"replaces_price_cents\":{bad}}").status() == 400
+    }
+
+    for limit in [1, 100_000_000] {
+      expect refusal(reprice(buyer, "large", 5999, replaces: limit)) == "409 price_changed"
+    }
+
+    wok = buyer.get("/items/large").body.replace("large", "wok")
+    expect buyer.post("/items", wok.replace("}", `,"replaces_price_cents":4999}`)).status() == 400
+    expect buyer.post("/items", wok).status() == 201
   })
 }
 

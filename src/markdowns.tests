@@ -3,7 +3,7 @@ import tasks
 import server/scenarios { kill, start }
 import ./scene {
   accept, add_counted_rule, add_item, add_rule, admin, fake_keys, price_of, propose, refusal,
-  stock_pans, with_server,
+  reprice, stock_pans, with_server,
 }
 
 with scenarios
@@ -96,7 +96,7 @@ test "accepting moves every price once, and that outlasts a kill" {
     start([])
     expect pan_prices() == [2999, 2899, 5799, 2999]
 
-    _ = admin().patch("/items/large", `{"price_cents":4999}`)
+    _ = reprice(admin(), "large", 4999, replaces: 2999)
     expect accept(id).body == reply.body and price_of("large") == 4999
     expect refusal(admin().delete("/markdowns/{id}")) == "409 already_accepted"
   })

@@ -1,6 +1,8 @@
 import keys { KeyChecks }
 import server/scenarios
-import ./scene { add_item, add_rule, admin, fake_keys, price_of, refusal, stock_pans, with_server }
+import ./scene {
+  add_item, add_rule, admin, fake_keys, price_of, refusal, reprice, stock_pans, with_server,
+}
 
 with scenarios
 with Keys, KeyChecks = fake_keys()
@@ -40,9 +42,9 @@ test "a new rule has to make sense, and to hold already" {
 test "a price can't be raised past a rule" {
   with_server(() => {
     stock_pans()
-    reply = admin().patch("/items/small", `{"price_cents":4999}`)
+    reply = reprice(admin(), "small", 4999, replaces: 3499)
     expect refusal(reply) == "409 rule_broken" and reply.text_at("rule") == "small-under-large"
     expect price_of("small") == 3499
-    expect admin().patch("/items/small", `{"price_cents":4899}`).status() == 200
+    expect reprice(admin(), "small", 4899, replaces: 3499).status() == 200
   })
 }

@@ -51,6 +51,11 @@ pub fn add_item(
   admin().post("/items", body.finish())
 }
 
+pub fn reprice(caller: TestClient, sku: Str, price: Int, replaces: Int) -> Reply {
+  body = json.object().int("price_cents", price).int("replaces_price_cents", replaces)
+  caller.patch("/items/{sku}", body.finish())
+}
+
 pub fn price_of(sku: Str) -> Int { admin().get("/items/{sku}").int_at("price_cents") }
 
 // A reply's status and its error's code, as in "409 sku_taken".

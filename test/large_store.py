@@ -118,8 +118,8 @@ def a_loop_that_never_settles():
 
     # At twice the price, it would take twice as many.
     call("DELETE", "/rules/loop-boxed", status=204)
-    call("PATCH", "/items/boxed", {"price_cents": 99_999_999})
-    call("PATCH", "/items/ring", {"price_cents": 99_999_899})
+    call("PATCH", "/items/boxed", {"price_cents": 99_999_999, "replaces_price_cents": 50_000_099})
+    call("PATCH", "/items/ring", {"price_cents": 99_999_899, "replaces_price_cents": 49_999_999})
     below = [{"sku": "ring"}, {"sku": "box"}]
     call("POST", "/rules", {"name": "loop-boxed", "sku": "boxed", "below": below}, 201)
     refused = call("POST", "/markdowns", {"sku": "box", "price_cents": 99}, 422)
