@@ -140,7 +140,13 @@ test "the price that's named is judged after 400, 403 and 404, and before other 
       (`"price_cents":5999`, "unconfirmed_raise"),
       (`"replaces_price_cents":2999`, "price_changed"),
     ] {
-      for bad in [`"sku":"pot"`, `"on_hand":-1`, `"color":"red"`] {
+      for bad in [
+        `"sku":"pot"`,
+        `"on_hand":-1`,
+        `"color":"red"`,
+        `"name":"a\u0000b"`,
+        `"shelf":"A\u00001"`,
+      ] {
         expect buyer.patch("/items/large", "\{{fields},{bad}}").status() == 400
       }
 
