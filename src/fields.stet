@@ -9,7 +9,10 @@ fn is_code(text: Str) -> Bool {
 }
 
 // Spaces at either end are refused, since "A1 " would look like the shelf "A1" and be listed apart.
-pub type Label = Text where is_label(it), "must be 1 to 200 characters, with no space at either end"
+// The database can't store a NUL, but would only say so after a handler's own refusals.
+pub type Label = Text
+  where is_label(it), "must be 1 to 200 characters, with no space at either end",
+    not it.has(0), "can't have a NUL"
 
 fn is_label(text: Str) -> Bool { 1 <= text.char_count() <= 200 and unicode.trim(text) == text }
 
