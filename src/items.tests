@@ -174,6 +174,22 @@ test "the price that's named has to be a price, and a new item can't name one" {
   })
 }
 
+const cheap_kettle: Str =
+  `{"sku":"kettle","name":"Kettle","shelf":"A1","price_cents":999,"floor_cents":1,"on_hand":1}`
+
+test "a buyer can't remove an item, and so can't add it again for less" {
+  with_server(() => {
+    open_store()
+    buyer = hire("bea", "buyer")
+    for sku in ["kettle", "large", "wok", "not.a.sku"] {
+      expect buyer.delete("/items/{sku}").status() == 403
+    }
+
+    expect refusal(buyer.post("/items", cheap_kettle)) == "409 sku_taken"
+    expect price_of("kettle") == 4999
+  })
+}
+
 // This is where rule 7 in NOTES.md stops.
 test "a buyer can only start an item afresh at a lower price while nothing names it" {
   with_server(() => {
