@@ -80,7 +80,8 @@ Items is tables.Shared {
   fixed = ["sku"]
 }
 
-pub fn items_for(_: Buyer) -> sql.Writable<Items, sql.Everyone> { Items.rows() }
+pub fn items_for(_: Buyer) -> sql.Rows<Items> { Items.rows().read_only() }
+pub fn items_to_edit(_: Buyer) -> sql.Writable<Items, sql.Everyone> { Items.rows() }
 
 pub type Rules {}
 Rules is tables.Shared { name = "rule" }

@@ -38,13 +38,16 @@ fn find(buyer: Buyer, edit tx: Tx, sku: Code) -> Item? {
 }
 
 fn add(buyer: Buyer, edit queued: Queued, item: Item) -> Created<Item> {
+  // It can't overwrite or remove an item.
+  claim never uses Db.write except [db.Tx.insert]
+
   edit tx = queued.wait()
   if find(buyer, edit tx, item.sku) is not none {
     fail error.conflict("Another item has that SKU.", code: "sku_taken")
   }
 
   check_price(edit tx, item)
-  tx.insert(access.items_for(buyer), item)
+  tx.insert(access.items_to_edit(buyer), item)
   Created(item)
 }
 
@@ -99,7 +102,7 @@ fn revise(buyer: Buyer, edit queued: Queued, sku: Code, patch: http.Patch<Revisi
   }
 
   check_price(edit tx, after)
-  tx.save(access.items_for(buyer), before, after)
+  tx.save(access.items_to_edit(buyer), before, after)
   rules.check_limits_on(buyer, edit tx, sku)
   after
 }
@@ -107,7 +110,7 @@ fn revise(buyer: Buyer, edit queued: Queued, sku: Code, patch: http.Patch<Revisi
 // A foreign key refuses this with 409 while anything refers to the item.
 fn remove(buyer: Buyer, edit queued: Queued, sku: Code) {
   edit tx = queued.wait()
-  tx.must_change("delete from {access.items_for(buyer)} where sku = {sku}")
+  tx.must_change("delete from {access.items_to_edit(buyer)} where sku = {sku}")
 }
 
 fn check_price(edit tx: Tx, item: Item) {
