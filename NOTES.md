@@ -1,10 +1,7 @@
 # Notes
 
 ## Open questions about the spec
-- **May a buyer lower a price by removing an item and adding it again?** Here they may, unless a
-  proposal or an accepted markdown names it, and they can remove the rules that do. It's how to mend
-  a price that was typed wrongly, but it needs no manager, and makes no cost and no retagging list.
-  To stop it, only let a manager remove an item.
+None.
 
 ## Rules that must always hold
 1. Every rule that a buyer has recorded holds, in whole cents.
@@ -16,8 +13,8 @@
    than they were told.
 6. A markdown's retagging list has every item that it changed and no other, under the shelf where it
    is, and never has the back room put an outdated price on a tag.
-7. While an item is in the catalog, its price only falls by a markdown that a manager accepts. A buyer
-   chooses a new item's price, even under the SKU of one that they've removed.
+7. Nothing that buyers do without a manager leaves a SKU at a lower price than it had. An item's price
+   only falls by a markdown that a manager accepts, and only a manager or the admin can remove an item.
 8. Only a manager is shown a proposal or a markdown's total cost, and the back room changes nothing.
    The cost isn't a secret, though: until prices or stock move, a retagging list has all its terms.
 9. A price only rises at the request of someone who named the price that it replaces, whatever their
@@ -38,6 +35,8 @@
 - For now, prices are raised one at a time, even to end a sale. A raise doesn't spread, and makes no
   retagging list.
 - An item can't be removed while a rule, a proposal or an accepted markdown names it.
+- Once a manager has removed an item, a buyer may add its SKU again at any price, lower or higher.
+  That's a new item, so it replaces no price and makes no retagging list.
 - A refused markdown isn't kept. A proposal that can't be accepted stays, and can be tried again.
 - Any rise in a proposal's cost makes it stale, even from one delivered unit.
 - Changes take turns. While a large markdown is being proposed or accepted, others wait, for up to

@@ -48,7 +48,8 @@ The roles are `back_room`, `buyer`, `manager` and `admin`. Each may do all that 
 | `GET /endings` | back_room | Shows the allowed endings. A new store has only 99 |
 | `PUT /endings` | buyer | Replaces them |
 | `POST`, `GET /items` | buyer | Adds an item, or lists them |
-| `GET`, `PATCH`, `DELETE /items/:sku` | buyer | Shows, revises or removes one |
+| `GET`, `PATCH /items/:sku` | buyer | Shows or revises one |
+| `DELETE /items/:sku` | manager | Removes one |
 | `POST`, `GET /rules` | buyer | Adds a rule, or lists them. `?sku=` picks those that name an item. Each part in `below` may have a `count`, as for a set of four plates |
 | `DELETE /rules/:name` | buyer | Removes one |
 | `POST`, `GET /markdowns` | manager | Proposes a markdown, which moves no price, or lists them |
@@ -113,7 +114,8 @@ after those of its parts. Putting rules that have no loop in that order is only 
 - No handler writes until it has waited for its turn.
 
 These are about the values that go to and come from the database, and not what the SQL does with
-them. Only the handlers that src/main.stet lists can write at all, which the compiler checks.
+them. Only the handlers that src/main.stet lists can write at all, and a buyer's can only change the
+catalog by inserting an item or revising one. The compiler checks both.
 
 **Checked at run time:**
 - By the database, before any change is committed: every rule holds, every price has an allowed
@@ -128,8 +130,8 @@ them. Only the handlers that src/main.stet lists can write at all, which the com
   compared with a plain model. The lists' order is also tested under a dictionary's collation.
 - That only a loop reaches the work limit, and the chain that's shown then.
 - What each role may call, and that no reply to a buyer or the back room depends on a markdown's
-  recorded cost or a proposed price. A buyer can tell that a proposal names an item, since it can't
-  then be removed.
+  recorded cost, a proposed price or whether a proposal is waiting.
+- That no series of a buyer's calls leaves a SKU cheaper, or dearer without naming its price.
 - That taking turns keeps changes from overlapping, and that an acceptance is whole and happens once,
   through races, crashes and lost replies.
 - Size. test/large_store.py changes 10,000 prices in under a second, and 60,000 while other changes

@@ -82,6 +82,7 @@ Items is tables.Shared {
 
 pub fn items_for(_: Buyer) -> sql.Rows<Items> { Items.rows().read_only() }
 pub fn items_to_edit(_: Buyer) -> sql.Writable<Items, sql.Everyone> { Items.rows() }
+pub fn catalog_for(_: Manager) -> sql.Writable<Items, sql.Everyone> { Items.rows() }
 
 pub type Rules {}
 Rules is tables.Shared { name = "rule" }
@@ -93,9 +94,7 @@ Parts is tables.Shared { name = "rule_part" }
 
 pub fn parts_for(_: Buyer) -> sql.Writable<Parts, sql.Everyone> { Parts.rows() }
 
-// Following a markdown reads the catalog and the rules.
-pub fn catalog_for(_: Manager) -> sql.Writable<Items, sql.Everyone> { Items.rows() }
-
+// Following a markdown reads the rules.
 pub fn rules_to_follow(_: Manager) -> (sql.Rows<Rules>, sql.Rows<Parts>) {
   (Rules.rows().read_only(), Parts.rows().read_only())
 }

@@ -1,4 +1,4 @@
-// Buyers keep the catalog.
+// Buyers keep the catalog, and managers remove items from it.
 import error
 import format
 import json { Json }
@@ -7,7 +7,7 @@ import server/db { Db, Page, Tx }
 import server/http { Created }
 import server/owned
 import server/verbs { Verbs }
-import ./access { Buyer }
+import ./access { Buyer, Manager }
 import ./endings
 import ./fields { Code, Label, Units }
 import ./money { Cents }
@@ -107,10 +107,11 @@ fn revise(buyer: Buyer, edit queued: Queued, sku: Code, patch: http.Patch<Revisi
   after
 }
 
-// A foreign key refuses this with 409 while anything refers to the item.
-fn remove(buyer: Buyer, edit queued: Queued, sku: Code) {
+// This takes a manager, since a buyer may then add the SKU again at any price. A foreign key
+// refuses it with 409 while anything refers to the item.
+fn remove(manager: Manager, edit queued: Queued, sku: Code) {
   edit tx = queued.wait()
-  tx.must_change("delete from {access.items_to_edit(buyer)} where sku = {sku}")
+  tx.must_change("delete from {access.catalog_for(manager)} where sku = {sku}")
 }
 
 fn check_price(edit tx: Tx, item: Item) {

@@ -2,7 +2,7 @@ import keys { KeyChecks }
 import server/scenarios
 import ./scene {
   accept, add_item, add_rule, admin, fake_keys, hire, price_of, propose, refusal, reprice,
-  stock_pans, with_server,
+  with_server,
 }
 
 with scenarios
@@ -190,27 +190,25 @@ test "a buyer can't remove an item, and so can't add it again for less" {
   })
 }
 
-// This is where rule 7 in NOTES.md stops.
-test "a buyer can only start an item afresh at a lower price while nothing names it" {
+// This is where rules 7 and 9 in NOTES.md stop.
+test "a manager can remove an item while nothing names it, and a buyer can then start it afresh" {
   with_server(() => {
-    stock_pans()
-    buyer = hire("bea", "buyer")
-    cheap =
-      `{"sku":"kettle","name":"Kettle","shelf":"A1","price_cents":99,"floor_cents":1,"on_hand":1}`
-    expect refusal(buyer.post("/items", cheap)) == "409 sku_taken"
+    open_store()
+    (buyer, manager) = (hire("bea", "buyer"), hire("ann", "manager"))
+    expect manager.delete("/items/wok").status() == 404
 
     // A rule, a proposal and an accepted markdown each keep an item.
-    expect buyer.delete("/items/small").status() == 409
-    waiting = propose("kettle", 1999).int_at("id")
-    expect buyer.delete("/items/kettle").status() == 409
-    _ = admin().delete("/markdowns/{waiting}")
+    expect manager.delete("/items/large").status() == 409
+    waiting = propose("kettle", 2999).int_at("id")
+    expect manager.delete("/items/kettle").status() == 409
+    expect manager.delete("/markdowns/{waiting}").status() == 204
 
-    expect buyer.delete("/items/kettle").status() == 204
-    expect buyer.post("/items", cheap).status() == 201 and price_of("kettle") == 99
+    expect manager.delete("/items/kettle").status() == 204
+    expect buyer.post("/items", cheap_kettle).status() == 201 and price_of("kettle") == 999
     expect admin().get("/retag-lists").int_at("items.size") == 0
 
-    _ = accept(propose("large", 3000).int_at("id"))
+    mark_down_large()
     expect buyer.delete("/rules/set-under-pieces").status() == 204
-    expect buyer.delete("/items/set").status() == 409
+    expect manager.delete("/items/set").status() == 409
   })
 }

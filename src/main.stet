@@ -24,7 +24,8 @@ import ./turns
 // A markdown's prices are only saved by accepting it.
 claim never uses markdowns.apply except [markdowns.accept_proposal]
 
-// A buyer can only change the catalog by adding an item or revising one, and neither lowers a price.
+// A buyer can only change the catalog by adding an item or revising one, and neither lowers a
+// price.
 claim never uses access.items_to_edit except [items.add, items.revise]
 
 // A change waits for its turn before it reads or writes anything.

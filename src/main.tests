@@ -35,6 +35,7 @@ fn set_up_staff(name: Str) -> Customer {
       (manager, "/accounts/*"),
       (buyer, "/accounts/*"),
       (buyer, "/markdowns/*"),
+      (buyer, "DELETE /items/*"),
       (back_room, "/* except /retag-lists/* /endings /healthz"),
       (back_room, "POST PUT PATCH DELETE /*"),
     ],
@@ -47,17 +48,18 @@ test "each role is kept to its own routes" {
   access_test.run(with_server, set_up_staff, [:shared("/*")])
 }
 
-test "the back room can't tell that a markdown has been proposed" {
+test "only a manager can tell that a markdown has been proposed" {
   set_time_limit(5m)
   two_worlds.run(with_server, worlds => {
     stock_pans()
-    (ann, rob) = (hire("ann", "manager"), hire("rob", "back_room"))
+    ann = hire("ann", "manager")
+    outsiders = [hire("bea", "buyer"), hire("rob", "back_room"), anonymous()]
     _ = accept(propose("kettle", 2499).int_at("id"))
-    _ = worlds.secretly(owner: ann, outsiders: [rob, anonymous()], () => {
+    _ = worlds.secretly(owner: ann, outsiders: outsiders, () => {
       ann.post("/markdowns", `{"sku":"large","price_cents":3000}`)
     })
 
-    for outsider in [rob, anonymous()] { _ = outsider.delete("/items/large") }
+    for outsider in outsiders { _ = outsider.delete("/items/large") }
     worlds.also_get(["/retag-lists/2", "/markdowns/2"])
   })
 }
