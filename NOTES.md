@@ -19,6 +19,8 @@ None.
    The cost isn't a secret, though: until prices or stock move, a retagging list has all its terms.
 9. A price only rises at the request of someone who named the price that it replaces, whatever their
    role.
+10. A new retagging list always appears above every earlier one, since the back room reads from the
+    top and stops at a list that it has seen.
 
 ## Other rules
 - "Below" allows no tie: a price has to be at least one cent lower.

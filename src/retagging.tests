@@ -1,5 +1,9 @@
 import keys { KeyChecks }
+import tasks
+import time
+import server/db
 import server/scenarios
+import server/test_db
 import ./scene {
   accept, add_item, add_rule, admin, fake_keys, hire, propose, stock_pans, with_dictionary_order,
   with_server,
@@ -79,5 +83,48 @@ test "shelves and SKUs are sorted by bytes, and shelves that differ in case are 
 
     id = accept(propose("top", 2999).int_at("id")).int_at("id")
     expect layout(id) == ["A1: b d", "A10: g", "A2: f", "B1: top", "a1: E c"]
+  })
+}
+
+fn list_ids() -> List<Int> {
+  page = admin().get("/retag-lists")
+  List.filled_by(page.int_at("items.size"), at => page.int_at("items.{at}.id"))
+}
+
+// Stands in for a large acceptance, which is dated partway through its turn. Returns the last
+// moment at which it had the turn.
+fn accept_slowly(id: Int) -> Moment {
+  with db.Pool = db.new_pool(), db.Db = test_db.of_scene() {
+    db.read_committed(tx => {
+      _ = tx.one<Int>("select taken from turn for update")
+      keep_busy(edit tx, 500ms)
+      tx.execute("update markdown set accepted_at = statement_timestamp() where id = {id}")
+      keep_busy(edit tx, 500ms)
+      Clock.now()
+    })
+  }
+}
+
+// A transaction can't sleep, but each trip to the database takes a little of the test's time.
+fn keep_busy(edit tx: db.Tx, duration: Duration) {
+  until = Clock.now() + duration
+  while Clock.now() < until { _ = tx.one<Int>("select 1") }
+}
+
+test "a list that had to wait is dated at its turn, above one that was made meanwhile" {
+  with_server(() => {
+    stock_pans()
+    (waiting, ahead) = (propose("large", 3000).int_at("id"), propose("kettle", 2499).int_at("id"))
+    (turn_ended, reply) = tasks.all(
+      () => accept_slowly(ahead),
+      () => {
+        _ = tasks.sleep(250ms)
+        accept(waiting)
+      },
+    )
+
+    expect list_ids() == [waiting, ahead]
+    expect time.parse(reply.text_at("accepted_at")) is some(dated)
+      and turn_ended <= dated <= Clock.now()
   })
 }

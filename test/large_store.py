@@ -14,14 +14,15 @@ SIZE = int(os.environ.get("SIZE", 10_000))
 TOKEN = "a token for this script only"
 
 
-def call(method, path, body=None, status=200):
+def call(method, path, body=None, status=200, is_quiet=False):
     connection = http.client.HTTPConnection("127.0.0.1", int(os.environ["PORT"]), timeout=120)
     headers = {"authorization": f"Bearer {TOKEN}", "content-type": "application/json"}
     began = time.monotonic()
     connection.request(method, path, None if body is None else json.dumps(body), headers)
     response = connection.getresponse()
     text = response.read()
-    print(f"{time.monotonic() - began:6.2f}s {method} {path} {response.status}", flush=True)
+    if not is_quiet:
+        print(f"{time.monotonic() - began:6.2f}s {method} {path} {response.status}", flush=True)
     assert response.status == status, text[:500]
     return json.loads(text) if text else None
 
@@ -154,9 +155,31 @@ def markdowns_while_the_store_is_open():
         assert (sold["price_cents"], sold["on_hand"]) == (2999, 1)
 
 
+def acceptances_side_by_side():
+    size = 1200
+    sql(f"""
+        insert into item (sku, name, shelf, price_cents, floor_cents, on_hand)
+          select 'lone' || n, 'Item ' || n, 'L1', 999, 1, 1 from generate_series(1, {size}) n
+        """)
+    ids = [call("POST", "/markdowns", {"sku": f"lone{n}", "price_cents": 799}, 201, True)["id"]
+           for n in range(1, size + 1)]
+    seen, readings = set(), 0
+    with ThreadPoolExecutor(8) as pool:
+        accepting = [pool.submit(call, "POST", f"/markdowns/{id}/accept", is_quiet=True) for id in ids]
+        while not all(each.done() for each in accepting):
+            page = [each["id"] for each in call("GET", "/retag-lists", is_quiet=True)["items"]]
+            were_seen = [id in seen for id in page]
+            assert were_seen == sorted(were_seen), f"a new list is below an old one in {page}"
+            seen.update(page)
+            readings += 1
+    assert all(each.result()["accepted_at"] for each in accepting)
+    print(f"{size} acceptances during {readings} readings", flush=True)
+
+
 server = subprocess.Popen([os.environ["PROGRAM"]], env={**os.environ, "ADMIN_TOKEN": TOKEN})
 try:
     wait_until_ready()
+    acceptances_side_by_side()
     everything_below_one_item()
     one_long_ladder()
     the_widest_rule()
