@@ -2,7 +2,7 @@ import keys { KeyChecks }
 import tasks
 import time
 import server/db
-import server/scenarios
+import server/scenarios { move_clock }
 import server/test_db
 import ./scene {
   accept, add_item, add_rule, admin, fake_keys, hire, propose, stock_pans, with_dictionary_order,
@@ -126,5 +126,15 @@ test "a list that had to wait is dated at its turn, above one that was made mean
     expect list_ids() == [waiting, ahead]
     expect time.parse(reply.text_at("accepted_at")) is some(dated)
       and turn_ended <= dated <= Clock.now()
+  })
+}
+
+test "a new list is still first after the clock is set back" {
+  with_server(() => {
+    stock_pans()
+    first = accept(propose("kettle", 2499).int_at("id")).int_at("id")
+    move_clock(-1m)
+    second = accept(propose("large", 3000).int_at("id")).int_at("id")
+    expect list_ids() == [second, first]
   })
 }
