@@ -138,3 +138,34 @@ test "a new list is still first after the clock is set back" {
     expect list_ids() == [second, first]
   })
 }
+
+type Minutes = Int where -600 <= it <= 600
+type Place = Int where 0 <= it < 4
+
+test "lists are in the order they were accepted in, whatever their ids and the clock say" (
+  acceptances: [(Place, Minutes); 4],
+) {
+  with_server(() => {
+    var accepted = List<Int>()
+    var waiting = List.filled_by(4, at => {
+      _ = add_item("item{at}", 999)
+      propose("item{at}", 799).int_at("id")
+    })
+
+    for (place, minutes) in acceptances {
+      move_clock(1m * minutes)
+      accepted.insert(0, accept(waiting.remove(place % waiting.size)).int_at("id"))
+      expect list_ids() == accepted
+    }
+
+    // Paging finds the same order, however close their dates are.
+    var page = admin().get("/retag-lists?limit=1")
+    for at, id in accepted {
+      if at > 0 {
+        page = admin().get("/retag-lists?limit=1&after={page.text_at("next")}")
+      }
+
+      expect page.int_at("items.0.id") == id
+    }
+  })
+}
