@@ -44,6 +44,8 @@ None.
 - Changes take turns. While a large markdown is being proposed or accepted, others wait, for up to
   30 seconds. Reads don't wait.
 - An accepted markdown records the stock and the cost as they were at its acceptance.
+- An acceptance is dated when it has its turn. If the database's clock has gone back, it's dated a
+  microsecond after the last one instead, until the clock catches up.
 - A retagging list shows today's price, shelf and stock, so an old one never undoes a later change.
   It includes items with no stock, whose shelf still has a tag.
 - The back room's lists keep the old price and the stock, though it could add up the cost from them.

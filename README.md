@@ -128,8 +128,9 @@ catalog by inserting an item or revising one. The compiler checks both.
 - The queries, the saved total cost, the replies' JSON and the retagging lists. Generated days of
   markdowns, late acceptances, raises, and changes to rules, floors, stock, shelves and endings are
   compared with a plain model. The lists' order is also tested under a dictionary's collation.
-- That a new retagging list appears above every earlier one, even if its acceptance had to wait.
-  test/large_store.py watches the first page while eight callers accept 1,200 markdowns.
+- That a new retagging list appears above every earlier one, even if its acceptance had to wait or
+  the clock was set back. test/large_store.py watches the first page while eight callers accept
+  1,200 markdowns.
 - That only a loop reaches the work limit, and the chain that's shown then.
 - What each role may call, and that no reply to a buyer or the back room depends on a markdown's
   recorded cost, a proposed price or whether a proposal is waiting.

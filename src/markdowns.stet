@@ -130,10 +130,14 @@ fn accept_proposal(manager: Manager, edit queued: Queued, id: Int) -> http.Respo
 
   apply(manager, edit tx, id, plan.changes)
 
-  // This is the time of its turn, and not of its request, so a new retagging list is always first.
+  // It's dated at its turn, and not its request, and after every other acceptance even if the clock
+  // has gone back. So a new retagging list is always first.
+  markdowns = access.markdowns_for(manager)
   accepted = row.required(tx.execute_one<Summary>("""
-    update {access.markdowns_for(manager)}
-    set accepted_at = statement_timestamp(), total_cost_cents = {plan.total_cost_cents}
+    update {markdowns}
+    set total_cost_cents = {plan.total_cost_cents}, accepted_at = greatest(
+      statement_timestamp(),
+      (select max(earlier.accepted_at) + interval '1 microsecond' from {markdowns} earlier))
     where id = {id} returning *
     """))
   reply(200, accepted, plan.changes)
