@@ -110,7 +110,8 @@ after those of its parts. Putting rules that have no loop in that order is only 
   that it has worked out afresh, and only if they have the same items and prices as the proposal's,
   at no greater cost. That comparison never refuses a proposal that's unchanged.
 - Revising an item never saves a lower price than it read. It only saves a higher one if the request
-  named the price that it read, and saves nothing if the request named another.
+  named the price that it read, and saves nothing if the request named another. Reading that price
+  from the request's JSON is only tested.
 - No handler writes until it has waited for its turn.
 
 These are about the values that go to and come from the database, and not what the SQL does with
@@ -133,8 +134,10 @@ catalog by inserting an item or revising one. The compiler checks both.
   1,200 markdowns.
 - That only a loop reaches the work limit, and the chain that's shown then.
 - What each role may call, and that no reply to a buyer or the back room depends on a markdown's
-  recorded cost, a proposed price or whether a proposal is waiting.
-- That no series of a buyer's calls leaves a SKU cheaper, or dearer without naming its price.
+  recorded cost, a proposed price or which items a proposal names. A gap in the lists' ids does show
+  that something was proposed.
+- That buyers never leave a SKU cheaper, or dearer without naming its price, in generated series of
+  their calls.
 - That taking turns keeps changes from overlapping, and that an acceptance is whole and happens once,
   through races, crashes and lost replies.
 - Size. test/large_store.py changes 10,000 prices in under a second, and 60,000 while other changes

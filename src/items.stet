@@ -73,6 +73,7 @@ fn revise(buyer: Buyer, edit queued: Queued, sku: Code, patch: http.Patch<Revisi
   // It only changes a price that the caller named, and saves nothing if they named another.
   claim before db.Tx.save<access.Items, sql.Everyone, Item>(_, _, _, saved) {
     last find(_, _, _) returned some(stored)
+      and stored.sku == saved.sku
       and last http.Patch<Revision>.applied_to(_, defaults) returned sent
       and defaults.replaces_price_cents is none
       and match sent.replaces_price_cents {
