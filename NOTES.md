@@ -1,7 +1,9 @@
 # Notes
 
 ## Open questions about the spec
-None.
+- The ticket on restorations says that ending every markdown puts every price back, and also that a
+  restoration may be refused as `unsettled` or `cost_too_large`. For now the refusal wins, and its
+  markdown stays running. Should there be a way to end such a markdown anyway?
 
 ## Rules that must always hold
 1. Every rule that a buyer has recorded holds, in whole cents.
@@ -11,16 +13,23 @@ None.
    chain responsible. No other markdown is blamed on a floor.
 5. A markdown is applied whole and once, at the prices that the manager saw, and never costs more
    than they were told.
-6. A markdown's retagging list has every item that it changed and no other, under the shelf where it
-   is, and never has the back room put an outdated price on a tag.
+6. A markdown's or a restoration's retagging list has every item that it changed and no other, under
+   the shelf where it is, and never has the back room put an outdated price on a tag.
 7. Nothing that buyers do without a manager leaves a SKU at a lower price than it had. An item's price
    only falls by a markdown that a manager accepts, and only a manager or the admin can remove an item.
-8. Only a manager is shown a proposal or a markdown's total cost, and the back room changes nothing.
-   The cost isn't a secret, though: until prices or stock move, a retagging list has all its terms.
+8. Only a manager is shown a proposal, a markdown's total cost or a restoration's value, and the back
+   room changes nothing. The cost isn't a secret, though: until prices or stock move, a retagging
+   list has all its terms.
 9. A price only rises at the request of someone who named the price that it replaces, whatever their
-   role.
+   role. Accepting a restoration counts as naming the prices that it replaces.
 10. A new retagging list always appears above every earlier one, since the back room reads from the
-    top and stops at a list that it has seen.
+    top and stops at a list that it has seen. That holds across markdowns and restorations, which
+    never share an id.
+11. A restoration never lowers a price, never takes one above its regular price or another running
+    markdown's hold, and leaves no covered item cheaper than it has to be. Nothing else moves.
+12. A restoration is applied whole and once, at the prices that the manager saw.
+13. If a store starts at its regular prices, and only markdowns and restorations happen, ending every
+    markdown, in any order, puts every price back.
 
 ## Other rules
 - "Below" allows no tie: a price has to be at least one cent lower.
@@ -34,15 +43,19 @@ None.
 - A new rule has to hold already. If it doesn't, mark its item down first.
 - An ending can't be dropped while a price has it.
 - Revising an item can raise its price, if its rules still hold, but can't lower it.
-- For now, prices are raised one at a time, even to end a sale. A raise doesn't spread, and makes no
-  retagging list.
+- A raise by a revision doesn't spread, makes no retagging list and ends no markdown.
+- What a restoration covers goes by today's rules, starting from the items that its markdown changed.
+- An item that a restoration leaves reduced stays so until a revision raises it or another
+  restoration covers it, even once the rule or the ending that kept it down has changed.
+- A markdown's `ended_at` is its restoration's `accepted_at`.
 - An item can't be removed while a rule, a proposal or an accepted markdown names it.
 - Once a manager has removed an item, a buyer may add its SKU again at any price, lower or higher.
   That's a new item, so it replaces no price and makes no retagging list.
-- A refused markdown isn't kept. A proposal that can't be accepted stays, and can be tried again.
-- Any rise in a proposal's cost makes it stale, even from one delivered unit.
-- Changes take turns. While a large markdown is being proposed or accepted, others wait, for up to
-  30 seconds. Reads don't wait.
+- A refused markdown or restoration isn't kept. A proposal that can't be accepted stays, and can be
+  tried again.
+- Any rise in a proposed markdown's cost makes it stale, even from one delivered unit.
+- Changes take turns. While a large markdown or restoration is being proposed or accepted, others
+  wait, for up to 30 seconds. Reads don't wait.
 - An accepted markdown records the stock and the cost as they were at its acceptance.
 - An acceptance is dated when it has its turn. If the database's clock has gone back, it's dated a
   microsecond after the last one instead, until the clock catches up.
@@ -60,6 +73,7 @@ None.
   and `repeats_left_out` counts the rest. The links that remain may then not add up by themselves.
 - The work limit is a million drops, or 200 million additions of a rule's parts. Only a loop that
   keeps lowering its own prices is stopped by it. It ends as `unsettled`, and isn't followed to a
-  floor, though one that has broken by then is still shown.
+  floor, though one that has broken by then is still shown. A restoration has the same limit, since
+  it starts each covered item at its ceiling and lowers it until the rules hold.
 - A price is at most $1,000,000, and stock at most 1,000,000 units. A rule has up to 100 different
   parts, each counted up to 1,000 times. A cost that doesn't fit in 64 bits is refused.
