@@ -1,4 +1,5 @@
-// Follows one markdown through the rules. Items and rules are known here by their positions.
+// Lowers prices until the rules hold, after a markdown or from prices that break some already.
+// Items and rules are known here by their positions.
 //
 // Lowering a price only ever tightens the other rules. So if each broken rule is mended by the
 // smallest drop that satisfies it, in any order, the prices settle at the highest that are
@@ -44,12 +45,13 @@ pub spec fn holds(rule: Rule, prices: [Cents]) -> Bool {
   prices.get(rule.item) is some(price) and price < worth(rule.parts, prices)
 }
 
-// The marked item is at most what was asked, and each price is allowed, and between its floor and
+// Any marked item is at most what was asked, and each price is allowed, and between its floor and
 // what it was.
-pub spec fn is_within_bounds(prices: [Cents], store: Store, markdown: Markdown) -> Bool {
+pub spec fn is_within_bounds(prices: [Cents], store: Store, markdown: Markdown?) -> Bool {
   prices.size == store.items.size
-    and prices.get(markdown.item) is some(marked)
-    and marked <= markdown.asked
+    and (if markdown is some(asking) {
+      prices.get(asking.item) is some(marked) and marked <= asking.asked
+    })
     and every at in 0..prices.size {
       store.items[at].floor <= prices[at] <= store.items[at].price
         and store.endings.has(prices[at] % 100)
@@ -57,7 +59,7 @@ pub spec fn is_within_bounds(prices: [Cents], store: Store, markdown: Markdown) 
 }
 
 // Whether the store could charge these prices after the markdown.
-pub spec fn is_acceptable(prices: [Cents], store: Store, markdown: Markdown) -> Bool {
+pub spec fn is_acceptable(prices: [Cents], store: Store, markdown: Markdown?) -> Bool {
   is_within_bounds(prices, store, markdown) and every rule in store.rules { holds(rule, prices) }
 }
 
@@ -65,7 +67,7 @@ pub spec fn is_at_most(lower: [Cents], higher: [Cents]) -> Bool {
   lower.size == higher.size and every at in 0..lower.size { lower[at] <= higher[at] }
 }
 
-pub spec fn moves_only_limited(prices: [Cents], store: Store, marked: Size) -> Bool {
+pub spec fn moves_only_limited(prices: [Cents], store: Store, marked: Size?) -> Bool {
   every at, item in store.items {
     prices.get(at) == item.price or at == marked or any rule in store.rules { rule.item == at }
   }
@@ -89,8 +91,8 @@ pub spec fn is_rounded(drop: Drop, store: Store) -> Bool {
     }
 }
 
-pub spec fn is_markdown(drop: Drop, markdown: Markdown) -> Bool {
-  drop.rule is none and drop.item == markdown.item and drop.limit == markdown.asked
+pub spec fn is_markdown(drop: Drop, markdown: Markdown?) -> Bool {
+  drop.rule is none and drop.item == markdown?.item and drop.limit == markdown?.asked
 }
 
 // Whether the drop's limit is what its rule allows at the prices that `earlier` left.
@@ -103,7 +105,7 @@ pub spec fn is_due_to_rule(drop: Drop, earlier: [Drop], store: Store) -> Bool {
 }
 
 // Whether each drop's numbers follow from the markdown and the drops before it.
-pub spec fn adds_up(drops: [Drop], store: Store, markdown: Markdown) -> Bool {
+pub spec fn adds_up(drops: [Drop], store: Store, markdown: Markdown?) -> Bool {
   last = drops.last() else return true
   earlier = drops[..drops.size - 1]
   adds_up(earlier, store, markdown)
@@ -116,7 +118,7 @@ pub spec fn breaks_floor(drop: Drop, store: Store) -> Bool {
   store.items.get(drop.item) is some(item) and (drop.price else 0) < item.floor
 }
 
-pub spec fn ends_below_floor(drops: [Drop], store: Store, markdown: Markdown) -> Bool {
+pub spec fn ends_below_floor(drops: [Drop], store: Store, markdown: Markdown?) -> Bool {
   drops.size > 0
     and adds_up(drops, store, markdown)
     and every at, drop in drops { breaks_floor(drop, store) == (at == drops.size - 1) }
@@ -139,9 +141,10 @@ pub spec fn is_in_dependency_order(rules: [Rule]) -> Bool {
 
 // The rules are taken in stages, and each stage is gone round until it holds. Any order gives the
 // same prices, but in dependency order a stage is one loop, or one rule that's on none.
-pub fn follow(store: Store, markdown: Markdown, effort: Effort) -> Outcome {
-  require markdown.item < store.items.size
-  require markdown.asked < store.items[markdown.item].price
+pub fn follow(store: Store, markdown: Markdown?, effort: Effort) -> Outcome {
+  require if markdown is some(asking) {
+    asking.item < store.items.size and asking.asked < store.items[asking.item].price
+  }
 
   // Every rule holds, every ending is allowed, and no price has risen or is under its floor.
   claim if result is :settled(prices) { is_acceptable(prices, store, markdown) }
@@ -159,7 +162,7 @@ pub fn follow(store: Store, markdown: Markdown, effort: Effort) -> Outcome {
   }
 
   // Only the marked item, and those that a rule limits, have moved.
-  claim if result is :settled(prices) { moves_only_limited(prices, store, markdown.item) }
+  claim if result is :settled(prices) { moves_only_limited(prices, store, markdown?.item) }
 
   // It doesn't give up on a markdown that takes only a few drops.
   claim if result is :unsettled(drops) { is_beyond(effort, drops.size, store) }
@@ -171,10 +174,12 @@ pub fn follow(store: Store, markdown: Markdown, effort: Effort) -> Outcome {
   claim if result is :below_floor(drops) { ends_below_floor(drops, store, markdown) }
   claim if result is :unsettled(drops) { adds_up(drops, store, markdown) }
 
-  var prices = store.items.map(item => item.price)
-  first = drop_to(store, markdown.item, none, markdown.asked)
-  var drops: List<Drop> = [first]
-  prices[markdown.item] = price_above_floor(store, first) else return :below_floor(drops)
+  var prices = store.items.map(item => item.price), drops = List<Drop>()
+  if markdown is some(asking) {
+    first = drop_to(store, asking.item, none, asking.asked)
+    drops.push(first)
+    prices[asking.item] = price_above_floor(store, first) else return :below_floor(drops)
+  }
 
   final_from = positions_after_last_rules(store)
   var start = 0, additions = 0, given_up_at: Size? = none
@@ -231,7 +236,7 @@ pub fn follow(store: Store, markdown: Markdown, effort: Effort) -> Outcome {
 // Mends each broken rule of a stage in turn. It returns false as soon as a drop breaks a floor.
 fn go_round(
   store: Store,
-  markdown: Markdown,
+  markdown: Markdown?,
   start: Size,
   end: Size,
   edit prices: List<Cents>,
@@ -255,7 +260,7 @@ fn go_round(
     invariant is_within_bounds(prices, store, markdown)
     invariant is_forced(prices, store, markdown)
     invariant is_history(drops, prices, store, markdown)
-    invariant moves_only_limited(prices, store, markdown.item)
+    invariant moves_only_limited(prices, store, markdown?.item)
     invariant drops.starts_with(old drops)
     invariant if all_hold(store, 0, start, old prices) { all_hold(store, 0, start, prices) }
     invariant if drops.size == (old drops).size {
@@ -360,24 +365,24 @@ fn price_above_floor(store: Store, drop: Drop) -> Cents? {
 }
 
 // Whether all acceptable prices are at least this low.
-pub spec fn is_forced(prices: [Cents], store: Store, markdown: Markdown) -> Bool {
+pub spec fn is_forced(prices: [Cents], store: Store, markdown: Markdown?) -> Bool {
   every other: List<Cents> {
     if is_acceptable(other, store, markdown) { is_at_most(other, prices) }
   }
 }
 
 // Whether these drops, none of which broke a floor, led to these prices.
-spec fn is_history(drops: [Drop], prices: [Cents], store: Store, markdown: Markdown) -> Bool {
+spec fn is_history(drops: [Drop], prices: [Cents], store: Store, markdown: Markdown?) -> Bool {
   adds_up(drops, store, markdown)
     and (every drop in drops { not breaks_floor(drop, store) })
     and every at in 0..prices.size { prices[at] == price_after(drops, store, at) }
 }
 
-spec fn is_progress(drops: [Drop], prices: [Cents], store: Store, markdown: Markdown) -> Bool {
+spec fn is_progress(drops: [Drop], prices: [Cents], store: Store, markdown: Markdown?) -> Bool {
   is_within_bounds(prices, store, markdown)
     and is_forced(prices, store, markdown)
     and is_history(drops, prices, store, markdown)
-    and moves_only_limited(prices, store, markdown.item)
+    and moves_only_limited(prices, store, markdown?.item)
 }
 
 spec fn parts_in(rules: [Rule]) -> Int { rules.sum(rule => rule.parts.size) }
@@ -391,7 +396,7 @@ spec fn was_given_up(
   drops: [Drop],
   count: Size,
   store: Store,
-  markdown: Markdown,
+  markdown: Markdown?,
   effort: Effort,
 ) -> Bool {
   count <= drops.size

@@ -50,6 +50,12 @@ test "a loop that never settles reaches a floor, or runs out of effort" {
   expect follow(store, markdown, Effort { ..plenty, drops: 5 }) is :unsettled(_)
 }
 
+test "with no markdown, only the rules that are already broken lower a price" {
+  expect follow(pans(), none, plenty) == :settled([4999, 3499, 7999, 2999])
+  store = Store { ..pans(), rules: pans().rules + [below(0, [3])] }
+  expect follow(store, none, plenty) == :settled([2949, 2899, 5799, 2999])
+}
+
 type Index = Int where 0 <= it < 3
 type Few = Int where 1 <= it <= 2
 type Rung = Int where 0 <= it < 6
