@@ -1,4 +1,4 @@
-// What a markdown changes, and what that costs the store.
+// What a markdown or a restoration changes, and what that does to the stock's value.
 import json { Json }
 import sql { Row }
 import ./fields { Code, Units }
@@ -75,6 +75,14 @@ pub fn total_cost(listed: [Change]) -> Int? {
   Int.of(
     listed.sum(change => i128((change.old_price_cents - change.new_price_cents) * change.on_hand))
   )
+}
+
+// Returns none if the total doesn't fit in 64 bits.
+pub fn value_restored(listed: [Change]) -> Int? {
+  claim if result is some(cents) { cents == -cost_of(listed) }
+  claim if 0 <= -cost_of(listed) <= Int.max_value() { result is not none }
+
+  (try total_cost(listed)).checked_mul(-1)
 }
 
 pub spec fn has_same_prices(now: [Change], shown: [Change]) -> Bool {

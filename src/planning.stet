@@ -34,7 +34,7 @@ pub data Link {
 pub Link is Json { writes_null = true }
 
 // This keeps a markdown's loops to about a second of work and 100 MB.
-const effort = Effort { additions: 200_000_000, drops: 1_000_000 }
+pub const effort = Effort { additions: 200_000_000, drops: 1_000_000 }
 
 pub fn judge(reached: Reach, asked: Cents) -> Verdict {
   // After the changes, every rule in the whole store holds and every price is allowed. No other way

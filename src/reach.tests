@@ -3,13 +3,13 @@ import ./money { Cents }
 import ./planning { Verdict }
 import ./spread { Effort, Markdown }
 
-data Shop { stock: List<Stock> = [], rules: List<StoredRule> = [] }
+pub data Shop { stock: List<Stock> = [], rules: List<StoredRule> = [] }
 
-fn Shop.add_item(edit self, sku: Str, price_cents: Cents, floor_cents: Cents = 1) {
+pub fn Shop.add_item(edit self, sku: Str, price_cents: Cents, floor_cents: Cents = 1) {
   @stock.push(Stock { sku: copy sku, price_cents, floor_cents, on_hand: 1 })
 }
 
-fn Shop.add_rule(edit self, sku: Str, below: [Text]) {
+pub fn Shop.add_rule(edit self, sku: Str, below: [Text]) {
   @rules.push(StoredRule {
     name: "rule-{@rules.size}",
     sku: copy sku,
@@ -26,7 +26,7 @@ fn Shop.add_followers(edit self, count: Int, sku: Str, price: Cents, floor: Cent
   }
 }
 
-fn Shop.reached_from(self, sku: Str) -> Reach {
+pub fn Shop.reached_from(self, sku: Str) -> Reach {
   arrange(copy sku, @stock, @rules, [99]) else panic("there's no such item")
 }
 
