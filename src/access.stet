@@ -109,6 +109,25 @@ Changes is tables.Shared { name = "price_change" }
 
 pub fn changes_for(_: Manager) -> sql.Writable<Changes, sql.Everyone> { Changes.rows() }
 
+pub type Restorations {}
+Restorations is tables.Shared { name = "restoration" }
+
+pub fn restorations_for(_: Manager) -> sql.Writable<Restorations, sql.Everyone> {
+  Restorations.rows()
+}
+
+pub type Rises {}
+Rises is tables.Shared { name = "price_rise" }
+
+pub fn rises_for(_: Manager) -> sql.Writable<Rises, sql.Everyone> { Rises.rows() }
+
+pub type StillReduced {}
+StillReduced is tables.Shared { name = "still_reduced" }
+
+pub fn still_reduced_for(_: Manager) -> sql.Writable<StillReduced, sql.Everyone> {
+  StillReduced.rows()
+}
+
 // What the back room may know of a markdown: not its cost, and nothing until it's accepted.
 pub data Heading is Json, Row { id: Int, sku: Text, accepted_at: Moment }
 

@@ -115,6 +115,39 @@ pub Migrations is db.Schema {
     ),
     db.step("create_rule_checks", rule_checks),
     db_rules.drop("rule_holds"),
+    // Restorations share the markdowns' ids, since a retagging list goes by either. Their items
+    // need no foreign key: each is one that an accepted markdown lowered, so it can't be removed.
+    db.step(
+      "create_restoration",
+      """
+        create table restoration (
+          id bigint primary key default nextval('markdown_id_seq'),
+          markdown_id bigint not null references markdown,
+          value_restored_cents bigint not null check (value_restored_cents >= 0),
+          proposed_at timestamptz not null default now(),
+          accepted_at timestamptz);
+        create index restoration_by_markdown on restoration (markdown_id);
+        create table price_rise (
+          restoration_id bigint not null references restoration on delete cascade,
+          sku text not null,
+          old_price_cents bigint not null,
+          new_price_cents bigint not null check (new_price_cents > old_price_cents),
+          on_hand bigint not null,
+          primary key (restoration_id, sku));
+        create table still_reduced (
+          restoration_id bigint not null references restoration on delete cascade,
+          sku text not null,
+          price_cents bigint not null,
+          regular_price_cents bigint not null check (regular_price_cents > price_cents),
+          primary key (restoration_id, sku))
+        """,
+    ),
+    // This finds an item's regular price at once, however often it's been marked down.
+    db.step(
+      "index_old_prices",
+      "create index concurrently if not exists price_change_by_old_price on price_change (sku, old_price_cents)",
+    ),
+    db.step("drop_changes_by_item", "drop index concurrently if exists price_change_by_item"),
   ]
 }
 

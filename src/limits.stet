@@ -1,5 +1,6 @@
 // How much one request may use.
 import server/http
 
-// For the routes that handle a markdown's changes, since one markdown may reach the whole store.
+// For the routes that handle a markdown's or a restoration's changes, since either may reach the
+// whole store.
 pub const whole_store = http.Options { cpu: 10s, memory: 1 << 30 }

@@ -17,6 +17,7 @@ import ./endings
 import ./items
 import ./markdowns
 import ./refusals
+import ./restorations
 import ./retagging
 import ./rules
 import ./turns
@@ -44,6 +45,7 @@ claim never uses Db.write except [
   markdowns.add_proposal,
   markdowns.accept_proposal,
   markdowns.withdraw,
+  restorations.add_proposal,
 ]
 
 fn add_routes(edit router: http.Router<Text>) {
@@ -55,6 +57,7 @@ fn add_routes(edit router: http.Router<Text>) {
   items.add_routes(edit router)
   rules.add_routes(edit router)
   markdowns.add_routes(edit router)
+  restorations.add_routes(edit router)
   retagging.add_routes(edit router)
   router.health("/healthz", () => true)
 }

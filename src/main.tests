@@ -35,6 +35,7 @@ fn set_up_staff(name: Str) -> Customer {
       (manager, "/accounts/*"),
       (buyer, "/accounts/*"),
       (buyer, "/markdowns/*"),
+      (buyer, "/restorations/*"),
       (buyer, "DELETE /items/*"),
       (back_room, "/* except /retag-lists/* /endings /healthz"),
       (back_room, "POST PUT PATCH DELETE /*"),

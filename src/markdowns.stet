@@ -30,7 +30,7 @@ pub fn add_routes(edit router: http.Router<Text>) {
 
 data Proposal is Json { sku: Code, price_cents: Cents }
 
-data Summary is Row {
+pub data Summary is Row {
   id: Int,
   sku: Code,
   asked_cents: Cents,
@@ -213,6 +213,18 @@ fn reply(status: u16, summary: Summary, changes: [Change]) -> http.Response {
 
 fn find(manager: Manager, edit tx: Tx, id: Int) -> Summary {
   error.found(tx.find<Summary>(access.markdowns_for(manager), id))
+}
+
+pub fn find_running(manager: Manager, edit tx: Tx, id: Int) -> Summary {
+  claim if succeeds { result.accepted_at is not none }
+
+  markdown = tx.find<Summary>(access.markdowns_for(manager), id)
+    else fail error.new(422, "There's no such markdown.", code: "unknown_markdown")
+  if markdown.accepted_at is none {
+    fail error.conflict("The markdown isn't running.", code: "not_running")
+  }
+
+  markdown
 }
 
 // These are in the order that a plan's are.

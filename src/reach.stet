@@ -44,8 +44,21 @@ pub spec fn stands_for(rule: Rule, stored: StoredRule, stock: [Stock]) -> Bool {
 pub fn load(manager: Manager, edit tx: Tx, sku: Code) -> Reach? {
   claim if succeeds and result is some(reached) { reached.marked_sku() == sku }
 
-  stored = rules_downstream(manager, edit tx, sku)
+  load_named(manager, edit tx, sku, [], rules_downstream(manager, edit tx, sku))
+}
+
+// Loads the marked item, the `others`, and the items that the rules name.
+pub fn load_named(
+  manager: Manager,
+  edit tx: Tx,
+  sku: Code,
+  others: [Code],
+  take stored: List<StoredRule>,
+) -> Reach? {
+  claim if succeeds and result is some(reached) { reached.marked_sku() == sku }
+
   var skus = Set.of([sku])
+  skus.extend(others)
   for rule in stored {
     skus.add(rule.sku)
     skus.extend(rule.part_skus)
@@ -96,26 +109,37 @@ fn arrange(
 
 // The rules that have the item as a part, then those that have any of their items as a part, and so
 // on. No other rule's sum can fall, so no other rule can break.
-//
-// The recursive step uses subqueries, since Postgres may run a join by reading both tables again
-// for each rung of a ladder.
 fn rules_downstream(manager: Manager, edit tx: Tx, sku: Code) -> List<StoredRule> {
   (rules, parts) = access.rules_to_follow(manager)
   tx.all<StoredRule>("""
+    select rule.name, rule.sku,
+      coalesce(array_agg(part.sku order by part.sku), '\{}') as part_skus,
+      coalesce(array_agg(part.count order by part.sku), '\{}') as counts
+    from {rules} rule join {parts} part on part.rule_name = rule.name
+    where rule.name in (
+      select hit.rule_name from {parts} hit join {downstream(manager, [sku])} reached on reached.sku = hit.sku)
+    group by rule.name, rule.sku order by rule.name
+    """)
+}
+
+pub data Reached is Row { sku: Code }
+
+// These items, then any item with a rule that has one of them as a part, and so on.
+//
+// The recursive step uses subqueries, since Postgres may run a join by reading both tables again
+// for each rung of a ladder.
+pub fn downstream(manager: Manager, skus: [Code]) -> sql.Rows<Reached> {
+  (rules, parts) = access.rules_to_follow(manager)
+  """
     with recursive reached (sku) as (
-      select {sku}::text
+      select unnest({skus}::text[])
       union
       select unnest(array(
         select (select rule.sku from {rules} rule where rule.name = part.rule_name)
         from {parts} part where part.sku = reached.sku))
       from reached)
-    select rule.name, rule.sku,
-      coalesce(array_agg(part.sku order by part.sku), '\{}') as part_skus,
-      coalesce(array_agg(part.count order by part.sku), '\{}') as counts
-    from {rules} rule join {parts} part on part.rule_name = rule.name
-    where rule.name in (select hit.rule_name from {parts} hit join reached on reached.sku = hit.sku)
-    group by rule.name, rule.sku order by rule.name
-    """)
+    select sku from reached
+    """
 }
 
 fn positions_in(stock: [Stock]) -> Map<Code, Size> {

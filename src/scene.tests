@@ -89,3 +89,12 @@ pub fn propose(sku: Str, price: Int) -> Reply {
 }
 
 pub fn accept(id: Int) -> Reply { admin().post("/markdowns/{id}/accept", "") }
+
+// Proposes and accepts a markdown, and returns its id.
+pub fn mark_down(sku: Str, price: Int) -> Int {
+  accept(propose(sku, price).int_at("id")).int_at("id")
+}
+
+pub fn propose_ending(markdown_id: Int) -> Reply {
+  admin().post("/restorations", json.object().int("markdown_id", markdown_id).finish())
+}
