@@ -46,6 +46,7 @@ claim never uses Db.write except [
   markdowns.accept_proposal,
   markdowns.withdraw,
   restorations.add_proposal,
+  restorations.withdraw,
 ]
 
 fn add_routes(edit router: http.Router<Text>) {

@@ -4,7 +4,8 @@ import server/access_test { Customer }
 import server/scenarios { Reply, anonymous }
 import server/two_worlds
 import ./scene {
-  accept, add_item, add_rule, admin, fake_keys, hire, propose, stock_pans, with_server,
+  accept, add_item, add_rule, admin, fake_keys, hire, mark_down, propose, propose_ending,
+  stock_pans, with_server,
 }
 
 with scenarios
@@ -27,7 +28,7 @@ fn set_up_staff(name: Str) -> Customer {
   (large, small) = ("{name}-large", "{name}-small")
   _ = [add_item(large, 4999), add_item(small, 3499), add_item("{name}-spare", 999)]
   _ = add_rule(name, small, [large])
-  _ = accept(propose(large, 3999).int_at("id"))
+  _ = propose_ending(mark_down(large, 3999))
   _ = propose(large, 2999)
   Customer {
     people: [admin(), manager, buyer, back_room],

@@ -1,10 +1,12 @@
 // A manager ends a markdown by proposing a restoration, which shows what would rise, and accepting
 // it.
+import error
 import format
 import json { Json }
 import sql { Row }
-import server/db { Tx }
+import server/db { Page, Tx }
 import server/http
+import server/owned
 import server/row
 import server/verbs { Verbs }
 import ./access { Manager }
@@ -16,7 +18,13 @@ import ./restoring { Plan, Reduced }
 import ./turns { Queued }
 
 pub fn add_routes(edit router: http.Router<Text>) {
-  router.with(limits.whole_store, group => { group.change("POST /restorations", add_proposal) })
+  router.read("GET /restorations", list)
+
+  router.with(limits.whole_store, group => {
+    group.change("POST /restorations", add_proposal)
+    group.query("GET /restorations/:id", show)
+    group.change("DELETE /restorations/:id", withdraw)
+  })
 }
 
 data Proposal is Json { markdown_id: Int }
@@ -58,6 +66,25 @@ fn work_out(manager: Manager, edit tx: Tx, markdown_id: Int) -> Plan {
   restoring.judge(cover.load(manager, edit tx, markdown_id, markdown.sku))
 }
 
+fn withdraw(manager: Manager, edit queued: Queued, id: Int) {
+  edit tx = queued.wait()
+  proposed = find(manager, edit tx, id)
+  if proposed.accepted_at is not none {
+    fail error.conflict("It has been accepted.", code: "already_accepted")
+  }
+
+  tx.delete(access.restorations_for(manager), proposed)
+}
+
+fn list(manager: Manager, paging: owned.Wanted<100>) -> Page<Summary> {
+  db.page<Summary>(access.restorations_for(manager), "id desc", paging.page())
+}
+
+fn show(manager: Manager, edit tx: Tx, id: Int) -> http.Response {
+  summary = find(manager, edit tx, id)
+  reply(200, summary, load_changes(manager, edit tx, id), load_reduced(manager, edit tx, id))
+}
+
 fn reply(status: u16, summary: Summary, changes: [Change], reduced: [Reduced]) -> http.Response {
   shown = Restoration {
     summary: format.Flat(summary),
@@ -66,6 +93,24 @@ fn reply(status: u16, summary: Summary, changes: [Change], reduced: [Reduced]) -
   }
 
   http.json(status, json.encode(shown))
+}
+
+fn find(manager: Manager, edit tx: Tx, id: Int) -> Summary {
+  error.found(tx.find<Summary>(access.restorations_for(manager), id))
+}
+
+// Both lists are in the order that a plan's are.
+fn load_changes(manager: Manager, edit tx: Tx, id: Int) -> List<Change> {
+  tx.all<Change>("""
+    select * from {access.rises_for(manager)} where restoration_id = {id} order by sku collate "C"
+    """)
+}
+
+fn load_reduced(manager: Manager, edit tx: Tx, id: Int) -> List<Reduced> {
+  tx.all<Reduced>("""
+    select * from {access.still_reduced_for(manager)} where restoration_id = {id}
+    order by sku collate "C"
+    """)
 }
 
 fn save_lists(manager: Manager, edit tx: Tx, id: Int, plan: Plan) {

@@ -2,7 +2,7 @@ import keys { KeyChecks }
 import server/scenarios { Reply }
 import ./scene {
   add_item, add_rule, admin, fake_keys, mark_down, price_of, propose, propose_ending, refusal,
-  reprice, with_server,
+  reprice, with_dictionary_order, with_server,
 }
 
 with scenarios
@@ -94,5 +94,35 @@ test "a restoration covers what its markdown changed, and what today's rules lea
 
     _ = add_rule("kettle-under-set", "kettle", ["set"])
     expect reductions(propose_ending(sale)) == ["kettle 1999 of 4999"]
+  })
+}
+
+test "proposals are listed latest first without their lists, until they're withdrawn" {
+  with_store(() => {
+    sale = mark_down("large", 3000)
+    (first, second) = (propose_ending(sale).int_at("id"), propose_ending(sale).int_at("id"))
+    page = admin().get("/restorations")
+    expect page.int_at("items.0.id") == second and page.int_at("items.1.id") == first
+    expect page.json_at("items.0")
+      == "\{\"id\":{second},\"markdown_id\":{sale},\"value_restored_cents\":37300,"
+        + "\"proposed_at\":{page.json_at("items.0.proposed_at")},\"accepted_at\":null}"
+
+    expect admin().delete("/restorations/{second}").status() == 204
+    expect admin().get("/restorations").int_at("items.size") == 1
+    for id in [second, sale] {
+      expect admin().get("/restorations/{id}").status() == 404
+      expect admin().delete("/restorations/{id}").status() == 404
+    }
+  })
+}
+
+test "a proposal is shown as it was made, with its SKUs sorted by bytes" {
+  with_dictionary_order(() => {
+    _ = [add_item("a", 4999), add_item("B", 3999), add_rule("B-under-a", "B", ["a"])]
+    _ = mark_down("a", 2999)
+    shown = propose_ending(mark_down("a", 1999))
+    expect rises(shown) == ["B 1899 to 2899", "a 1999 to 2999"]
+    expect reductions(shown) == ["B 2899 of 3999", "a 2999 of 4999"]
+    expect admin().get("/restorations/{shown.int_at("id")}").body == shown.body
   })
 }

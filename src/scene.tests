@@ -22,7 +22,9 @@ pub fn with_server(scene: fn()) { test_db.run(main.main, database.Migrations.ste
 pub fn with_dictionary_order(scene: fn()) {
   recollate: Sql = """
     alter table item alter shelf type text collate "en-x-icu";
-    alter table price_change alter sku type text collate "en-x-icu"
+    alter table price_change alter sku type text collate "en-x-icu";
+    alter table price_rise alter sku type text collate "en-x-icu";
+    alter table still_reduced alter sku type text collate "en-x-icu"
     """
   test_db.run(main.main, database.Migrations.steps, inserts: [recollate], scene)
 }
