@@ -148,13 +148,14 @@ pub Migrations is db.Schema {
       "create index concurrently if not exists price_change_by_old_price on price_change (sku, old_price_cents)",
     ),
     db.step("drop_changes_by_item", "drop index concurrently if exists price_change_by_item"),
+    db.step("check_rises_together", rise_checks),
   ]
 }
 
 // The routes refuse a change that breaks a rule, so if one of these triggers does, there's a bug.
 // They aren't a db_rules step, since that adds a rule up again for each part that has changed.
 //
-// Lower prices are checked together, as their statement ends. All else is checked at the commit,
+// New prices are checked together, as their statement ends. All else is checked at the commit,
 // and a new part needs no check, since it can only raise a sum. Each check first takes the turn, so
 // that it also covers a program that doesn't wait for one. It does that by an update, which fails a
 // transaction whose snapshot is older than the last check.
@@ -224,4 +225,36 @@ const rule_checks: Sql = """
     for each row execute function check_row();
   create trigger no_parts after truncate on rule_part
     for each statement execute function check_row()
+  """
+
+// This replaces the two price triggers above. They checked higher prices one at a time, which adds
+// a rule up again for each of its parts that a restoration raises.
+const rise_checks: Sql = """
+  create function check_new_prices() returns trigger language plpgsql
+  set search_path from current as $$
+  declare
+    raised text[];
+    lowered text[];
+  begin
+    select array_agg(sku) filter (where rise > 0), array_agg(sku) filter (where rise < 0)
+    into raised, lowered
+    from (
+      select sku, sum(price_cents) as rise from (
+        select sku, price_cents from new_items
+        union all select sku, -price_cents from old_items) moves
+      group by sku) rises;
+    if raised is not null or lowered is not null then
+      perform check_rules(null, raised, lowered);
+    end if;
+    return null;
+  end $$;
+
+  drop trigger lower_prices on item;
+  drop trigger higher_price on item;
+  drop function check_lower_prices;
+  create trigger new_prices after update on item
+    referencing old table as old_items new table as new_items
+    for each statement execute function check_new_prices();
+  create constraint trigger new_sku after update on item initially deferred
+    for each row when (new.sku <> old.sku) execute function check_row()
   """

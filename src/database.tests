@@ -122,8 +122,9 @@ type UpTo100 = Int where 1 <= it <= 100
 test "checking new prices reads each row a few times, however wide the rules are" (
   pieces: UpTo100,
   sets: UpTo100,
-  lowered: UpTo100,
+  moved: UpTo100,
 ) {
+  is_rise = each(false, true)
   with_server(() => with db.Pool = db.new_pool(), db.Db = test_db.of_scene() {
     db.transaction(tx => {
       tx.execute("""
@@ -143,7 +144,14 @@ test "checking new prices reads each row a few times, however wide the rules are
     rows = db.transaction(tx => {
       before = rows_read(edit tx)
       tx.execute("set constraints all immediate")
-      tx.execute("update item set price_cents = 899 where sku::int between 1 and {lowered}")
+      tx.execute(
+        if is_rise {
+          "update item set price_cents = price_cents + 100 where sku::int <= {moved}"
+        } else {
+          "update item set price_cents = 899 where sku::int between 1 and {moved}"
+        }
+      )
+
       rows_read(edit tx) - before
     })
 

@@ -103,8 +103,8 @@ fn revise(buyer: Buyer, edit queued: Queued, sku: Code, patch: http.Patch<Revisi
   }
 
   check_price(edit tx, after)
+  rules.check_limits_on(buyer, edit tx, sku, after.price_cents)
   tx.save(access.items_to_edit(buyer), before, after)
-  rules.check_limits_on(buyer, edit tx, sku)
   after
 }
 

@@ -8,6 +8,7 @@ import server/owned
 import server/verbs { Verbs }
 import ./access { Buyer }
 import ./fields { Code }
+import ./money { Cents }
 import ./refusals
 import ./spread { Count }
 import ./turns { Queued }
@@ -55,13 +56,14 @@ fn check_items(buyer: Buyer, edit tx: Tx, skus: [Code]) {
   }
 }
 
-// Fails, and so undoes the change, if the item now costs more than one of its rules allows.
-pub fn check_limits_on(buyer: Buyer, edit tx: Tx, sku: Code) {
+// Fails, and so undoes the change, if one of the item's rules doesn't allow its price, or the one
+// that it's about to get.
+pub fn check_limits_on(buyer: Buyer, edit tx: Tx, sku: Code, new_price: Cents? = none) {
   items = access.items_for(buyer)
   broken = tx.one<Text>("""
     select rule.name from {access.rules_for(buyer)} rule
     join {items} limited on limited.sku = rule.sku
-    where rule.sku = {sku} and limited.price_cents >= (
+    where rule.sku = {sku} and coalesce({new_price}, limited.price_cents) >= (
       select sum(part.count * piece.price_cents) from {access.parts_for(buyer)} part
       join {items} piece on piece.sku = part.sku
       where part.rule_name = rule.name)
