@@ -17,6 +17,7 @@ import ./endings
 import ./items
 import ./markdowns
 import ./refusals
+import ./repricing
 import ./restorations
 import ./retagging
 import ./rules
@@ -24,6 +25,7 @@ import ./turns
 
 // A markdown's prices are only saved by accepting it.
 claim never uses markdowns.apply except [markdowns.accept_proposal]
+claim never uses repricing.set_prices except [markdowns.apply]
 
 // A buyer can only change the catalog by adding an item or revising one, and neither lowers a
 // price.

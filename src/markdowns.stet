@@ -15,6 +15,7 @@ import ./limits
 import ./money { Cents }
 import ./planning
 import ./reach
+import ./repricing { Repriced }
 import ./turns { Queued }
 
 pub fn add_routes(edit router: http.Router<Text>) {
@@ -45,7 +46,6 @@ data Markdown { summary: format.Flat<Summary>, changes: List<Change> }
 Markdown is Json { writes_null = true }
 
 data StoredChange is Row { markdown_id: Int, change: Change }
-data Repriced is Row { sku: Code, price_cents: Cents }
 
 fn add_proposal(manager: Manager, edit queued: Queued, proposal: Proposal) -> http.Response {
   claim apply never called
@@ -130,14 +130,9 @@ fn accept_proposal(manager: Manager, edit queued: Queued, id: Int) -> http.Respo
 
   apply(manager, edit tx, id, plan.changes)
 
-  // It's dated at its turn, and not its request, and after every other acceptance even if the clock
-  // has gone back. So a new retagging list is always first.
-  markdowns = access.markdowns_for(manager)
   accepted = row.required(tx.execute_one<Summary>("""
-    update {markdowns}
-    set total_cost_cents = {plan.total_cost_cents}, accepted_at = greatest(
-      statement_timestamp(),
-      (select max(earlier.accepted_at) + interval '1 microsecond' from {markdowns} earlier))
+    update {access.markdowns_for(manager)} set total_cost_cents = {plan.total_cost_cents},
+      accepted_at = (select next.at from {repricing.next_date(manager)} next)
     where id = {id} returning *
     """))
   reply(200, accepted, plan.changes)
@@ -149,43 +144,14 @@ fn apply(manager: Manager, edit tx: Tx, id: Int, changes: [Change]) {
     save_changes(_, _, id, changes) returned _ and save_changes.calls.size == 1
   }
 
-  // It only succeeds if the database says that just these items now have just these prices.
-  claim if succeeds {
-    any db.Tx.execute_all<Repriced>(_, _) returned rows {
-      rows.size == changes.size and every change in changes {
-        any item in rows {
-          item.sku == change.sku and item.price_cents == change.new_price_cents
-        }
-      }
-    }
-  }
+  claim if succeeds { repricing.set_prices(_, _, _, changes) returned _ }
 
   saved = access.changes_for(manager)
   tx.execute("delete from {saved} where markdown_id = {id}")
   save_changes(manager, edit tx, id, changes)
-  var repriced = tx.execute_all<Repriced>("""
-    update {access.catalog_for(manager)} set price_cents = (
-      select change.new_price_cents from {saved} change
-      where change.markdown_id = {id} and change.sku = item.sku)
-    where sku in (select change.sku from {saved} change where change.markdown_id = {id})
-    returning sku, price_cents
-    """)
-
-  // A proof can't see what a statement does, and a price that's too low breaks no constraint.
-  repriced.sort_by(item => item.sku[..])
-  if not is_exactly(repriced, changes) {
-    fail error.other("the prices that were saved aren't those that were worked out")
-  }
-}
-
-fn is_exactly(repriced: [Repriced], changes: [Change]) -> Bool {
-  claim result
-    == (repriced.size == changes.size and every at, item in repriced {
-      item.sku == changes[at].sku and item.price_cents == changes[at].new_price_cents
-    })
-
-  repriced
-    == changes.map(change => Repriced { sku: change.sku, price_cents: change.new_price_cents })
+  new_prices: sql.Rows<Repriced> =
+    "select sku, new_price_cents as price_cents from {saved} where markdown_id = {id}"
+  repricing.set_prices(manager, edit tx, new_prices, changes)
 }
 
 fn withdraw(manager: Manager, edit queued: Queued, id: Int) {
