@@ -93,6 +93,18 @@ pub spec fn has_same_prices(now: [Change], shown: [Change]) -> Bool {
   }
 }
 
+// Whether the same items would go from the same prices to the same prices, whatever their stock.
+pub fn moves_as_shown(now: [Change], shown: [Change]) -> Bool {
+  claim result == has_same_prices(now, shown)
+
+  if now.size != shown.size { return false }
+  for at, change in now {
+    if change != (Change { ..shown[at], on_hand: change.on_hand }) { return false }
+  }
+
+  true
+}
+
 // Whether a manager who agreed to `shown` has agreed to `now`. Sales since then only lower the
 // cost, so they don't count against it.
 pub fn is_as_promised(now: [Change], shown: [Change]) -> Bool {
@@ -105,10 +117,6 @@ pub fn is_as_promised(now: [Change], shown: [Change]) -> Bool {
     result
   }
 
-  if now.size != shown.size { return false }
-  for at, change in now {
-    if change != (Change { ..shown[at], on_hand: change.on_hand }) { return false }
-  }
-
+  if not moves_as_shown(now, shown) { return false }
   total_cost(now) is some(cost) and total_cost(shown) is some(promised) and cost <= promised
 }

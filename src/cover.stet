@@ -7,6 +7,7 @@ import sql { Row }
 import server/db { Tx }
 import ./access { Manager }
 import ./fields { Code }
+import ./markdowns
 import ./money { Cents }
 import ./reach { Reach, StoredRule }
 
@@ -56,17 +57,16 @@ fn regular_prices(manager: Manager, edit tx: Tx, markdown_id: Int) -> List<ItemP
 // Only a revision takes a price past a hold. So a hold is the price asked, or the highest that the
 // item has had since, if that's more.
 fn lowest_holds(manager: Manager, edit tx: Tx, skus: [Code], ending: Int) -> List<ItemPrice> {
-  markdowns = access.markdowns_for(manager)
   tx.all<ItemPrice>("""
     with holding as (
-      select id, sku, asked_cents from {markdowns}
-      where accepted_at is not null and id <> {ending} and sku = any({skus})),
+      select id, sku, asked_cents from {markdowns.summaries(manager)} markdown
+      where accepted_at is not null and ended_at is null and id <> {ending} and sku = any({skus})),
     history as (
       select change.markdown_id, change.sku, max(change.old_price_cents) over (
         partition by change.sku order by markdown.accepted_at desc, markdown.id desc
         rows between unbounded preceding and 1 preceding) as later_peak
       from {access.changes_for(manager)} change
-      join {markdowns} markdown on markdown.id = change.markdown_id
+      join {access.markdowns_for(manager)} markdown on markdown.id = change.markdown_id
       where markdown.accepted_at is not null and change.sku in (select holding.sku from holding))
     select item.sku,
       min(greatest(holding.asked_cents, history.later_peak, item.price_cents)) as price_cents

@@ -149,6 +149,15 @@ pub Migrations is db.Schema {
     ),
     db.step("drop_changes_by_item", "drop index concurrently if exists price_change_by_item"),
     db.step("check_rises_together", rise_checks),
+    db.step(
+      "index_accepted_restorations",
+      """
+        create unique index markdown_ends_once on restoration (markdown_id) where accepted_at is not null;
+        create index restoration_by_acceptance on restoration (accepted_at, id)
+        """,
+    ),
+    db_rules.on_update("restored_once", "restoration", "old.accepted_at is null"),
+    db_rules.on_delete("restoration_is_kept", "restoration", "old.accepted_at is null"),
   ]
 }
 

@@ -23,9 +23,10 @@ import ./retagging
 import ./rules
 import ./turns
 
-// A markdown's prices are only saved by accepting it.
+// A markdown's or a restoration's prices are only saved by accepting it.
 claim never uses markdowns.apply except [markdowns.accept_proposal]
-claim never uses repricing.set_prices except [markdowns.apply]
+claim never uses restorations.apply except [restorations.accept_proposal]
+claim never uses repricing.set_prices except [markdowns.apply, restorations.apply]
 
 // A buyer can only change the catalog by adding an item or revising one, and neither lowers a
 // price.
@@ -48,6 +49,7 @@ claim never uses Db.write except [
   markdowns.accept_proposal,
   markdowns.withdraw,
   restorations.add_proposal,
+  restorations.accept_proposal,
   restorations.withdraw,
 ]
 

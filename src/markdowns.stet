@@ -38,6 +38,7 @@ pub data Summary is Row {
   total_cost_cents: Int,
   proposed_at: Moment,
   accepted_at: Moment?,
+  ended_at: Moment?,
 }
 
 Summary is Json { writes_null = true }
@@ -67,7 +68,8 @@ fn add_proposal(manager: Manager, edit queued: Queued, proposal: Proposal) -> ht
 
   summary = row.required(tx.execute_one<Summary>("""
     insert into {access.markdowns_for(manager)} (sku, asked_cents, total_cost_cents)
-    values ({proposal.sku}, {proposal.price_cents}, {plan.total_cost_cents}) returning *
+    values ({proposal.sku}, {proposal.price_cents}, {plan.total_cost_cents})
+    returning *, null::timestamptz as ended_at
     """))
   save_changes(manager, edit tx, summary.id, plan.changes)
   reply(201, summary, plan.changes)
@@ -133,7 +135,7 @@ fn accept_proposal(manager: Manager, edit queued: Queued, id: Int) -> http.Respo
   accepted = row.required(tx.execute_one<Summary>("""
     update {access.markdowns_for(manager)} set total_cost_cents = {plan.total_cost_cents},
       accepted_at = (select next.at from {repricing.next_date(manager)} next)
-    where id = {id} returning *
+    where id = {id} returning *, null::timestamptz as ended_at
     """))
   reply(200, accepted, plan.changes)
 }
@@ -161,11 +163,11 @@ fn withdraw(manager: Manager, edit queued: Queued, id: Int) {
     fail error.conflict("It has been accepted.", code: "already_accepted")
   }
 
-  tx.delete(access.markdowns_for(manager), proposed)
+  tx.must_change("delete from {access.markdowns_for(manager)} where id = {id}")
 }
 
 fn list(manager: Manager, paging: owned.Wanted<100>) -> Page<Summary> {
-  db.page<Summary>(access.markdowns_for(manager), "id desc", paging.page())
+  db.page<Summary>(summaries(manager), "id desc", paging.page())
 }
 
 fn show(manager: Manager, edit tx: Tx, id: Int) -> http.Response {
@@ -177,16 +179,25 @@ fn reply(status: u16, summary: Summary, changes: [Change]) -> http.Response {
   http.json(status, json.encode(Markdown { summary: format.Flat(summary), changes: copy changes }))
 }
 
+// An accepted markdown's own row never changes. It's ended when a restoration of it is accepted.
+pub fn summaries(manager: Manager) -> sql.Rows<Summary> {
+  """
+    select markdown.*, ending.accepted_at as ended_at from {access.markdowns_for(manager)} markdown
+    left join {access.restorations_for(manager)} ending
+      on ending.markdown_id = markdown.id and ending.accepted_at is not null
+    """
+}
+
 fn find(manager: Manager, edit tx: Tx, id: Int) -> Summary {
-  error.found(tx.find<Summary>(access.markdowns_for(manager), id))
+  error.found(tx.find<Summary>(summaries(manager), id))
 }
 
 pub fn find_running(manager: Manager, edit tx: Tx, id: Int) -> Summary {
-  claim if succeeds { result.accepted_at is not none }
+  claim if succeeds { result.accepted_at is not none and result.ended_at is none }
 
-  markdown = tx.find<Summary>(access.markdowns_for(manager), id)
+  markdown = tx.find<Summary>(summaries(manager), id)
     else fail error.new(422, "There's no such markdown.", code: "unknown_markdown")
-  if markdown.accepted_at is none {
+  if markdown.accepted_at is none or markdown.ended_at is not none {
     fail error.conflict("The markdown isn't running.", code: "not_running")
   }
 

@@ -14,6 +14,7 @@ import ./costing { Change }
 import ./cover
 import ./limits
 import ./markdowns
+import ./repricing { Repriced }
 import ./restoring { Plan, Reduced }
 import ./turns { Queued }
 
@@ -23,6 +24,7 @@ pub fn add_routes(edit router: http.Router<Text>) {
   router.with(limits.whole_store, group => {
     group.change("POST /restorations", add_proposal)
     group.query("GET /restorations/:id", show)
+    group.change("POST /restorations/:id/accept", accept_proposal)
     group.change("DELETE /restorations/:id", withdraw)
   })
 }
@@ -59,6 +61,40 @@ fn add_proposal(manager: Manager, edit queued: Queued, proposal: Proposal) -> ht
     """))
   save_lists(manager, edit tx, summary.id, plan)
   reply(201, summary, plan.changes, plan.still_reduced)
+}
+
+// Prices, rules, holds and stock may all have moved since the proposal, so it's worked out afresh.
+fn accept_proposal(manager: Manager, edit queued: Queued, id: Int) -> http.Response {
+  edit tx = queued.wait()
+  proposed = find(manager, edit tx, id)
+  shown = load_changes(manager, edit tx, id)
+  if proposed.accepted_at is not none {
+    return reply(200, proposed, shown, load_reduced(manager, edit tx, id))
+  }
+
+  plan = work_out(manager, edit tx, proposed.markdown_id)
+  if not costing.moves_as_shown(plan.changes, shown) {
+    fail error.conflict("Its prices would now differ.", code: "stale")
+  }
+
+  apply(manager, edit tx, id, plan)
+  accepted = row.required(tx.execute_one<Summary>("""
+    update {access.restorations_for(manager)} set value_restored_cents = {plan.value_restored_cents},
+      accepted_at = (select next.at from {repricing.next_date(manager)} next)
+    where id = {id} returning *
+    """))
+  reply(200, accepted, plan.changes, plan.still_reduced)
+}
+
+// Both lists are saved again first, since they have today's figures.
+fn apply(manager: Manager, edit tx: Tx, id: Int, plan: Plan) {
+  saved = access.rises_for(manager)
+  tx.execute("delete from {saved} where restoration_id = {id}")
+  tx.execute("delete from {access.still_reduced_for(manager)} where restoration_id = {id}")
+  save_lists(manager, edit tx, id, plan)
+  new_prices: sql.Rows<Repriced> =
+    "select sku, new_price_cents as price_cents from {saved} where restoration_id = {id}"
+  repricing.set_prices(manager, edit tx, new_prices, plan.changes)
 }
 
 fn work_out(manager: Manager, edit tx: Tx, markdown_id: Int) -> Plan {

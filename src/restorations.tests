@@ -1,8 +1,8 @@
 import keys { KeyChecks }
 import server/scenarios { Reply }
 import ./scene {
-  add_item, add_rule, admin, fake_keys, mark_down, price_of, propose, propose_ending, refusal,
-  reprice, with_dictionary_order, with_server,
+  accept, accept_ending, add_item, add_rule, admin, end, fake_keys, hire, mark_down, price_of,
+  propose, propose_ending, refusal, reprice, with_dictionary_order, with_server,
 }
 
 with scenarios
@@ -124,5 +124,147 @@ test "a proposal is shown as it was made, with its SKUs sorted by bytes" {
     expect rises(shown) == ["B 1899 to 2899", "a 1999 to 2999"]
     expect reductions(shown) == ["B 2899 of 3999", "a 2999 of 4999"]
     expect admin().get("/restorations/{shown.int_at("id")}").body == shown.body
+  })
+}
+
+// ## Accepting one
+
+fn pan_prices() -> List<Int> { ["large", "small", "set"].map(sku => price_of(sku)).list() }
+
+fn ended_at(markdown_id: Int) -> Text {
+  admin().get("/markdowns/{markdown_id}").json_at("ended_at")
+}
+
+test "accepting puts the prices back and ends the markdown, once" {
+  with_store(() => {
+    sale = mark_down("large", 3000)
+    id = propose_ending(sale).int_at("id")
+    expect ended_at(sale) == "null"
+
+    accepted = accept_ending(id)
+    expect accepted.status() == 200 and pan_prices() == [4999, 3499, 7999]
+    expect ended_at(sale) != "null" and ended_at(sale) == accepted.json_at("accepted_at")
+    expect admin().get("/markdowns").json_at("items.0.ended_at") == ended_at(sale)
+    expect accept(sale).json_at("ended_at") == ended_at(sale) and pan_prices() == [4999, 3499, 7999]
+    expect refusal(propose_ending(sale)) == "409 not_running"
+
+    _ = mark_down("large", 3000)
+    repeat = accept_ending(id)
+    expect repeat.status() == 200 and repeat.body == accepted.body
+    expect pan_prices() == [2999, 2949, 5899]
+  })
+}
+
+test "of two sales that share a set, ending the first leaves what the second needs" {
+  with_store(() => {
+    (a, b) = (mark_down("large", 3999), mark_down("small", 2499))
+    first = end(a)
+    expect rises(first) == ["large 3999 to 4999", "set 6449 to 7449"]
+    expect first.int_at("value_restored_cents") == 13_000
+    expect reductions(first) == ["set 7449 of 7999", "small 2499 of 3499"]
+    expect end(b).int_at("value_restored_cents") == 21_650 and pan_prices() == [4999, 3499, 7999]
+  })
+}
+
+test "of two sales that share a set, the second can be ended first" {
+  with_store(() => {
+    (a, b) = (mark_down("large", 3999), mark_down("small", 2499))
+    expect rises(end(b)) == ["set 6449 to 7449", "small 2499 to 3499"]
+    expect rises(end(a)) == ["large 3999 to 4999", "set 7449 to 7999"]
+  })
+}
+
+test "a sale that a deeper one has overtaken ends with no changes" {
+  with_store(() => {
+    (a, b) = (mark_down("kettle", 3999), mark_down("kettle", 2999))
+    first = end(a)
+    expect rises(first) == [] and first.int_at("value_restored_cents") == 0
+    expect reductions(first) == ["kettle 2999 of 4999"] and ended_at(a) != "null"
+    expect rises(end(b)) == ["kettle 2999 to 4999"]
+  })
+}
+
+test "ending the deeper of two sales goes back to the other's price" {
+  with_store(() => {
+    _ = mark_down("kettle", 3999)
+    expect rises(end(mark_down("kettle", 2999))) == ["kettle 2999 to 3999"]
+  })
+}
+
+test "a buyer's raise lifts a hold, and the regular price too" {
+  with_store(() => {
+    a = mark_down("large", 3000)
+    raise("large", 3499)
+    _ = end(mark_down("large", 3199))
+    expect pan_prices() == [3499, 3449, 6899]
+
+    raise("large", 5499)
+    expect rises(end(a)) == ["set 6899 to 7999", "small 3449 to 3499"]
+    expect rises(end(mark_down("large", 4999))) == ["large 4999 to 5499"]
+  })
+}
+
+test "a restoration keeps today's endings and rules" {
+  with_store(() => {
+    _ = add_item("lid", 1249)
+    a = mark_down("lid", 999)
+    set_endings([99])
+    expect reductions(end(a)) == ["lid 1199 of 1249"]
+
+    set_endings([49, 99])
+    b = mark_down("large", 3000)
+    _ = add_rule("large-under-kettle", "large", ["kettle"])
+    expect reductions(end(b)) == ["large 4949 of 4999"]
+    expect pan_prices() == [4949, 3499, 7999] and price_of("lid") == 1199
+  })
+}
+
+test "prices that can only rise together are restored" {
+  with_store(() => {
+    _ = [add_item("pot", 2999), add_item("pan", 2949), add_item("spoon", 99)]
+    _ = [add_rule("pan", "pan", ["pot"]), add_rule("pot", "pot", ["pan", "spoon"])]
+    sale = mark_down("pot", 1999)
+    expect refusal(reprice(admin(), "pot", 2049, replaces: 1999)) == "409 rule_broken"
+    expect refusal(reprice(admin(), "pan", 1999, replaces: 1949)) == "409 rule_broken"
+    expect rises(end(sale)) == ["pan 1949 to 2949", "pot 1999 to 2999"]
+  })
+}
+
+test "other prices make a proposal stale, but other stock doesn't" {
+  with_store(() => {
+    a = mark_down("large", 3000)
+    r = propose_ending(a).int_at("id")
+    _ = mark_down("set", 4999)
+    expect refusal(accept_ending(r)) == "409 stale" and ended_at(a) == "null"
+
+    (s, t) = (propose_ending(a).int_at("id"), propose_ending(a).int_at("id"))
+    _ = admin().patch("/items/large", `{"on_hand":12}`)
+    accepted = accept_ending(s)
+    expect accepted.status() == 200 and pan_prices() == [4999, 3499, 4999]
+    expect accepted.int_at("value_restored_cents") == 35_000
+    expect admin().get("/restorations/{s}").body == accepted.body
+
+    expect refusal(accept_ending(t)) == "409 not_running"
+    expect admin().delete("/restorations/{t}").status() == 204 and accept_ending(t).status() == 404
+    expect refusal(admin().delete("/restorations/{s}")) == "409 already_accepted"
+  })
+}
+
+test "a buyer and the back room can't reach a restoration" {
+  with_store(() => {
+    id = propose_ending(mark_down("large", 3000)).int_at("id")
+    for caller in [hire("bea", "buyer"), hire("rob", "back_room")] {
+      replies = [
+        caller.post("/restorations", `{"markdown_id":1}`),
+        caller.get("/restorations"),
+        caller.get("/restorations/{id}"),
+        caller.post("/restorations/{id}/accept", ""),
+        caller.delete("/restorations/{id}"),
+      ]
+
+      expect replies.all(each => each.status() == 403)
+    }
+
+    expect hire("ann", "manager").post("/restorations/{id}/accept", "").status() == 200
   })
 }
