@@ -166,8 +166,25 @@ fn withdraw(manager: Manager, edit queued: Queued, id: Int) {
   tx.must_change("delete from {access.markdowns_for(manager)} where id = {id}")
 }
 
-fn list(manager: Manager, paging: owned.Wanted<100>) -> Page<Summary> {
-  db.page<Summary>(summaries(manager), "id desc", paging.page())
+// It's read as text, since a Bool would also take "1".
+type Flag = Text where it == "true" or it == "false", "must be true or false"
+
+data Filter { running: Flag? = none }
+Filter is http.Query { null_is_none = false }
+
+fn list(manager: Manager, filter: Filter, paging: owned.Wanted<100>) -> Page<Summary> {
+  var rows = summaries(manager)
+  if filter.running is some(flag) {
+    rows = rows.where(
+      if flag == "true" {
+        "accepted_at is not null and ended_at is null"
+      } else {
+        "accepted_at is null or ended_at is not null"
+      }
+    )
+  }
+
+  db.page<Summary>(rows, "id desc", paging.page())
 }
 
 fn show(manager: Manager, edit tx: Tx, id: Int) -> http.Response {

@@ -2,8 +2,8 @@ import keys { KeyChecks }
 import tasks
 import server/scenarios { kill, start }
 import ./scene {
-  accept, add_counted_rule, add_item, add_rule, admin, fake_keys, price_of, propose, refusal,
-  reprice, stock_pans, with_server,
+  accept, add_counted_rule, add_item, add_rule, admin, end, fake_keys, mark_down, price_of, propose,
+  propose_ending, refusal, reprice, stock_pans, with_server,
 }
 
 with scenarios
@@ -204,5 +204,29 @@ test "whatever fails during an acceptance, it's applied whole or not at all" {
     expect pan_prices()
       == if was_saved { [2999, 2899, 5799, 2999] } else { [4999, 3499, 7999, 2999] }
     expect accept(id).status() == 200 and pan_prices() == [2999, 2899, 5799, 2999]
+  })
+}
+
+fn listed_ids(query: Str) -> List<Int> {
+  page = admin().get("/markdowns?{query}")
+  List.filled_by(page.int_at("items.size"), at => page.int_at("items.{at}.id"))
+}
+
+test "markdowns can be listed by whether they're running" {
+  with_server(() => {
+    stock_pans()
+    (first, ended, last) =
+      (mark_down("set", 6999), mark_down("large", 3000), mark_down("kettle", 1999))
+    proposed = propose("small", 2499).int_at("id")
+    _ = [end(ended), propose_ending(last), propose_ending(last)]
+    expect listed_ids("") == [proposed, last, ended, first]
+    expect listed_ids("running=true") == [last, first]
+    expect listed_ids("running=false") == [proposed, ended]
+
+    next = admin().get("/markdowns?running=true&limit=1").text_at("next")
+    expect listed_ids("running=true&after={next}") == [first]
+    for value in ["", "1", "0", "on", "yes", "TRUE", "null"] {
+      expect admin().get("/markdowns?running={value}").status() == 400
+    }
   })
 }
