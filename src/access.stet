@@ -128,13 +128,38 @@ pub fn still_reduced_for(_: Manager) -> sql.Writable<StillReduced, sql.Everyone>
   StillReduced.rows()
 }
 
-// What the back room may know of a markdown: not its cost, and nothing until it's accepted.
-pub data Heading is Json, Row { id: Int, sku: Text, accepted_at: Moment }
+pub type Kind = markdown | restoration
+pub Kind is Json
+pub Kind is Row
 
-pub fn accepted_markdowns(_: Employee) -> sql.Rows<Heading> {
-  "select id, sku, accepted_at from {Markdowns.rows()} where accepted_at is not null"
+// What the back room may know of a markdown or a restoration: not its cost or its value, and
+// nothing until it's accepted.
+pub data Heading is Json, Row { id: Int, kind: Kind, sku: Text, accepted_at: Moment }
+
+// The conditions are outside the union, since Postgres would otherwise sort all of it for each
+// page.
+pub fn list_headings(_: Employee) -> sql.Rows<Heading> {
+  """
+    select id, kind, sku, accepted_at from (
+      select id, 'markdown' as kind, sku, accepted_at, true as has_changes from {Markdowns.rows()}
+      union all
+      select id, 'restoration',
+        (select ended.sku from {Markdowns.rows()} ended where ended.id = restoration.markdown_id),
+        accepted_at,
+        exists (select from {Rises.rows()} rise where rise.restoration_id = restoration.id)
+      from {Restorations.rows()} restoration) either
+    where accepted_at is not null and has_changes
+    """
 }
 
-pub fn changes_and_items(_: Employee) -> (sql.Rows<Changes>, sql.Rows<Items>) {
-  (Changes.rows().read_only(), Items.rows().read_only())
+pub data Retagged is Row { sku: Text, old_price_cents: Int }
+
+pub fn changes_and_items(_: Employee, list: Heading) -> (sql.Rows<Retagged>, sql.Rows<Items>) {
+  changes: sql.Rows<Retagged> = match list.kind {
+    :markdown => "select sku, old_price_cents from {Changes.rows()} where markdown_id = {list.id}"
+    :restoration =>
+      "select sku, old_price_cents from {Rises.rows()} where restoration_id = {list.id}"
+  }
+
+  (changes, Items.rows().read_only())
 }

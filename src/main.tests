@@ -66,6 +66,17 @@ test "only a manager can tell that a markdown has been proposed" {
   })
 }
 
+test "only a manager can tell that a restoration has been proposed" {
+  set_time_limit(5m)
+  two_worlds.run(with_server, worlds => {
+    stock_pans()
+    outsiders = [hire("bea", "buyer"), hire("rob", "back_room"), anonymous()]
+    sale = mark_down("large", 3000)
+    _ = worlds.secretly(owner: admin(), outsiders: outsiders, () => propose_ending(sale))
+    worlds.also_get(["/retag-lists/1", "/retag-lists/2", "/restorations/2"])
+  })
+}
+
 // Leaves the catalog the same whatever it's given, with one markdown accepted and one waiting.
 fn mark_down_pans(on_hand: Int, asked: Int) -> Reply {
   _ = admin().patch("/items/small", json.object().int("on_hand", on_hand).finish())

@@ -155,6 +155,32 @@ test "accepting puts the prices back and ends the markdown, once" {
   })
 }
 
+test "an accepted restoration has a retagging list of its own, at the top" {
+  with_store(() => {
+    (rob, sale) = (hire("rob", "back_room"), mark_down("large", 3000))
+    id = propose_ending(sale).int_at("id")
+    expect rob.get("/retag-lists/{id}").status() == 404
+    expect rob.get("/retag-lists").int_at("items.size") == 1
+
+    accepted_at = accept_ending(id).json_at("accepted_at")
+    expect rob.get("/retag-lists").json_at("items.0")
+      == "\{\"id\":{id},\"kind\":\"restoration\",\"sku\":\"large\",\"accepted_at\":{accepted_at}}"
+    expect rob.get("/retag-lists").text_at("items.1.kind") == "markdown"
+    expect rob.get("/retag-lists/{id}").text_at("kind") == "restoration"
+    expect rob.get("/retag-lists/{id}").json_at("shelves")
+      == `[{"shelf":"A1","items":[`
+        + `{"sku":"small","name":"The small","old_price_cents":2949,"price_cents":3499,"on_hand":20}]},`
+        + `{"shelf":"B2","items":[`
+        + `{"sku":"large","name":"The large","old_price_cents":2999,"price_cents":4999,"on_hand":10},`
+        + `{"sku":"set","name":"The set","old_price_cents":5899,"price_cents":7999,"on_hand":3}]}]`
+
+    // The markdown's list stays, but no longer has a sale price put on a tag.
+    older = rob.get("/retag-lists/{sale}")
+    expect older.text_at("kind") == "markdown"
+      and older.int_at("shelves.0.items.0.price_cents") == 3499
+  })
+}
+
 test "of two sales that share a set, ending the first leaves what the second needs" {
   with_store(() => {
     (a, b) = (mark_down("large", 3999), mark_down("small", 2499))
@@ -180,6 +206,8 @@ test "a sale that a deeper one has overtaken ends with no changes" {
     first = end(a)
     expect rises(first) == [] and first.int_at("value_restored_cents") == 0
     expect reductions(first) == ["kettle 2999 of 4999"] and ended_at(a) != "null"
+    expect admin().get("/retag-lists").int_at("items.size") == 2
+    expect admin().get("/retag-lists/{first.int_at("id")}").status() == 404
     expect rises(end(b)) == ["kettle 2999 to 4999"]
   })
 }

@@ -1,4 +1,5 @@
-// The back room's lists. Each accepted markdown has one, under the same id.
+// The back room's lists. Each accepted markdown has one, under the same id, and so does each
+// accepted restoration that changed a price.
 import error
 import json { Json }
 import sql { Row }
@@ -6,7 +7,7 @@ import server/db { Page, Tx }
 import server/http
 import server/owned
 import server/verbs { Verbs }
-import ./access { Employee, Heading }
+import ./access { Employee, Heading, Kind }
 import ./limits
 
 pub fn add_routes(edit router: http.Router<Text>) {
@@ -15,7 +16,7 @@ pub fn add_routes(edit router: http.Router<Text>) {
 }
 
 fn list(employee: Employee, paging: owned.Wanted<100>) -> Page<Heading> {
-  db.page<Heading>(access.accepted_markdowns(employee), "accepted_at desc, id desc", paging.page())
+  db.page<Heading>(access.list_headings(employee), "accepted_at desc, id desc", paging.page())
 }
 
 data Tag { sku: Text, name: Text, old_price_cents: Int, price_cents: Int, on_hand: Int }
@@ -23,17 +24,16 @@ Tag is Json, Row
 data ShelvedTag is Row { shelf: Text, tag: Tag }
 
 data Shelf is Json { shelf: Text, items: List<Tag> }
-data RetagList is Json { id: Int, accepted_at: Moment, shelves: List<Shelf> }
+data RetagList is Json { id: Int, kind: Kind, accepted_at: Moment, shelves: List<Shelf> }
 
-// The price, the shelf and the stock are today's, and not those at the time of the markdown. So
+// The price, the shelf and the stock are today's, and not those at the time of the change. So
 // lists can be worked through late or out of order, and no tag gets an outdated price.
 fn show(employee: Employee, edit tx: Tx, id: Int) -> RetagList {
-  heading = error.found(tx.find<Heading>(access.accepted_markdowns(employee), id))
-  (changes, items) = access.changes_and_items(employee)
+  heading = error.found(tx.find<Heading>(access.list_headings(employee), id))
+  (changes, items) = access.changes_and_items(employee, heading)
   tags = tx.all<ShelvedTag>("""
     select item.shelf, item.sku, item.name, change.old_price_cents, item.price_cents, item.on_hand
     from {changes} change join {items} item on item.sku = change.sku
-    where change.markdown_id = {id}
     order by item.shelf collate "C", item.sku collate "C"
     """)
 
@@ -42,5 +42,5 @@ fn show(employee: Employee, edit tx: Tx, id: Int) -> RetagList {
     shelves.push(Shelf { shelf: together[0].shelf, items: together.map(each => each.tag) })
   }
 
-  RetagList { id, accepted_at: heading.accepted_at, shelves }
+  RetagList { id, kind: heading.kind, accepted_at: heading.accepted_at, shelves }
 }
