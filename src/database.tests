@@ -5,7 +5,10 @@ import tasks
 import server/row
 import server/scenarios
 import server/test_db
-import ./scene { accept, admin, fake_keys, price_of, propose, stock_pans, with_server }
+import ./scene {
+  accept, admin, end, fake_keys, mark_down, price_of, propose, propose_ending, stock_pans,
+  with_server,
+}
 
 with scenarios
 with Keys, KeyChecks = fake_keys()
@@ -173,6 +176,25 @@ test "the database refuses to raise a markdown's cost, or to change or remove an
     expect send("update markdown set accepted_at = now()") fails error.Error { status: 500, .. }
     expect send("delete from markdown") fails error.Error { status: 500, .. }
     expect accepted.status() == 200 and admin().get("/markdowns/{id}").body == accepted.body
+  })
+}
+
+test "the database refuses to end a markdown twice, or to change or remove its ending" {
+  with_server(() => {
+    stock_pans()
+    sale = mark_down("large", 3000)
+    (spare, id) = (propose_ending(sale).int_at("id"), end(sale).int_at("id"))
+    expect send("update restoration set accepted_at = now() where id = {spare}") fails error.Error {
+      status: 409,
+      ..,
+    }
+
+    expect send("update restoration set accepted_at = null where id = {id}") fails error.Error {
+      status: 500,
+      ..,
+    }
+
+    expect send("delete from restoration where id = {id}") fails error.Error { status: 500, .. }
   })
 }
 

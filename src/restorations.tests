@@ -1,5 +1,9 @@
 import keys { KeyChecks }
+import tasks
 import server/scenarios { Reply }
+import server/test_db
+import ./database
+import ./main
 import ./scene {
   accept, accept_ending, add_item, add_rule, admin, end, fake_keys, hire, mark_down, price_of,
   propose, propose_ending, refusal, reprice, with_dictionary_order, with_server,
@@ -294,5 +298,90 @@ test "a buyer and the back room can't reach a restoration" {
     }
 
     expect hire("ann", "manager").post("/restorations/{id}/accept", "").status() == 200
+  })
+}
+
+// What the last release stored after large was marked down to 3000, a buyer raised all three prices
+// back, and large was marked down to 3999.
+const older_rows: Sql = """
+  insert into ending (cents) values (49);
+  insert into item (sku, name, shelf, price_cents, floor_cents, on_hand) values
+    ('large', 'Large', 'B2', 3999, 1500, 10), ('small', 'Small', 'A1', 3499, 1000, 20),
+    ('set', 'Set', 'B2', 7449, 4000, 3);
+  with added as (insert into rule (name, sku) values ('small', 'small'), ('set', 'set'))
+  insert into rule_part (rule_name, sku, count) values
+    ('small', 'large', 1), ('set', 'large', 1), ('set', 'small', 1);
+  insert into markdown (sku, asked_cents, total_cost_cents, accepted_at) values
+    ('large', 3000, 37300, now()), ('large', 3999, 11650, now() + interval '1 minute');
+  insert into price_change (markdown_id, sku, old_price_cents, new_price_cents, on_hand) values
+    (1, 'large', 4999, 2999, 10), (1, 'set', 7999, 5899, 3), (1, 'small', 3499, 2949, 20),
+    (2, 'large', 4999, 3999, 10), (2, 'set', 7999, 7449, 3)
+  """
+
+test "markdowns from before there were restorations can be ended" {
+  test_db.run(main.main, database.Migrations.steps[..14], inserts: [older_rows], () => {
+    expect admin().get("/markdowns?running=true").int_at("items.size") == 2
+    lists = admin().get("/retag-lists")
+    expect lists.int_at("items.0.id") == 2 and lists.int_at("items.1.id") == 1
+
+    first = end(2)
+    expect rises(first) == ["large 3999 to 4999", "set 7449 to 7999"] and first.int_at("id") == 3
+    expect rises(end(1)) == []
+  })
+}
+
+// ## Races and failures
+
+test "two managers who end one markdown together end it once" {
+  is_one_proposal = each(true, false)
+  with_store(() => {
+    sale = mark_down("large", 3000)
+    first = propose_ending(sale).int_at("id")
+    ids = [first, if is_one_proposal { first } else { propose_ending(sale).int_at("id") }]
+    replies = simulate(only: [], () => tasks.map_index(2, at => accept_ending(ids[at])))
+    if is_one_proposal {
+      expect replies[0].status() == 200 and replies[0].body == replies[1].body
+    } else {
+      winner = replies.find_where(each => each.status() == 200) else panic("both were refused")
+      expect refusal(replies[1 - winner]) == "409 not_running"
+    }
+
+    expect pan_prices() == [4999, 3499, 7999]
+    expect admin().get("/retag-lists").int_at("items.size") == 2
+  })
+}
+
+test "of a restoration and a change that would alter it, only one gets in" {
+  rival = each(0..3)
+  with_store(() => {
+    id = propose_ending(mark_down("large", 3000)).int_at("id")
+    deeper = propose("set", 4999).int_at("id")
+    replies = simulate(only: [], () => tasks.map_index(2, at => match (at, rival) {
+      (0, _) => accept_ending(id)
+      (_, 0) => accept(deeper)
+      (_, 1) => reprice(admin(), "large", 5499, replaces: 2999)
+      else => add_rule("large-under-kettle", "large", ["kettle"])
+    }))
+
+    if replies[0].status() == 200 {
+      expect refusal(replies[1]) == ["409 stale", "409 price_changed", "409 rule_broken"][rival]
+      expect pan_prices() == [4999, 3499, 7999]
+    } else {
+      expect refusal(replies[0]) == "409 stale" and replies[1].status() == [200, 200, 201][rival]
+      expect pan_prices() == [[2999, 2949, 4999], [5499, 2949, 5899], [2999, 2949, 5899]][rival]
+    }
+  })
+}
+
+test "whatever fails during a restoration, it's applied whole or not at all" {
+  set_time_limit(120s)
+  with_store(() => {
+    sale = mark_down("large", 3000)
+    id = propose_ending(sale).int_at("id")
+    _ = simulate(() => accept_ending(id))
+    has_ended = ended_at(sale) != "null"
+    expect pan_prices() == if has_ended { [4999, 3499, 7999] } else { [2999, 2949, 5899] }
+    expect (admin().get("/retag-lists/{id}").status() == 200) == has_ended
+    expect accept_ending(id).status() == 200 and pan_prices() == [4999, 3499, 7999]
   })
 }
