@@ -5,7 +5,10 @@ import format
 import json { Json }
 import keys { KeyChecks }
 import server/scenarios { Reply }
-import ./scene { accept, add_counted_rule, admin, fake_keys, propose, refusal, with_server }
+import ./scene {
+  accept, accept_ending, add_counted_rule, admin, fake_keys, propose, propose_ending, refusal,
+  with_server,
+}
 
 with scenarios
 with Keys, KeyChecks = fake_keys()
@@ -25,13 +28,35 @@ data Change is Json { sku: Text, old_price_cents: Int, new_price_cents: Int, on_
 data Rule { name: Text, item: Index, parts: List<(Index, Times)> }
 
 type Stage = proposed | accepted | withdrawn
-data Markdown { id: Int, item: Index, asked: Int, changes: List<Change>, stage: Stage = :proposed }
+
+// It has a `hold` while it's running.
+data Markdown {
+  id: Int,
+  item: Index,
+  asked: Int,
+  changes: List<Change>,
+  stage: Stage = :proposed,
+  hold: Int? = none,
+}
+
+data Reduced is Json { sku: Text, price_cents: Int, regular_price_cents: Int }
+
+// `of` is its markdown's position.
+data Restoration {
+  id: Int,
+  of: Int,
+  changes: List<Change>,
+  still_reduced: List<Reduced>,
+  stage: Stage = :proposed,
+}
 
 data Model {
   items: List<Item> = [],
   endings: List<Int> = [],
   rules: List<Rule> = [],
   markdowns: List<Markdown> = [],
+  restorations: List<Restoration> = [],
+  regular_prices: List<Int> = [],
 }
 
 fn Model.worth(self, rule: Rule) -> Int {
@@ -51,12 +76,49 @@ fn Model.is_under_a_floor(self) -> Bool { @items.any(item => item.price_cents < 
 fn Model.marked_down(self, item: Index, asked: Int) -> Model? {
   var next = copy self
   next.items[item].price_cents = asked
+  next.settled()
+}
+
+fn Model.settled(self) -> Model? {
+  var next = copy self
   while not next.is_under_a_floor() {
     too_dear = next.odd_ending() else next.broken_rule()?.item
     next.items[too_dear else return next].price_cents -= 1
   }
 
   none
+}
+
+fn Model.covered_by(self, markdown: Markdown) -> List<Bool> {
+  var covered = skus.map(sku => markdown.changes.any(change => change.sku == sku))
+  for _ in skus {
+    for rule in @rules {
+      if rule.parts.any(((part, _)) => covered[part]) { covered[rule.item] = true }
+    }
+  }
+
+  covered
+}
+
+// Returns the store once the markdown at this position has ended, and what's still reduced there.
+fn Model.restored(self, of: Int) -> (Model, List<Reduced>) {
+  var next = copy self
+  next.markdowns[of].hold = none
+  is_covered = @covered_by(@markdowns[of])
+  covered = [0, 1, 2, 3, 4].filter(at => is_covered[at])
+  for at in covered {
+    holds = next.markdowns.filter(other => other.item == at).filter_map(other => other.hold)
+    next.items[at].price_cents = min(@regular_prices[at], holds.min() else Int.max_value())
+  }
+
+  next = next.settled() else panic("today's prices would do")
+  reduced = covered.map(at => Reduced {
+    sku: skus[at],
+    price_cents: next.items[at].price_cents,
+    regular_price_cents: @regular_prices[at],
+  })
+
+  (next, reduced.filter(item => item.price_cents < item.regular_price_cents))
 }
 
 fn Model.changes_in(self, next: Model) -> List<Change> {
@@ -80,6 +142,16 @@ fn expect_markdown(reply: Reply, markdown: Markdown) {
   expect reply.json_at("changes") == json.encode(markdown.changes)
   expect reply.int_at("total_cost_cents") == cost(markdown.changes)
   expect (reply.json_at("accepted_at") != "null") == (markdown.stage == :accepted)
+  expect (reply.json_at("ended_at") != "null")
+    == (markdown.stage == :accepted and markdown.hold is none)
+}
+
+fn expect_restoration(reply: Reply, restoration: Restoration) {
+  expect restoration.changes.all(change => change.new_price_cents > change.old_price_cents)
+  expect reply.json_at("changes") == json.encode(restoration.changes)
+  expect reply.json_at("still_reduced") == json.encode(restoration.still_reduced)
+  expect reply.int_at("value_restored_cents") == -cost(restoration.changes)
+  expect (reply.json_at("accepted_at") != "null") == (restoration.stage == :accepted)
 }
 
 data Link is Json {
@@ -140,9 +212,13 @@ fn expect_records(model: Model, markdown: Markdown) {
     expect_markdown(saved, markdown)
   }
 
-  list = admin().get("/retag-lists/{markdown.id}")
-  if markdown.stage == :accepted {
-    all = shelves.map(shelf => Shelf { shelf, items: model.tags_on(shelf, markdown.changes) })
+  expect_list(model, markdown.id, markdown.stage, markdown.changes)
+}
+
+fn expect_list(model: Model, id: Int, stage: Stage, changes: [Change]) {
+  list = admin().get("/retag-lists/{id}")
+  if stage == :accepted and not changes.is_empty() {
+    all = shelves.map(shelf => Shelf { shelf, items: model.tags_on(shelf, changes) })
     expect list.json_at("shelves") == json.encode(all.filter(shelf => not shelf.items.is_empty()))
   } else {
     expect list.status() == 404
@@ -196,6 +272,11 @@ fn revise(edit model: Model, at: Index, change: fn(edit Item), replaces: Int? = 
   } else {
     expect reply.status() == 200
     model = next
+    price = model.items[at].price_cents
+    model.regular_prices[at] = max(model.regular_prices[at], price)
+    for edit markdown in model.markdowns {
+      if markdown.item == at { markdown.hold = markdown.hold.map(hold => max(hold, price)) }
+    }
   }
 }
 
@@ -245,7 +326,7 @@ fn accept_proposal(edit model: Model, at: Int) {
       }
 
       model = next
-      model.markdowns[at] = Markdown { ..shown, changes, stage: :accepted }
+      model.markdowns[at] = Markdown { ..shown, changes, stage: :accepted, hold: shown.asked }
       expect_markdown(reply, model.markdowns[at])
     }
   }
@@ -266,18 +347,77 @@ fn withdraw(edit markdown: Markdown) {
   if markdown.stage == :proposed { markdown.stage = :withdrawn }
 }
 
+fn add_restoration(edit model: Model, of: Int) -> Bool {
+  reply = propose_ending(model.markdowns[of].id)
+  if model.markdowns[of].hold is none {
+    is_gone = model.markdowns[of].stage == :withdrawn
+    expect refusal(reply) == if is_gone { "422 unknown_markdown" } else { "409 not_running" }
+    return false
+  }
+
+  (next, still_reduced) = model.restored(of)
+  restoration = Restoration {
+    id: reply.int_at("id"),
+    of,
+    changes: model.changes_in(next),
+    still_reduced,
+  }
+
+  expect_restoration(reply, restoration)
+  model.restorations.push(restoration)
+  true
+}
+
+fn accept_restoration(edit model: Model, at: Int) {
+  shown = copy model.restorations[at]
+  reply = accept_ending(shown.id)
+  if shown.stage == :accepted { return expect_restoration(reply, shown) }
+  if model.markdowns[shown.of].hold is none {
+    expect refusal(reply) == "409 not_running"
+    return
+  }
+
+  (next, still_reduced) = model.restored(shown.of)
+  changes = model.changes_in(next)
+  if prices_in(changes) != prices_in(shown.changes) {
+    expect refusal(reply) == "409 stale"
+    return
+  }
+
+  model = next
+  model.restorations[at] = Restoration { ..shown, changes, still_reduced, stage: :accepted }
+  expect_restoration(reply, model.restorations[at])
+}
+
+fn end(edit model: Model, of: Int) {
+  if add_restoration(edit model, of) { accept_restoration(edit model, model.restorations.size - 1) }
+}
+
+// Ends one of the running markdowns, and returns false if there are none.
+fn end_one(edit model: Model, pick: Index) -> Bool {
+  running = List
+    .filled_by(model.markdowns.size, at => at)
+    .filter(at => model.markdowns[at].hold is not none)
+  if running.is_empty() { return false }
+  end(edit model, running[pick % running.size])
+  true
+}
+
 // ## A day
 
 type Amount = Int where 1 <= it <= 400
 type Few = Int where 0 <= it < 3
 type Steps = Int where -1 <= it <= 6
 
-// A rule or a markdown is picked by counting back from the latest.
+// A rule, a markdown or a restoration is picked by counting back from the latest.
 type Action =
   | mark_down(Index, Amount)
   | propose(Index, Amount)
   | accept(Index)
   | withdraw(Index)
+  | end(Index)
+  | propose_ending(Index)
+  | accept_ending(Few)
   | record(Index, (Index, Times), (Index, Times))
   | remove_rule(Index)
   | reprice(Index, Steps)
@@ -296,6 +436,11 @@ fn act(edit model: Model, action: Action, step: Int) {
     :propose(item, less) => _ = add_proposal(edit model, item, less)
     :accept(back) => accept_proposal(edit model, max(latest - back, 0))
     :withdraw(back) => withdraw(edit model.markdowns[max(latest - back, 0)])
+    :end(pick) => _ = end_one(edit model, pick)
+    :propose_ending(back) => _ = add_restoration(edit model, max(latest - back, 0))
+    :accept_ending(back) => if not model.restorations.is_empty() {
+      accept_restoration(edit model, max(model.restorations.size - 1 - back, 0))
+    }
     :record(item, a, b) => {
       record(edit model, Rule {
         name: "r{step}",
@@ -329,6 +474,7 @@ fn open_store() -> Model {
     item = Item { sku, name: "The {sku}", shelf, price_cents, floor_cents, on_hand: at }
     expect admin().post("/items", json.encode(item)).status() == 201
     model.items.push(item)
+    model.regular_prices.push(price_cents)
   }
 
   record(edit model, Rule { name: "set", item: 4, parts: [(1, 2), (2, 1)] })
@@ -346,6 +492,10 @@ fn run_day(actions: [Action]) {
     }
 
     for markdown in model.markdowns { expect_records(model, markdown) }
+    for restoration in model.restorations {
+      expect_restoration(admin().get("/restorations/{restoration.id}"), restoration)
+      expect_list(model, restoration.id, restoration.stage, restoration.changes)
+    }
   })
 }
 
@@ -360,4 +510,37 @@ test "the server agrees with a model" (actions: Actions) {
 test "the server agrees with a model through a long day" (actions: [Action; 40]) {
   set_time_limit(120s)
   run_day(actions)
+}
+
+// A long day seldom has several sales running on one item, with raises between them.
+test "the server agrees with a model through overlapping sales" (
+  rounds: [(Few, Amount, Steps, Index?); 10],
+) {
+  set_time_limit(120s)
+  run_day(rounds.flat_map(((item, less, steps, ending)) => {
+    var actions: List<Action> = [:mark_down(item, less / 4 + 1), :reprice(item, steps / 2)]
+    if ending is some(pick) { actions.push(:end(pick)) }
+    actions
+  }))
+}
+
+test "ending every markdown, in any order, puts every price back" (
+  rules: [(Index, (Index, Times), (Index, Times)); 4],
+  sales: [(Index, Amount, Index?); 8],
+  order: [Index; 8],
+) {
+  set_time_limit(120s)
+  with_server(() => {
+    var model = open_store()
+    for step, (item, a, b) in rules { act(edit model, :record(item, a, b), step) }
+    regular = admin().get("/items").body
+    for step, (item, less, ending) in sales {
+      act(edit model, :mark_down(item, less), step)
+      if ending is some(pick) { _ = end_one(edit model, pick) }
+    }
+
+    for pick in order { _ = end_one(edit model, pick) }
+    expect admin().get("/markdowns?running=true").int_at("items.size") == 0
+    expect admin().get("/items").body == regular
+  })
 }
