@@ -1,5 +1,5 @@
 #!/usr/bin/env python3
-"""Runs markdowns that reach a whole large store through the built program.
+"""Runs markdowns and restorations that reach a whole large store through the built program.
 
 The store is loaded with psql, since adding it by HTTP would take minutes. SIZE sets how large it is.
 """
@@ -65,18 +65,52 @@ def mark_down_all(sku, price, drop):
     tags = [tag for shelf in shelves for tag in shelf["items"]]
     assert len(shelves) == 100 and len(tags) == SIZE + 1
     assert all(tag["old_price_cents"] - tag["price_cents"] == drop for tag in tags)
+    return proposal["id"]
+
+
+def end(markdown_id):
+    proposal = call("POST", "/restorations", {"markdown_id": markdown_id}, 201)
+    accepted = call("POST", f"/restorations/{proposal['id']}/accept")
+    assert accepted == {**proposal, "accepted_at": accepted["accepted_at"]}
+    assert call("GET", f"/restorations/{proposal['id']}") == accepted
+    shelves = call("GET", f"/retag-lists/{proposal['id']}")["shelves"]
+    tags = {tag["sku"]: tag["price_cents"] for shelf in shelves for tag in shelf["items"]}
+    assert tags == {change["sku"]: change["new_price_cents"] for change in accepted["changes"]}
+    return accepted
 
 
 def everything_below_one_item():
     load("star", "case when n = 0 then 5099 else 4999 end", "0")
     mark_down_all("star0", 4099, drop=1000)
 
+    # Every item rises, and is still reduced too.
+    ended = end(mark_down_all("star0", 3099, drop=1000))
+    assert ended["value_restored_cents"] == (SIZE + 1) * 1000 * 2
+    assert len(ended["changes"]) == len(ended["still_reduced"]) == SIZE + 1
+
 
 def one_long_ladder():
     load("rung", f"({SIZE} - n) * 100 + 199", "(n - 1)")
     refused = call("POST", "/markdowns", {"sku": "rung0", "price_cents": SIZE * 100 - 1}, 422)
     assert [link["sku"] for link in refused["chain"]] == [f"rung{n}" for n in range(SIZE + 1)]
-    mark_down_all("rung0", SIZE * 100 + 99, drop=100)
+    ended = end(mark_down_all("rung0", SIZE * 100 + 99, drop=100))
+    assert ended["value_restored_cents"] == (SIZE + 1) * 100 * 2 and ended["still_reduced"] == []
+
+
+def every_item_on_a_sale_of_its_own():
+    load("held", "case when n = 0 then 5099 else 2999 end", "0")
+    sql(f"""
+        with added as (
+          insert into markdown (sku, asked_cents, total_cost_cents, accepted_at)
+          select 'held' || n, 2999, 4000, now() from generate_series(1, {SIZE}) n returning id, sku)
+        insert into price_change (markdown_id, sku, old_price_cents, new_price_cents, on_hand)
+          select id, sku, 4999, 2999, 2 from added
+        """)
+    sale = call("POST", "/markdowns", {"sku": "held0", "price_cents": 2099}, 201)["id"]
+    call("POST", f"/markdowns/{sale}/accept")
+    still_reduced = end(sale)["still_reduced"]
+    assert [item["price_cents"] for item in still_reduced] == [2999] * SIZE
+    assert call("GET", "/markdowns?running=false")["items"][0]["id"] == sale
 
 
 def the_widest_rule():
@@ -103,6 +137,7 @@ def many_sets_of_the_most_pieces():
     assert len(proposal["changes"]) == 5001
     assert call("POST", f"/markdowns/{proposal['id']}/accept")["changes"] == proposal["changes"]
     assert call("GET", "/items/set3000")["price_cents"] == 100 * 3999 - 1
+    assert end(proposal["id"])["value_restored_cents"] == proposal["total_cost_cents"]
 
 
 def a_loop_that_never_settles():
@@ -182,6 +217,7 @@ try:
     acceptances_side_by_side()
     everything_below_one_item()
     one_long_ladder()
+    every_item_on_a_sale_of_its_own()
     the_widest_rule()
     many_sets_of_the_most_pieces()
     a_loop_that_never_settles()
