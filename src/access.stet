@@ -136,19 +136,22 @@ pub Kind is Row
 // nothing until it's accepted.
 pub data Heading is Json, Row { id: Int, kind: Kind, sku: Text, accepted_at: Moment }
 
-// The conditions are outside the union, since Postgres would otherwise sort all of it for each
-// page.
+// Each side is sorted as a page is, or Postgres would sort the whole union for each page. With
+// `exists` in place of `min`, it may read every rise too.
 pub fn list_headings(_: Employee) -> sql.Rows<Heading> {
   """
-    select id, kind, sku, accepted_at from (
-      select id, 'markdown' as kind, sku, accepted_at, true as has_changes from {Markdowns.rows()}
+    select * from (
+      (select id, 'markdown' as kind, sku, accepted_at from {Markdowns.rows()}
+        where accepted_at is not null order by accepted_at desc, id desc)
       union all
-      select id, 'restoration',
-        (select ended.sku from {Markdowns.rows()} ended where ended.id = restoration.markdown_id),
-        accepted_at,
-        exists (select from {Rises.rows()} rise where rise.restoration_id = restoration.id)
-      from {Restorations.rows()} restoration) either
-    where accepted_at is not null and has_changes
+      (select id, 'restoration',
+          (select ended.sku from {Markdowns.rows()} ended where ended.id = restoration.markdown_id),
+          accepted_at
+        from {Restorations.rows()} restoration
+        where accepted_at is not null and (
+          select min(rise.sku) from {Rises.rows()} rise where rise.restoration_id = restoration.id
+        ) is not null
+        order by accepted_at desc, id desc)) either
     """
 }
 
