@@ -57,23 +57,27 @@ fn regular_prices(manager: Manager, edit tx: Tx, markdown_id: Int) -> List<ItemP
 // Only a revision takes a price past a hold. So a hold is the price asked, or the highest that the
 // item has had since, if that's more.
 fn lowest_holds(manager: Manager, edit tx: Tx, skus: [Code], ending: Int) -> List<ItemPrice> {
+  all = markdowns.summaries(manager)
+  held = tx.all<Code>("""
+    select distinct sku from {all} markdown
+    where sku = any({skus}) and accepted_at is not null and ended_at is null and id <> {ending}
+    """)
+
   tx.all<ItemPrice>("""
-    with holding as (
-      select id, sku, asked_cents from {markdowns.summaries(manager)} markdown
-      where accepted_at is not null and ended_at is null and id <> {ending} and sku = any({skus})),
-    history as (
-      select change.markdown_id, change.sku, max(change.old_price_cents) over (
-        partition by change.sku order by markdown.accepted_at desc, markdown.id desc
-        rows between unbounded preceding and 1 preceding) as later_peak
+    select history.sku, greatest(
+      min(greatest(history.asked_cents, history.later_peak)),
+      (select item.price_cents from {access.catalog_for(manager)} item where item.sku = history.sku)
+    ) as price_cents
+    from (
+      select change.sku, markdown.asked_cents,
+        markdown.sku = change.sku and markdown.ended_at is null and markdown.id <> {ending} as holds,
+        max(change.old_price_cents) over (
+          partition by change.sku order by markdown.accepted_at desc, markdown.id desc
+          rows between unbounded preceding and 1 preceding) as later_peak
       from {access.changes_for(manager)} change
-      join {access.markdowns_for(manager)} markdown on markdown.id = change.markdown_id
-      where markdown.accepted_at is not null and change.sku in (select holding.sku from holding))
-    select item.sku,
-      min(greatest(holding.asked_cents, history.later_peak, item.price_cents)) as price_cents
-    from holding
-    join history on history.markdown_id = holding.id and history.sku = holding.sku
-    join {access.catalog_for(manager)} item on item.sku = holding.sku
-    group by item.sku
+      join {all} markdown on markdown.id = change.markdown_id
+      where markdown.accepted_at is not null and change.sku = any({held})) history
+    where history.holds group by history.sku
     """)
 }
 
