@@ -1,12 +1,13 @@
 // The brief's rules, stated for the whole store and by SKU, and what it takes for the rows that one
-// markdown loads to stand in for all of it. Only claims use this module.
-part proofs/catalog
+// markdown or restoration loads to stand in for all of it. Only claims use this module.
+part proofs/catalog, proofs/restoration
 
 import ./costing { Change, Stock }
+import ./cover { Cover }
 import ./fields { Code }
 import ./money { Cents, Ending }
 import ./reach { Reach, StoredRule, stands_for }
-import ./spread { Markdown }
+import ./spread { Markdown, Store }
 
 // ## The whole store
 
@@ -109,5 +110,61 @@ pub spec fn is_true_account(changes: [Change], total_cents: Int, reached: Reach)
     and if costing.has_distinct_skus(reached.stock) {
       total_cents
         == reached.stock.sum(item => (item.price_cents - new_price(item, changes)) * item.on_hand)
+    }
+}
+
+// ## The same for a restoration
+
+// A covered item may rise as far as its regular price and any hold. No other may move.
+pub spec fn may_cost(item: Stock, price: Int, covered: Cover) -> Bool {
+  bounds = covered.bounds.get(item.sku) else return price == item.price_cents
+  item.price_cents <= price <= bounds.regular_price_cents
+    and if bounds.hold_cents is some(hold) { price <= hold }
+}
+
+spec fn Catalog.is_restored(self, covered: Cover, changes: [Change]) -> Bool {
+  (every rule in @rules { @keeps(rule, changes) }) and every sku, item in @items {
+    item.sku == sku
+      and may_cost(item, new_price(item, changes), covered)
+      and @endings.has(new_price(item, changes) % 100)
+  }
+}
+
+// Whether each covered item was loaded, with every rule that limits it.
+spec fn Catalog.has_given(self, covered: Cover) -> Bool {
+  @includes(covered.reached)
+    and (every sku, _ in covered.bounds {
+      any item in covered.reached.stock { item.sku == sku }
+    })
+    and every rule in @rules {
+      if covered.bounds.has(rule.sku) { covered.reached.rules.has(rule) }
+    }
+}
+
+// `is_restored(covered, [])` says that the store was in order, with no price above its bounds.
+pub spec fn is_best_restoration(changes: [Change], covered: Cover) -> Bool {
+  every catalog: Catalog {
+    if catalog.has_given(covered) and catalog.is_restored(covered, []) {
+      catalog.is_restored(covered, changes) and every other: List<Change> {
+        if catalog.is_restored(covered, other) { catalog.is_no_dearer(other, changes) }
+      }
+    }
+  }
+}
+
+// Whether these are a store's items at the highest allowed prices within their bounds, with today's
+// prices as their floors.
+pub spec fn is_at_ceilings(store: Store, covered: Cover) -> Bool {
+  store.rules == covered.reached.store.rules
+    and store.endings == covered.reached.store.endings
+    and store.items.size == covered.reached.stock.size
+    and every at, item in covered.reached.stock {
+      store.items[at].floor == item.price_cents
+        and may_cost(item, store.items[at].price, covered)
+        and every other: Cents {
+          if may_cost(item, other, covered) and store.endings.has(other % 100) {
+            other <= store.items[at].price
+          }
+        }
     }
 }

@@ -53,6 +53,19 @@ data StoredRise is Row { restoration_id: Int, change: Change }
 data StoredReduced is Row { restoration_id: Int, item: Reduced }
 
 fn add_proposal(manager: Manager, edit queued: Queued, proposal: Proposal) -> http.Response {
+  claim apply never called
+
+  // What's kept as the proposal is what was worked out for it, and what the manager is shown.
+  claim before save_lists(_, _, _, plan) {
+    last work_out(_, _, proposal.markdown_id) returned found and found == plan
+  }
+
+  claim before reply(_, summary, changes, reduced) {
+    any save_lists(_, _, saved, plan) returned _ {
+      saved == summary.id and plan.changes == changes and plan.still_reduced == reduced
+    }
+  }
+
   edit tx = queued.wait()
   plan = work_out(manager, edit tx, proposal.markdown_id)
   summary = row.required(tx.execute_one<Summary>("""
@@ -65,6 +78,34 @@ fn add_proposal(manager: Manager, edit queued: Queued, proposal: Proposal) -> ht
 
 // Prices, rules, holds and stock may all have moved since the proposal, so it's worked out afresh.
 fn accept_proposal(manager: Manager, edit queued: Queued, id: Int) -> http.Response {
+  // It only applies a proposal that's still waiting, and then just what it has worked out.
+  claim before apply(_, _, applied, plan) {
+    applied == id and any find(_, _, found) returned proposed {
+      found == id
+        and proposed.accepted_at is none
+        and last work_out(_, _, ending) returned fresh
+        and ending == proposed.markdown_id
+        and fresh == plan
+    }
+  }
+
+  // Those are the prices that the manager saw, both old and new.
+  claim before apply(_, _, _, plan) {
+    any load_changes(_, _, found) returned shown {
+      found == id and costing.has_same_prices(plan.changes, shown)
+    }
+  }
+
+  claim apply.calls.size <= 1
+
+  // It only says that a restoration is accepted if it was already, or has just been applied as
+  // shown.
+  claim before reply(_, _, changes, reduced) {
+    (any apply(_, _, applied, plan) returned _ {
+      applied == id and plan.changes == changes and plan.still_reduced == reduced
+    }) or any find(_, _, _) returned proposed { proposed.accepted_at is not none }
+  }
+
   edit tx = queued.wait()
   proposed = find(manager, edit tx, id)
   shown = load_changes(manager, edit tx, id)
@@ -88,6 +129,12 @@ fn accept_proposal(manager: Manager, edit queued: Queued, id: Int) -> http.Respo
 
 // Both lists are saved again first, since they have today's figures.
 fn apply(manager: Manager, edit tx: Tx, id: Int, plan: Plan) {
+  claim if succeeds {
+    save_lists(_, _, id, plan) returned _ and save_lists.calls.size == 1
+  }
+
+  claim if succeeds { repricing.set_prices(_, _, _, plan.changes) returned _ }
+
   saved = access.rises_for(manager)
   tx.execute("delete from {saved} where restoration_id = {id}")
   tx.execute("delete from {access.still_reduced_for(manager)} where restoration_id = {id}")
@@ -98,6 +145,16 @@ fn apply(manager: Manager, edit tx: Tx, id: Int, plan: Plan) {
 }
 
 fn work_out(manager: Manager, edit tx: Tx, markdown_id: Int) -> Plan {
+  // The plan is for this markdown, which was read as running, and for the rows that were just
+  // loaded.
+  claim if succeeds {
+    markdowns.find_running(_, _, markdown_id) returned _
+      and last cover.load(_, _, markdown_id, _) returned loaded
+      and last restoring.judge(judged) returned plan
+      and judged == loaded
+      and plan == result
+  }
+
   markdown = markdowns.find_running(manager, edit tx, markdown_id)
   restoring.judge(cover.load(manager, edit tx, markdown_id, markdown.sku))
 }
@@ -150,6 +207,16 @@ fn load_reduced(manager: Manager, edit tx: Tx, id: Int) -> List<Reduced> {
 }
 
 fn save_lists(manager: Manager, edit tx: Tx, id: Int, plan: Plan) {
+  claim before db.Tx.insert_all<access.Rises, sql.Everyone, StoredRise>(_, _, items) {
+    items.size == plan.changes.size and every at, stored in items {
+      stored.restoration_id == id and stored.change == plan.changes[at]
+    }
+  }
+
+  claim if succeeds {
+    db.Tx.insert_all<access.Rises, sql.Everyone, StoredRise> returned _
+  }
+
   rises = plan.changes.map(change => StoredRise { restoration_id: id, change })
   _ = tx.insert_all(access.rises_for(manager), rises)
   reduced = plan.still_reduced.map(item => StoredReduced { restoration_id: id, item })

@@ -275,6 +275,10 @@ fn go_round(
     rule = store.rules[at]
     limit = limit_of(rule, prices)
     if prices[rule.item] <= limit { continue }
+    prove every other: List<Cents> {
+      if is_acceptable(other, store, markdown) { other[rule.item] <= limit }
+    }
+
     drop = drop_to(store, rule.item, at, limit)
     drops.push(drop)
     prices[rule.item] = price_above_floor(store, drop) else return false
