@@ -35,11 +35,6 @@ proof fn extend_restored(catalog: Catalog, covered: Cover, store: Store, changes
   require spread.is_acceptable(by_position(changes, covered.reached), store, none)
   claim catalog.is_restored(covered, changes)
 
-  prove every item in covered.reached.stock {
-    may_cost(item, new_price(item, changes), covered)
-      and catalog.endings.has(new_price(item, changes) % 100)
-  }
-
   prove every _, item in catalog.items {
     may_cost(item, new_price(item, changes), covered)
       and catalog.endings.has(new_price(item, changes) % 100)
