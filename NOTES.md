@@ -47,6 +47,8 @@
 - What a restoration covers goes by today's rules, starting from the items that its markdown changed.
 - An item that a restoration leaves reduced stays so until a revision raises it or another
   restoration covers it, even once the rule or the ending that kept it down has changed.
+- Regular prices and holds are worked out from the old prices that markdowns recorded, in the order of
+  their acceptance. So they include sales from before there were restorations.
 - A markdown's `ended_at` is its restoration's `accepted_at`.
 - An item can't be removed while a rule, a proposal or an accepted markdown names it.
 - Once a manager has removed an item, a buyer may add its SKU again at any price, lower or higher.
@@ -74,6 +76,6 @@
 - The work limit is a million drops, or 200 million additions of a rule's parts. Only a loop that
   keeps lowering its own prices is stopped by it. It ends as `unsettled`, and isn't followed to a
   floor, though one that has broken by then is still shown. A restoration has the same limit, since
-  it starts each covered item at its ceiling and lowers it until the rules hold.
+  it starts each covered item as high as it may go, and lowers it until the rules hold.
 - A price is at most $1,000,000, and stock at most 1,000,000 units. A rule has up to 100 different
   parts, each counted up to 1,000 times. A cost that doesn't fit in 64 bits is refused.

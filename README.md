@@ -3,7 +3,8 @@
 An HTTP service on Postgres that follows one markdown through a department store's price rules.
 Buyers record rules that keep a price below another, or below a sum of others. A manager proposes a
 markdown, sees every price that has to follow it and the total cost, and accepts it. The back room
-then gets a retagging list, grouped by shelf. All money is in whole cents.
+then gets a retagging list, grouped by shelf. When the sale ends, a manager proposes and accepts a
+restoration, which puts the prices back and makes another list. All money is in whole cents.
 
 ## Running it
 Build it with `stet build`, which writes tmp/main. It needs Postgres 14 or later, at the address in
@@ -33,7 +34,12 @@ admin, who may do everything:
     api /retag-lists/1
 
     # A raise names the price that it replaces.
-    api /items/large -X PATCH --json '{"price_cents": 4999, "replaces_price_cents": 2999}'
+    api /items/large -X PATCH --json '{"price_cents": 3499, "replaces_price_cents": 2999}'
+
+    # Ending the sale takes all three back to their regular prices.
+    api /restorations --json '{"markdown_id": 1}'
+    api /restorations/2/accept -X POST
+    api /retag-lists/2
 
     # Give someone an account, and then their bearer token.
     api /accounts --json '{"name": "rob", "role": "back_room"}'
@@ -44,7 +50,7 @@ The roles are `back_room`, `buyer`, `manager` and `admin`. Each may do all that 
 
 | Route | Lowest role | What it does |
 |-|-|-|
-| `GET /retag-lists`, `/retag-lists/:id` | back_room | Lists accepted markdowns, latest first, or shows what one needs retagged |
+| `GET /retag-lists`, `/retag-lists/:id` | back_room | Lists the retagging lists, latest first, or shows one. Each has the id of its markdown or restoration, and a `kind` that says which |
 | `GET /endings` | back_room | Shows the allowed endings. A new store has only 99 |
 | `PUT /endings` | buyer | Replaces them |
 | `POST`, `GET /items` | buyer | Adds an item, or lists them |
@@ -52,9 +58,12 @@ The roles are `back_room`, `buyer`, `manager` and `admin`. Each may do all that 
 | `DELETE /items/:sku` | manager | Removes one |
 | `POST`, `GET /rules` | buyer | Adds a rule, or lists them. `?sku=` picks those that name an item. Each part in `below` may have a `count`, as for a set of four plates |
 | `DELETE /rules/:name` | buyer | Removes one |
-| `POST`, `GET /markdowns` | manager | Proposes a markdown, which moves no price, or lists them |
-| `GET`, `DELETE /markdowns/:id` | manager | Shows one with its changes and cost, or withdraws a proposal |
+| `POST`, `GET /markdowns` | manager | Proposes a markdown, which moves no price, or lists them. `?running=true` picks those that are running, and `false` the rest |
+| `GET`, `DELETE /markdowns/:id` | manager | Shows one with its changes, cost and `ended_at`, or withdraws a proposal |
 | `POST /markdowns/:id/accept` | manager | Applies it. A repeat changes nothing |
+| `POST`, `GET /restorations` | manager | Proposes ending a markdown, which moves no price, or lists them |
+| `GET`, `DELETE /restorations/:id` | manager | Shows one with its `changes`, `value_restored_cents` and what's `still_reduced`, or withdraws a proposal |
+| `POST /restorations/:id/accept` | manager | Applies it, and ends its markdown. A repeat changes nothing. If it changes no price, it makes no retagging list |
 | `POST /accounts`, `/accounts/:id/token` | admin | Adds an account, or gives it a new token and ends its last |
 | `GET /healthz` | anyone | Says whether the server is ready. It doesn't check the database |
 
@@ -83,6 +92,23 @@ these are its refusals, in order:
 | 422 `ending_not_allowed` | The price doesn't have an allowed ending |
 | 409 `rule_broken` | The price is too high for the `rule` that's named |
 
+## Ending a markdown
+- An item's *regular price* is the highest that it has had.
+- A markdown is *running* from its acceptance until it's ended. Meanwhile it *holds* its marked item
+  to the price asked, or to the highest that a revision has since given it, if that's more.
+- A restoration *covers* the items that its markdown changed, then any item with a rule that has a
+  covered item as a part, and so on. Nothing else moves.
+- Covered items get the highest prices, with today's endings, that keep today's rules and are within
+  their regular prices and the holds of the other running markdowns.
+
+| Status and code | Meaning |
+|-|-|
+| 422 `unknown_markdown` | There's no such markdown |
+| 409 `not_running` | The markdown is only proposed, or has ended |
+| 422 `unsettled`, `cost_too_large` | As for a markdown, but with no chain |
+| 409 `stale` | Since it was proposed, an item, an old price or a new price in its changes has come to differ. Stock doesn't count |
+| 409 `already_accepted` | It can't be withdrawn |
+
 ## What's proved, checked and tested
 **Proved of working out a markdown,** for any store, even one whose rules form a loop:
 - After the changes, every rule in the whole store holds, every ending is allowed, the marked item
@@ -104,11 +130,24 @@ rule downstream. src/catalog.stet states those conditions.
 A markdown may also end as `unsettled`. It's proved that this can't happen if each item's rules come
 after those of its parts. Putting rules that have no loop in that order is only tested.
 
-**Proved of saving one:**
+**Proved of working out a restoration,** given the covered items, their regular prices and their holds:
+- Each change raises a covered item, to no more than its regular price or its hold.
+- After the changes, every rule in the whole store holds and every ending is allowed. No other prices
+  that meet these conditions leave any item dearer. This supposes that the store was in order, and
+  that `cover.load` reads the real rows, with every rule that limits a covered item.
+- The value is exactly what the stock gains, and `still_reduced` has just the covered items that
+  stay below their regular prices.
+- It isn't refused if the rules hold, each item's rules come after those of its parts, and at most
+  92,000 items are loaded.
+
+Finding the covered items, their regular prices and their holds is only tested.
+
+**Proved of saving either:**
 - A proposal records and shows the changes that were worked out for it.
 - An acceptance only applies a proposal that it read as still waiting. It records just the changes
   that it has worked out afresh, and only if they have the same items and prices as the proposal's,
-  at no greater cost. That comparison never refuses a proposal that's unchanged.
+  and for a markdown at no greater cost. That comparison never refuses a proposal that's unchanged.
+- A restoration is only worked out for a markdown that was read as running.
 - Revising an item never saves a lower price than it read. It only saves a higher one if the request
   named the price that it read, and saves nothing if the request named another. Reading that price
   from the request's JSON is only tested.
@@ -121,24 +160,29 @@ catalog by inserting an item or revising one. The compiler checks both.
 **Checked at run time:**
 - By the database, before any change is committed: every rule holds, every price has an allowed
   ending, and none is below its floor. A markdown's total cost never rises, and once it's accepted,
-  its own row can't be changed or removed.
+  its own row can't be changed or removed. Nor can an accepted restoration's, and a markdown has at
+  most one of those.
 - By each acceptance: the database has to report that just the changed items were updated, each to
   its new price. Otherwise it's undone.
 
 **Only tested:**
-- The queries, the saved total cost, the replies' JSON and the retagging lists. Generated days of
-  markdowns, late acceptances, raises, and changes to rules, floors, stock, shelves and endings are
-  compared with a plain model. The lists' order is also tested under a dictionary's collation.
+- The queries, the saved total cost, value and `still_reduced`, the replies' JSON and the retagging
+  lists. Generated days of markdowns, restorations, late acceptances, raises, and changes to rules,
+  floors, stock, shelves and endings are compared with a plain model. The lists' order is also tested
+  under a dictionary's collation.
+- That ending every markdown, in any order, puts every price back, and that markdowns from before
+  there were restorations can be ended.
 - That a new retagging list appears above every earlier one, even if its acceptance had to wait or
   the clock was set back. test/large_store.py watches the first page while eight callers accept
   1,200 markdowns.
 - That only a loop reaches the work limit, and the chain that's shown then.
 - What each role may call, and that no reply to a buyer or the back room depends on a markdown's
-  recorded cost, a proposed price or which items a proposal names. A gap in the lists' ids does show
-  that something was proposed.
+  recorded cost, a proposed price, which items a proposal names or whether a restoration is proposed.
+  A gap in the lists' ids does show that something was proposed.
 - That buyers never leave a SKU cheaper, or dearer without naming its price, in generated series of
   their calls.
 - That taking turns keeps changes from overlapping, and that an acceptance is whole and happens once,
   through races, crashes and lost replies.
 - Size. test/large_store.py changes 10,000 prices in under a second, and 60,000 while other changes
-  keep arriving. With 100,000, a proposal took about 2 seconds and its acceptance 4.
+  keep arriving. With 100,000, a proposal took about 2 seconds and its acceptance 4. A restoration of
+  as many took 2 to 4 seconds, and its acceptance 4 to 6.
