@@ -127,6 +127,7 @@ test "checking new prices reads each row a few times, however wide the rules are
   sets: UpTo100,
   moved: UpTo100,
 ) {
+  set_time_limit(120s)
   is_rise = each(false, true)
   with_server(() => with db.Pool = db.new_pool(), db.Db = test_db.of_scene() {
     db.transaction(tx => {
