@@ -133,11 +133,12 @@ after those of its parts. Putting rules that have no loop in that order is only 
 **Proved of working out a restoration,** given the covered items, their regular prices and their holds:
 - Each change raises a covered item, to no more than its regular price or its hold.
 - After the changes, every rule in the whole store holds and every ending is allowed. No other prices
-  that meet these conditions leave any item dearer. This supposes that the store was in order, and
-  that `cover.load` reads the real rows, with every rule that limits a covered item.
+  that meet these conditions leave any item dearer. This supposes that the store was in order, with
+  no price above those bounds, and that `cover.load` reads the real rows, with every rule that limits
+  a covered item.
 - The value is exactly what the stock gains, and `still_reduced` has just the covered items that
   stay below their regular prices.
-- It isn't refused if the rules hold, each item's rules come after those of its parts, and at most
+- In such a store it isn't refused, if each item's rules come after those of its parts and at most
   92,000 items are loaded.
 
 Finding the covered items, their regular prices and their holds is only tested.
