@@ -1,9 +1,10 @@
 # Notes
 
 ## Open questions about the spec
-- The ticket on restorations says that ending every markdown puts every price back, and also that a
-  restoration may be refused as `unsettled` or `cost_too_large`. For now the refusal wins, and its
-  markdown stays running. Should there be a way to end such a markdown anyway?
+- The ticket on price checks lists "each markdown that has the item among its changes and hasn't
+  ended", for every role, and its case 5 has a manager see a proposal there. But rule 8 says that only
+  a manager is shown a proposal. For now rule 8 wins: a buyer or the back room gets just the running
+  markdowns. Should they see proposals too?
 
 ## Rules that must always hold
 1. Every rule that a buyer has recorded holds, in whole cents.
@@ -28,8 +29,10 @@
 11. A restoration never lowers a price, never takes one above its regular price or another running
     markdown's hold, and leaves no covered item cheaper than it has to be. Nothing else moves.
 12. A restoration is applied whole and once, at the prices that the manager saw.
-13. If a store starts at its regular prices, and only markdowns and restorations happen, ending every
-    markdown, in any order, puts every price back.
+13. If a store starts at its regular prices, only markdowns and restorations happen, and no
+    restoration is refused, ending every markdown, in any order, puts every price back.
+14. A price check changes nothing, and never shows half of an acceptance.
+15. A price check's regular price is always the one that a restoration would go by.
 
 ## Other rules
 - "Below" allows no tie: a price has to be at least one cent lower.
@@ -49,6 +52,10 @@
   restoration covers it, even once the rule or the ending that kept it down has changed.
 - Regular prices and holds are worked out from the old prices that markdowns recorded, in the order of
   their acceptance. So they include sales from before there were restorations.
+- A refused restoration leaves its markdown running, and there's no other way to end it.
+- A manager's price check lists a proposal until it's withdrawn, even if it has gone stale.
+- A price check doesn't get slower as other items are marked down. It does read every markdown that
+  has its own item among its changes, even those that have ended.
 - A markdown's `ended_at` is its restoration's `accepted_at`.
 - An item can't be removed while a rule, a proposal or an accepted markdown names it.
 - Once a manager has removed an item, a buyer may add its SKU again at any price, lower or higher.
