@@ -109,6 +109,27 @@ Changes is tables.Shared { name = "price_change" }
 
 pub fn changes_for(_: Manager) -> sql.Writable<Changes, sql.Everyone> { Changes.rows() }
 
+pub data PricedItem is Json, Row {
+  sku: Text,
+  name: Text,
+  shelf: Text,
+  price_cents: Int,
+  regular_price_cents: Int,
+}
+
+// A price only falls by a markdown, which records what it fell from, so the highest that an item
+// has had is today's or one of those. Proposals needn't be left out, since their old prices were
+// real too, and so never alter the answer.
+pub fn priced_items(_: Employee) -> sql.Rows<PricedItem> {
+  """
+    select sku, name, shelf, price_cents, greatest(
+      price_cents,
+      (select max(change.old_price_cents) from {Changes.rows()} change where change.sku = item.sku)
+    ) as regular_price_cents
+    from {Items.rows()} item
+    """
+}
+
 pub type Restorations {}
 Restorations is tables.Shared { name = "restoration" }
 

@@ -37,17 +37,13 @@ pub fn load(manager: Manager, edit tx: Tx, markdown_id: Int, marked: Code) -> Co
   Cover { reached, bounds }
 }
 
-// Returns each covered item's regular price. Proposals needn't be left out, since their old prices
-// were real too.
+// Returns each covered item's regular price.
 fn regular_prices(manager: Manager, edit tx: Tx, markdown_id: Int) -> List<ItemPrice> {
   changes = access.changes_for(manager)
   changed = tx.all<Code>("select sku from {changes} where markdown_id = {markdown_id}")
   tx.all<ItemPrice>("""
-    select item.sku, greatest(
-      item.price_cents,
-      (select max(change.old_price_cents) from {changes} change where change.sku = item.sku)
-    ) as price_cents
-    from {access.catalog_for(manager)} item
+    select item.sku, item.regular_price_cents as price_cents
+    from {access.priced_items(manager.caller)} item
     join {reach.downstream(manager, changed)} reached on reached.sku = item.sku
     """)
 }
