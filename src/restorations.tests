@@ -6,37 +6,11 @@ import ./database
 import ./main
 import ./scene {
   accept, accept_ending, add_item, add_rule, admin, end, fake_keys, hire, mark_down, price_of,
-  propose, propose_ending, refusal, reprice, with_dictionary_order, with_server,
+  propose, propose_ending, raise, refusal, reprice, set_endings, with_dictionary_order, with_store,
 }
 
 with scenarios
 with Keys, KeyChecks = fake_keys()
-
-// README.md's store, and a kettle that no rule names.
-fn with_store(scene: fn()) {
-  with_server(() => {
-    set_endings([49, 99])
-    replies = [
-      add_item("large", 4999, floor: 1500, shelf: "B2", on_hand: 10),
-      add_item("small", 3499, floor: 1000, shelf: "A1", on_hand: 20),
-      add_item("set", 7999, floor: 4000, shelf: "B2", on_hand: 3),
-      add_item("kettle", 4999, on_hand: 5),
-      add_rule("small-under-large", "small", ["large"]),
-      add_rule("set-under-pieces", "set", ["large", "small"]),
-    ]
-
-    expect replies.all(each => each.status() == 201)
-    scene()
-  })
-}
-
-fn set_endings(endings: [Int]) {
-  expect admin().put("/endings", json.object().put("endings", endings).finish()).status() == 200
-}
-
-fn raise(sku: Str, price: Int) {
-  expect reprice(admin(), sku, price, replaces: price_of(sku)).status() == 200
-}
 
 fn rises(shown: Reply) -> List<Text> {
   changes = json.decode<List<Change>>(shown.json_at("changes"))

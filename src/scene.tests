@@ -86,6 +86,32 @@ pub fn stock_pans() {
   expect replies.all(reply => reply.status() == 201)
 }
 
+// README.md's store, and a kettle that no rule names.
+pub fn with_store(scene: fn()) {
+  with_server(() => {
+    set_endings([49, 99])
+    replies = [
+      add_item("large", 4999, floor: 1500, shelf: "B2", on_hand: 10),
+      add_item("small", 3499, floor: 1000, shelf: "A1", on_hand: 20),
+      add_item("set", 7999, floor: 4000, shelf: "B2", on_hand: 3),
+      add_item("kettle", 4999, on_hand: 5),
+      add_rule("small-under-large", "small", ["large"]),
+      add_rule("set-under-pieces", "set", ["large", "small"]),
+    ]
+
+    expect replies.all(each => each.status() == 201)
+    scene()
+  })
+}
+
+pub fn set_endings(endings: [Int]) {
+  expect admin().put("/endings", json.object().put("endings", endings).finish()).status() == 200
+}
+
+pub fn raise(sku: Str, price: Int) {
+  expect reprice(admin(), sku, price, replaces: price_of(sku)).status() == 200
+}
+
 pub fn propose(sku: Str, price: Int) -> Reply {
   admin().post("/markdowns", json.object().text("sku", sku).int("price_cents", price).finish())
 }
