@@ -187,3 +187,29 @@ pub fn changes_and_items(_: Employee, list: Heading) -> (sql.Rows<Retagged>, sql
 
   (changes, Items.rows().read_only())
 }
+
+// What a price check may show of a markdown that hasn't ended. The prices are the checked item's,
+// and the SKU is the marked item's.
+pub data OpenMarkdown is Row {
+  id: Int,
+  sku: Text,
+  accepted_at: Moment?,
+  old_price_cents: Int,
+  new_price_cents: Int,
+}
+
+pub OpenMarkdown is Json { writes_null = true }
+
+// Only a manager is shown those that are still proposals.
+pub fn open_markdowns(employee: Employee, sku: Str) -> sql.Rows<OpenMarkdown> {
+  sees_proposals = employee.role >= manager_rank
+  """
+    select markdown.id, markdown.sku, markdown.accepted_at,
+      change.old_price_cents, change.new_price_cents
+    from {Changes.rows()} change join {Markdowns.rows()} markdown on markdown.id = change.markdown_id
+    where change.sku = {sku} and (markdown.accepted_at is not null or {sees_proposals})
+      and not exists (
+        select from {Restorations.rows()} ending
+        where ending.markdown_id = markdown.id and ending.accepted_at is not null)
+    """
+}

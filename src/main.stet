@@ -16,6 +16,7 @@ import ./database
 import ./endings
 import ./items
 import ./markdowns
+import ./price_checks
 import ./refusals
 import ./repricing
 import ./restorations
@@ -60,6 +61,7 @@ fn add_routes(edit router: http.Router<Text>) {
   accounts.add_routes(edit router)
   endings.add_routes(edit router)
   items.add_routes(edit router)
+  price_checks.add_routes(edit router)
   rules.add_routes(edit router)
   markdowns.add_routes(edit router)
   restorations.add_routes(edit router)

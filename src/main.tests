@@ -38,7 +38,7 @@ fn set_up_staff(name: Str) -> Customer {
       (buyer, "/markdowns/*"),
       (buyer, "/restorations/*"),
       (buyer, "DELETE /items/*"),
-      (back_room, "/* except /retag-lists/* /endings /healthz"),
+      (back_room, "/* except /retag-lists/* /items/:sku/price-check /endings /healthz"),
       (back_room, "POST PUT PATCH DELETE /*"),
     ],
   }

@@ -1,0 +1,140 @@
+import keys { KeyChecks }
+import server/scenarios { TestClient, anonymous }
+import ./scene {
+  accept, add_item, admin, end, fake_keys, hire, mark_down, propose, propose_ending, refusal,
+  reprice, with_store,
+}
+
+with scenarios
+with Keys, KeyChecks = fake_keys()
+
+// The price and the regular price, and then each entry.
+fn checked(caller: TestClient, sku: Str) -> List<Text> {
+  reply = caller.get("/items/{sku}/price-check")
+  entries = json.decode<List<OpenMarkdown>>(reply.json_at("markdowns"))
+  var lines: List<Text> = ["{reply.int_at("price_cents")} of {reply.int_at("regular_price_cents")}"]
+  for entry in entries {
+    lines.push("{entry.id} {entry.sku}: {entry.old_price_cents} to {entry.new_price_cents}")
+  }
+
+  lines
+}
+
+test "the back room can check an item, though it can't read the item itself" {
+  with_store(() => {
+    rob = hire("rob", "back_room")
+    _ = admin().patch("/items/large", `{"name":"Large saucepan"}`)
+    reply = rob.get("/items/large/price-check")
+    expect reply.status() == 200
+    expect reply.body
+      == `{"sku":"large","name":"Large saucepan","shelf":"B2",`
+        + `"price_cents":4999,"regular_price_cents":4999,"markdowns":[]}`
+    expect rob.get("/items/large").status() == 403
+    expect anonymous().get("/items/large/price-check").status() == 401
+    for sku in ["wok", "Large", "a%20b"] {
+      expect rob.get("/items/{sku}/price-check").status() == 404
+    }
+
+    // The library refuses a control byte in any path, before it picks a route.
+    expect refusal(rob.get("/items/%00/price-check")) == "400 odd_path"
+  })
+}
+
+test "a markdown that spread to an item is listed until it has ended" {
+  with_store(() => {
+    (rob, a) = (hire("rob", "back_room"), mark_down("large", 3000))
+    accepted_at = admin().get("/markdowns/{a}").json_at("accepted_at")
+    expect rob.get("/items/small/price-check").json_at("markdowns")
+      == "[\{\"id\":{a},\"sku\":\"large\",\"accepted_at\":{accepted_at},"
+        + `"old_price_cents":3499,"new_price_cents":2949}]`
+    expect checked(rob, "kettle") == ["4999 of 4999"]
+
+    // A restoration that's only proposed ends nothing.
+    _ = propose_ending(a)
+    expect checked(rob, "small") == ["2949 of 3499", "{a} large: 3499 to 2949"]
+    _ = end(a)
+    expect checked(rob, "small") == ["3499 of 3499"]
+  })
+}
+
+test "a set lists both of its pieces' sales, and ending one leaves the other's entry as it was" {
+  with_store(() => {
+    (bea, a, b) = (hire("bea", "buyer"), mark_down("large", 3999), mark_down("small", 2499))
+    expect checked(bea, "set")
+      == ["6449 of 7999", "{b} small: 7449 to 6449", "{a} large: 7999 to 7449"]
+    expect checked(bea, "small") == ["2499 of 3499", "{b} small: 3499 to 2499"]
+    _ = end(a)
+    expect checked(bea, "set") == ["7449 of 7999", "{b} small: 7449 to 6449"]
+  })
+}
+
+test "a raise leaves an entry as it was, and can lift the regular price" {
+  with_store(() => {
+    (bea, a) = (hire("bea", "buyer"), mark_down("large", 3000))
+    _ = reprice(bea, "large", 3499, replaces: 2999)
+    expect checked(bea, "large") == ["3499 of 4999", "{a} large: 4999 to 2999"]
+    _ = reprice(bea, "large", 5499, replaces: 3499)
+    expect checked(bea, "large") == ["5499 of 5499", "{a} large: 4999 to 2999"]
+  })
+}
+
+test "a manager's check lists a proposal until it's withdrawn" {
+  with_store(() => {
+    ann = hire("ann", "manager")
+    id = ann.post("/markdowns", `{"sku":"large","price_cents":3000}`).int_at("id")
+    for caller in [ann, admin()] {
+      expect checked(caller, "set") == ["7999 of 7999", "{id} large: 7999 to 5899"]
+      expect caller.get("/items/set/price-check").json_at("markdowns.0.accepted_at") == "null"
+    }
+
+    _ = ann.delete("/markdowns/{id}")
+    expect checked(ann, "set") == ["7999 of 7999"]
+  })
+}
+
+test "a buyer's or the back room's check doesn't list a proposal until it's accepted" {
+  role = each("buyer", "back_room")
+  with_store(() => {
+    (caller, id) = (hire("pat", role), propose("large", 3000).int_at("id"))
+    expect checked(caller, "large") == ["4999 of 4999"]
+    expect checked(caller, "set") == ["7999 of 7999"]
+    _ = accept(id)
+    expect checked(caller, "set") == ["5899 of 7999", "{id} large: 7999 to 5899"]
+  })
+}
+
+test "sales of one item drop off its list in the order that they're ended" {
+  with_store(() => {
+    rob = hire("rob", "back_room")
+    (a, b, c) = (mark_down("kettle", 3999), mark_down("kettle", 3499), mark_down("kettle", 2999))
+    _ = end(b)
+    expect checked(rob, "kettle")
+      == ["2999 of 4999", "{c} kettle: 3499 to 2999", "{a} kettle: 4999 to 3999"]
+    _ = end(c)
+    expect checked(rob, "kettle") == ["3999 of 4999", "{a} kettle: 4999 to 3999"]
+    _ = end(a)
+    expect checked(rob, "kettle") == ["4999 of 4999"]
+  })
+}
+
+test "an item that a restoration left reduced has no entry, and the regular price that it showed" {
+  with_store(() => {
+    a = mark_down("set", 4999)
+    _ = mark_down("large", 3000)
+    expect end(a).json_at("still_reduced")
+      == `[{"sku":"set","price_cents":5899,"regular_price_cents":7999}]`
+    expect checked(hire("rob", "back_room"), "set") == ["5899 of 7999"]
+  })
+}
+
+test "a SKU that's added again doesn't inherit the removed item's regular price" {
+  with_store(() => {
+    (ann, bea) = (hire("ann", "manager"), hire("bea", "buyer"))
+    _ = [add_item("lid", 1249), reprice(bea, "lid", 1499, replaces: 1249)]
+    expect checked(bea, "lid") == ["1499 of 1499"]
+    _ = ann.delete("/items/lid")
+    expect bea.get("/items/lid/price-check").status() == 404
+    _ = add_item("lid", 999)
+    expect checked(bea, "lid") == ["999 of 999"]
+  })
+}
