@@ -4,9 +4,9 @@
 import format
 import json { Json }
 import keys { KeyChecks }
-import server/scenarios { Reply }
+import server/scenarios { Reply, TestClient }
 import ./scene {
-  accept, accept_ending, add_counted_rule, admin, fake_keys, propose, propose_ending, refusal,
+  accept, accept_ending, add_counted_rule, admin, fake_keys, hire, propose, propose_ending, refusal,
   with_server,
 }
 
@@ -223,6 +223,31 @@ fn expect_list(model: Model, id: Int, stage: Stage, changes: [Change]) {
   } else {
     expect list.status() == 404
   }
+}
+
+data Entry is Json { id: Int, sku: Text, old_price_cents: Int, new_price_cents: Int }
+
+fn expect_price_check(caller: TestClient, is_manager: Bool, model: Model, at: Index) {
+  (item, reply) = (model.items[at], caller.get("/items/{skus[at]}/price-check"))
+  expect reply.text_at("shelf") == item.shelf and reply.int_at("price_cents") == item.price_cents
+  expect reply.int_at("regular_price_cents") == model.regular_prices[at]
+
+  var entries = List<Entry>()
+  for markdown in reverse model.markdowns {
+    is_listed = markdown.hold is not none or (is_manager and markdown.stage == :proposed)
+    if is_listed and markdown.changes.first_where(change => change.sku == item.sku) is some(own) {
+      accepted_at = reply.json_at("markdowns.{entries.size}.accepted_at")
+      expect (accepted_at == "null") == (markdown.stage == :proposed)
+      entries.push(Entry {
+        id: markdown.id,
+        sku: skus[markdown.item],
+        old_price_cents: own.old_price_cents,
+        new_price_cents: own.new_price_cents,
+      })
+    }
+  }
+
+  expect json.decode<List<Entry>>(reply.json_at("markdowns")) == entries
 }
 
 // ## What buyers do
@@ -486,9 +511,16 @@ fn open_store() -> Model {
 fn run_day(actions: [Action]) {
   with_server(() => {
     var model = open_store()
+    rob = hire("rob", "back_room")
     for step, action in actions {
       act(edit model, action, step)
       expect admin().get("/items").json_at("items") == json.encode(model.items)
+      expect_price_check(admin(), is_manager: true, model, step % 5)
+    }
+
+    for at in 0..5 {
+      expect_price_check(admin(), is_manager: true, model, at)
+      expect_price_check(rob, is_manager: false, model, at)
     }
 
     for markdown in model.markdowns { expect_records(model, markdown) }
