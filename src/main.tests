@@ -62,7 +62,7 @@ test "only a manager can tell that a markdown has been proposed" {
     })
 
     for outsider in outsiders { _ = outsider.delete("/items/large") }
-    worlds.also_get(["/retag-lists/2", "/markdowns/2"])
+    worlds.also_get(["/retag-lists/2", "/markdowns/2", "/items/set/price-check"])
   })
 }
 
@@ -73,7 +73,9 @@ test "only a manager can tell that a restoration has been proposed" {
     outsiders = [hire("bea", "buyer"), hire("rob", "back_room"), anonymous()]
     sale = mark_down("large", 3000)
     _ = worlds.secretly(owner: admin(), outsiders: outsiders, () => propose_ending(sale))
-    worlds.also_get(["/retag-lists/1", "/retag-lists/2", "/restorations/2"])
+    worlds.also_get([
+      "/retag-lists/1", "/retag-lists/2", "/restorations/2", "/items/set/price-check",
+    ])
   })
 }
 
@@ -98,6 +100,9 @@ test "only a manager can tell what a markdown cost, or what price is proposed" {
     )
 
     for outsider in outsiders { _ = outsider.delete("/items/kettle") }
-    worlds.also_get(["/retag-lists/1", "/retag-lists/2", "/markdowns/1", "/markdowns/2"])
+    worlds.also_get([
+      "/retag-lists/1", "/retag-lists/2", "/markdowns/1", "/markdowns/2",
+      "/items/kettle/price-check",
+    ])
   })
 }

@@ -1,8 +1,9 @@
 import keys { KeyChecks }
+import tasks
 import server/scenarios { TestClient, anonymous }
 import ./scene {
-  accept, add_item, admin, end, fake_keys, hire, mark_down, propose, propose_ending, refusal,
-  reprice, with_store,
+  accept, accept_ending, add_item, admin, end, fake_keys, hire, mark_down, propose, propose_ending,
+  refusal, reprice, with_store,
 }
 
 with scenarios
@@ -136,5 +137,29 @@ test "a SKU that's added again doesn't inherit the removed item's regular price"
     expect bea.get("/items/lid/price-check").status() == 404
     _ = add_item("lid", 999)
     expect checked(bea, "lid") == ["999 of 999"]
+  })
+}
+
+test "a check during an acceptance shows all of it or none" {
+  set_time_limit(120s)
+  is_ending = each(false, true)
+  with_store(() => {
+    (rob, sale) = (hire("rob", "back_room"), propose("large", 3000).int_at("id"))
+    id = if is_ending { propose_ending(accept(sale).int_at("id")).int_at("id") } else { sale }
+    regular: List<Text> = ["7999 of 7999"]
+    reduced: List<Text> = ["5899 of 7999", "{sale} large: 7999 to 5899"]
+
+    // The readers keep checking until they've seen the acceptance.
+    (before, after) = if is_ending { (reduced, regular) } else { (regular, reduced) }
+    _ = simulate(only: [], () => tasks.map_index(3, at => {
+      if at == 0 {
+        reply = if is_ending { accept_ending(id) } else { accept(id) }
+        expect reply.status() == 200
+      } else {
+        var seen = checked(rob, "set")
+        while seen == before { seen = checked(rob, "set") }
+        expect seen == after
+      }
+    }))
   })
 }
