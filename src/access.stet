@@ -201,15 +201,18 @@ pub data OpenMarkdown is Row {
 pub OpenMarkdown is Json { writes_null = true }
 
 // Only a manager is shown those that are still proposals.
+//
+// Each change looks up its own markdown and ending. Given a plain join or `exists`, Postgres may
+// read every other item's too.
 pub fn open_markdowns(employee: Employee, sku: Str) -> sql.Rows<OpenMarkdown> {
   sees_proposals = employee.role >= manager_rank
   """
-    select markdown.id, markdown.sku, markdown.accepted_at,
-      change.old_price_cents, change.new_price_cents
-    from {Changes.rows()} change join {Markdowns.rows()} markdown on markdown.id = change.markdown_id
-    where change.sku = {sku} and (markdown.accepted_at is not null or {sees_proposals})
-      and not exists (
-        select from {Restorations.rows()} ending
-        where ending.markdown_id = markdown.id and ending.accepted_at is not null)
+    select own.id, own.sku, own.accepted_at, change.old_price_cents, change.new_price_cents
+    from {Changes.rows()} change cross join lateral (
+      select * from {Markdowns.rows()} markdown where markdown.id = change.markdown_id limit 1) own
+    where change.sku = {sku} and (own.accepted_at is not null or {sees_proposals}) and (
+      select ending.id from {Restorations.rows()} ending
+      where ending.markdown_id = own.id and ending.accepted_at is not null
+    ) is null
     """
 }

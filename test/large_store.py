@@ -211,17 +211,25 @@ def acceptances_side_by_side():
     print(f"{size} acceptances during {readings} readings", flush=True)
 
 
-server = subprocess.Popen([os.environ["PROGRAM"]], env={**os.environ, "ADMIN_TOKEN": TOKEN})
-try:
-    wait_until_ready()
-    acceptances_side_by_side()
-    everything_below_one_item()
-    one_long_ladder()
-    every_item_on_a_sale_of_its_own()
-    the_widest_rule()
-    many_sets_of_the_most_pieces()
-    a_loop_that_never_settles()
-    markdowns_while_the_store_is_open()
-finally:
-    server.terminate()
-    server.wait()
+def run(*scenes):
+    server = subprocess.Popen([os.environ["PROGRAM"]], env={**os.environ, "ADMIN_TOKEN": TOKEN})
+    try:
+        wait_until_ready()
+        for scene in scenes:
+            scene()
+    finally:
+        server.terminate()
+        server.wait()
+
+
+if __name__ == "__main__":
+    run(
+        acceptances_side_by_side,
+        everything_below_one_item,
+        one_long_ladder,
+        every_item_on_a_sale_of_its_own,
+        the_widest_rule,
+        many_sets_of_the_most_pieces,
+        a_loop_that_never_settles,
+        markdowns_while_the_store_is_open,
+    )
