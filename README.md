@@ -33,6 +33,9 @@ admin, who may do everything:
     api /markdowns/1/accept -X POST
     api /retag-lists/1
 
+    # Small is $29.49, its regular price is $34.99, and markdown 1 is why.
+    api /items/small/price-check
+
     # A raise names the price that it replaces.
     api /items/large -X PATCH --json '{"price_cents": 3499, "replaces_price_cents": 2999}'
 
@@ -51,6 +54,7 @@ The roles are `back_room`, `buyer`, `manager` and `admin`. Each may do all that 
 | Route | Lowest role | What it does |
 |-|-|-|
 | `GET /retag-lists`, `/retag-lists/:id` | back_room | Lists the retagging lists, latest first, or shows one. Each has the id of its markdown or restoration, and a `kind` that says which |
+| `GET /items/:sku/price-check` | back_room | Shows an item's price, its regular price and the markdowns that touch it |
 | `GET /endings` | back_room | Shows the allowed endings. A new store has only 99 |
 | `PUT /endings` | buyer | Replaces them |
 | `POST`, `GET /items` | buyer | Adds an item, or lists them |
@@ -109,6 +113,21 @@ these are its refusals, in order:
 | 409 `stale` | Since it was proposed, an item, an old price or a new price in its changes has come to differ. Stock doesn't count |
 | 409 `already_accepted` | It can't be withdrawn |
 
+A refused restoration leaves its markdown running, and there's no other way to end it.
+
+## Checking a price
+A price check has the item's `sku`, `name`, `shelf` and `price_cents` as they are today, its
+`regular_price_cents`, and `markdowns`. An unknown SKU gets 404.
+- `markdowns` lists those that have the item among their changes and haven't ended, highest id first.
+  It isn't paged.
+- A manager's or the admin's check includes proposals, whose `accepted_at` is null. Only they are shown
+  a proposal, so a buyer or the back room gets just the running markdowns.
+- An entry has the markdown's `id`, `sku` and `accepted_at`, and the checked item's `old_price_cents`
+  and `new_price_cents`, as the markdown itself shows them. So its `sku` is the marked item's, and its
+  new price may no longer be the one for the tag.
+- An item can be below its regular price with no markdown listed, as when a restoration has left it
+  reduced.
+
 ## What's proved, checked and tested
 **Proved of working out a markdown,** for any store, even one whose rules form a loop:
 - After the changes, every rule in the whole store holds, every ending is allowed, the marked item
@@ -156,7 +175,8 @@ Finding the covered items, their regular prices and their holds is only tested.
 
 These are about the values that go to and come from the database, and not what the SQL does with
 them. Only the handlers that src/main.stet lists can write at all, and a buyer's can only change the
-catalog by inserting an item or revising one. The compiler checks both.
+catalog by inserting an item or revising one. The compiler checks both. So a price check changes
+nothing.
 
 **Checked at run time:**
 - By the database, before any change is committed: every rule holds, every price has an allowed
@@ -171,8 +191,10 @@ catalog by inserting an item or revising one. The compiler checks both.
   lists. Generated days of markdowns, restorations, late acceptances, raises, and changes to rules,
   floors, stock, shelves and endings are compared with a plain model. The lists' order is also tested
   under a dictionary's collation.
-- That ending every markdown, in any order, puts every price back, and that markdowns from before
-  there were restorations can be ended.
+- That ending every markdown, in any order, puts every price back if no restoration is refused, and
+  that markdowns from before there were restorations can be ended.
+- What a price check shows, against the same model, and that it never shows half of an acceptance. It
+  and a restoration take the regular price from one query, `access.priced_items`.
 - That a new retagging list appears above every earlier one, even if its acceptance had to wait or
   the clock was set back. test/large_store.py watches the first page while eight callers accept
   1,200 markdowns.
@@ -187,3 +209,6 @@ catalog by inserting an item or revising one. The compiler checks both.
 - Size. test/large_store.py changes 10,000 prices in under a second, and 60,000 while other changes
   keep arriving. With 100,000, a proposal took about 2 seconds and its acceptance 4. A restoration of
   as many took 2 to 4 seconds, and its acceptance 4 to 6.
+- That a price check doesn't slow down as other items are marked down. test/long_history.py gives
+  another item 300,000 markdowns. With 3 million, a check still took under a millisecond. An item's own
+  markdowns add about 2 ms a thousand, whether or not they've ended.
