@@ -129,54 +129,53 @@ A price check has the item's `sku`, `name`, `shelf` and `price_cents` as they ar
   reduced.
 
 ## What's proved, checked and tested
-**Proved of working out a markdown,** for any store, even one whose rules form a loop:
+**Proved of working out a markdown,** even where the rules form a loop:
 - After the changes, every rule in the whole store holds, every ending is allowed, the marked item
-  costs at most what was asked, and nothing has risen or is below its floor. So it's enough to load
-  the rules downstream of the marked item, and the items that they name.
-- No other prices that meet those conditions leave any item dearer.
-- A floor is only blamed if no such prices exist.
+  costs at most what was asked, and nothing has risen or is below its floor.
+- No price drops further than that requires.
 - Each change lowers an item from its real price, and the total cost is exactly the value that the
   stock loses.
+- A floor is only blamed if the markdown is impossible.
 - A `below_floor` chain starts at the markdown and ends below a floor, and its rules alone are enough
-  to make the markdown impossible. Each link's numbers follow from the links before it, and each link
-  but the last is used by a later one. Where repeats are left out, that's true of the whole chain,
-  of which each rule's first and last uses are shown.
+  to make the markdown impossible.
+- Each link's numbers follow from the links before it, and each link but the last is used by a later
+  one. If a loop's repeats are left out, that's true of the full chain, and may not be of what's shown.
 
-These proofs stop at the queries. They suppose that the store was in order beforehand, and that
-`reach.load` reads its real rows, with no item twice. The first also supposes that it finds every
-rule downstream. src/catalog.stet states those conditions.
-
-A markdown may also end as `unsettled`. It's proved that this can't happen if each item's rules come
-after those of its parts. Putting rules that have no loop in that order is only tested.
-
-**Proved of working out a restoration,** given the covered items, their regular prices and their holds:
-- Each change raises a covered item, to no more than its regular price or its hold.
-- After the changes, every rule in the whole store holds and every ending is allowed. No other prices
-  that meet these conditions leave any item dearer. This supposes that the store was in order, with
-  no price above those bounds, and that `cover.load` reads the real rows, with every rule that limits
-  a covered item.
+**Proved of working out a restoration:**
+- Each change raises a covered item, and never above its regular price or another markdown's hold.
+- After the changes, every rule in the whole store holds and every ending is allowed.
+- No covered item is left cheaper than those limits require.
 - The value is exactly what the stock gains, and `still_reduced` has just the covered items that
   stay below their regular prices.
-- In such a store it isn't refused, if each item's rules come after those of its parts and at most
-  92,000 items are loaded.
 
-Finding the covered items, their regular prices and their holds is only tested.
+**What those proofs leave out:**
+- Reading the store is only tested. That includes finding every rule that matters, and a restoration's
+  covered items, regular prices and holds.
+- They suppose that the store was in order beforehand: its rules held, its endings were allowed, and
+  no price was below its floor, or above its regular price or a hold. src/catalog.stet has the exact
+  conditions.
+- Where rules form a loop, even a possible markdown or restoration may be refused as `unsettled`.
+  It's proved that this can't happen without a loop, once the rules are sorted so that an item's come
+  after those of its parts. That sorting is only tested.
+- A total that doesn't fit in 64 bits is refused. It's proved that this takes over 92,000 items.
 
 **Proved of saving either:**
 - A proposal records and shows the changes that were worked out for it.
-- An acceptance only applies a proposal that it read as still waiting. It records just the changes
-  that it has worked out afresh, and only if they have the same items and prices as the proposal's,
-  and for a markdown at no greater cost. That comparison never refuses a proposal that's unchanged.
-- A restoration is only worked out for a markdown that was read as running.
-- Revising an item never saves a lower price than it read. It only saves a higher one if the request
-  named the price that it read, and saves nothing if the request named another. Reading that price
-  from the request's JSON is only tested.
-- No handler writes until it has waited for its turn.
+- An acceptance only applies a proposal that's still waiting. It works the changes out afresh, and
+  only records them if they have the proposal's items and prices, and for a markdown no greater cost.
+  That comparison never calls an unchanged proposal stale.
+- Only a running markdown can be restored.
+- Revising an item never lowers its price. It only raises it if the request named the current price,
+  and saves nothing if the request named another. Reading that from the request's JSON is only tested.
+- No change writes until it has waited for its turn.
 
-These are about the values that go to and come from the database, and not what the SQL does with
-them. Only the handlers that src/main.stet lists can write at all, and a buyer's can only change the
-catalog by inserting an item or revising one. The compiler checks both. So a price check changes
-nothing.
+These are about what the program reads from the database and sends to it. What the SQL then does is
+only tested, or checked as below.
+
+**Checked by the compiler:**
+- Only the handlers that src/main.stet lists can write, so a price check changes nothing.
+- A buyer's handlers can only change items by adding or revising one. They can also change the rules
+  and the endings. That a buyer is kept out of a manager's handlers is only tested.
 
 **Checked at run time:**
 - By the database, before any change is committed: every rule holds, every price has an allowed
