@@ -48,3 +48,62 @@ Each of these follows from README.md or NOTES.md, and was seen.
   300,000 other markdowns, and large acceptances after many small ones, were no slower than usual.
 - A price check of an item that had all of the store's 60 changes went from 1 ms to 10 ms when 100,000
   other items were marked down, and back to 1 ms after ANALYZE. That's too small to count as a bug.
+
+## 2027-01-09, second review, of 5772f56
+The code is the same as above, so that review's bug is still open. This one found one more, which is
+minor and takes a very large store. No wrong price, lost change or panic was found.
+
+### Bug: the rules that name an item can't be listed once there are very many
+- **Input.** With the endings 49 and 99, add `s0` at 5099, and 300,000 items at 4999 that each have a
+  rule below `s0`, named `s1` to `s300000`, as `load` in test/large_store.py does. Add a ladder of
+  10,000 unrelated rules, named `a1` to `a10000`, and run ANALYZE. Then call `GET /rules?sku=s0`.
+- **Right answer.** The first page of those rules, as README.md says, in well under a second. With
+  100,000 rules below `s0` it took 0.07 s, and the review above accepted a markdown of 300,000.
+- **What it did.** It replied 504 after 30 s, and so did a second try with `&limit=1`. In the same
+  store, `GET /rules` and `GET /rules?sku=s5` took under 0.1 s.
+- **Longer names bring it on sooner.** With only 2,000 unrelated rules, it took 23 s. With those, and
+  150,000 rules whose names had about 47 characters, it took 14 s. This was on Postgres 15, with its
+  default `work_mem`.
+
+### For the owner to decide
+Each of these was seen, breaks no stated rule, and isn't in the list above.
+1. **Sending back an item that was read earlier undoes a new floor.** A wok is read with a floor of
+   1000 and 10 units. Its floor is then set to 4000, and its stock to 50. The first copy is sent back
+   with a new shelf, and gets 200 even with `replaces_price_cents`. The floor and the stock are 1000 and
+   10 again, and a markdown to 1999 is accepted. Only the price is guarded, and `If-Match` is ignored.
+2. **Shutting someone out takes an id that's shown only once.** No route lists or shows accounts, and
+   adding the name again gets a 409 with no id. So an admin who didn't note it needs SQL, or has to
+   replace tokens blindly. A role can't be changed either.
+3. **A sale can end and leave its price on.** A kettle goes from 4999 to 2999, and a buyer adds a rule
+   that it's below a toaster at 3049. The restoration changes nothing, though it does list the kettle
+   in `still_reduced`. Once the rule is removed, the kettle is still 2999, with no markdown to end. A
+   buyer's raise would mend that, but makes no retagging list.
+4. **Ending one sale can raise the price of another that's still running.** A mug at 4999 is marked to
+   3999, and then to 3048, which rounds to 2999. A buyer allows the ending 29. Ending the first sale
+   takes the mug to 3029, since a hold goes by the price asked, and not the price on the tag.
+5. **A proposal that's sent twice can restart a sale that has ended.** A retry makes a twin, even with
+   the same `Idempotency-Key`. The twin is refused while the first is running, and is accepted once
+   that has ended. Proposals never expire.
+6. **One more unit in stock makes a markdown stale,** as NOTES.md says. So a single return or delivery
+   while a manager reads a large proposal means proposing it, and reading it, again.
+
+### What else was tried
+- **Upgrades.** Databases written by the builds of 3a76aab and 526f6bf, with overlapping sales, a raise,
+  a waiting proposal and 100,000 changes. Each upgrade was killed partway, once leaving an invalid
+  index, and then two new copies were started at once beside the old one. Price checks were right, and
+  ending the old sales put the prices back.
+- **A backup.** After pg_dump and pg_restore, the lists were the same, a large sale could be made and
+  ended, and the database still refused a price that broke a rule.
+- **Faults during an acceptance of 40,000 changes.** Its database connection was cut at four moments,
+  its caller hung up, its server got SIGTERM, its server was frozen while another served, and it raced
+  a withdrawal in both orders. Each was whole or absent, as any reply said. A change that waited 30 s
+  for its turn got 503, and wasn't saved later.
+- **A long history.** 12,000 items and their rules were added by HTTP, and then had 101 storewide sales
+  among some 3,500 small ones, for a million changes. No call after loading took over 1.6 s, and
+  ending every sale put every price back.
+- **Old query plans.** 17 stores whose statistics and plans dated from when their tables were small,
+  and which then had a large sale. None was slow.
+- **The limits.** 100,000 changes with the longest SKUs, names and shelves, the largest pages of items
+  and rules, a loop of 50,000 rules with every ending allowed, large acceptances while 30 callers read
+  a large list, and totals on both sides of 64 bits.
+- Odd revisions and account names, and a restoration's id on a markdown's routes. None got a 500.
