@@ -174,6 +174,35 @@ test "the price that's named has to be a price, and a new item can't name one" {
   })
 }
 
+// Leaves the wok with a floor of 1000, and 10 on hand on A1.
+fn add_wok() {
+  expect add_item("wok", 4999, floor: 1000, on_hand: 10).status() == 201
+}
+
+test "sending back an item that was read before its floor was raised doesn't undo the floor" {
+  with_server(() => {
+    open_store()
+    add_wok()
+    (buyer, manager) = (hire("bea", "buyer"), hire("ann", "manager"))
+    moved = buyer.get("/items/wok").body.replace("A1", "C1")
+    expect manager.patch("/items/wok", `{"floor_cents":4000,"on_hand":50}`).status() == 200
+
+    for (caller, added, code) in [
+      (buyer, "", "unconfirmed_floor"),
+      (admin(), "", "unconfirmed_floor"),
+      (buyer, `,"replaces_price_cents":4999`, "unconfirmed_floor"),
+      (buyer, `,"replaces_floor_cents":1000`, "floor_changed"),
+    ] {
+      reply = caller.patch("/items/wok", moved.replace("}", added + "}"))
+      expect buyer.get("/items/wok").body
+        == `{"sku":"wok","name":"The wok","shelf":"A1","price_cents":4999,"floor_cents":4000,"on_hand":50}`
+      expect refusal(reply) == "409 {code}"
+    }
+
+    expect refusal(propose("wok", 1999)) == "422 below_floor"
+  })
+}
+
 const cheap_kettle: Str =
   `{"sku":"kettle","name":"Kettle","shelf":"A1","price_cents":999,"floor_cents":1,"on_hand":1}`
 
