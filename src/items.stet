@@ -57,8 +57,13 @@ fn list(buyer: Buyer, paging: owned.Wanted<500>) -> Page<Item> {
 
 fn show(buyer: Buyer, edit tx: Tx, sku: Code) -> Item { error.found(find(buyer, edit tx, sku)) }
 
-// The item as it's to be saved, and the price that the caller takes it to have now.
-data Revision { item: format.Flat<Item>, replaces_price_cents: Cents? = none }
+// The item as it's to be saved, and the price and the floor that the caller takes it to have now.
+data Revision {
+  item: format.Flat<Item>,
+  replaces_price_cents: Cents? = none,
+  replaces_floor_cents: Cents? = none,
+}
+
 Revision is Json { null_is_none = false }
 
 fn revise(buyer: Buyer, edit queued: Queued, sku: Code, patch: http.Patch<Revision>) -> Item {
@@ -79,6 +84,18 @@ fn revise(buyer: Buyer, edit queued: Queued, sku: Code, patch: http.Patch<Revisi
       and match sent.replaces_price_cents {
         some(named) => named == stored.price_cents
         none => saved.price_cents == stored.price_cents
+      }
+  }
+
+  // It only lowers a floor that the caller named, and saves nothing if they named another.
+  claim before db.Tx.save<access.Items, sql.Everyone, Item>(_, _, _, saved) {
+    last find(_, _, _) returned some(stored)
+      and stored.sku == saved.sku
+      and last http.Patch<Revision>.applied_to(_, defaults) returned sent
+      and defaults.replaces_floor_cents is none
+      and match sent.replaces_floor_cents {
+        some(named) => named == stored.floor_cents
+        none => saved.floor_cents >= stored.floor_cents
       }
   }
 

@@ -275,17 +275,33 @@ fn record(edit model: Model, rule: Rule) {
   }
 }
 
-data Revision is Json { item: format.Flat<Item>, replaces_price_cents: Int? }
+data Revision { item: format.Flat<Item>, replaces_price_cents: Int?, replaces_floor_cents: Int? }
+Revision is Json
 
-fn revise(edit model: Model, at: Index, change: fn(edit Item), replaces: Int? = none) {
+fn revise(
+  edit model: Model,
+  at: Index,
+  change: fn(edit Item),
+  replaces: Int? = none,
+  replaces_floor: Int? = none,
+) {
   var next = copy model
   change(edit next.items[at])
-  sent = Revision { item: format.Flat(next.items[at]), replaces_price_cents: replaces }
+  sent = Revision {
+    item: format.Flat(next.items[at]),
+    replaces_price_cents: replaces,
+    replaces_floor_cents: replaces_floor,
+  }
+
   reply = admin().patch("/items/{skus[at]}", json.encode(sent))
   if replaces is some(named) and named != model.items[at].price_cents {
     expect refusal(reply) == "409 price_changed"
   } else if replaces is none and next.items[at].price_cents > model.items[at].price_cents {
     expect refusal(reply) == "409 unconfirmed_raise"
+  } else if replaces_floor is some(named) and named != model.items[at].floor_cents {
+    expect refusal(reply) == "409 floor_changed"
+  } else if replaces_floor is none and next.items[at].floor_cents < model.items[at].floor_cents {
+    expect refusal(reply) == "409 unconfirmed_floor"
   } else if next.items[at].price_cents < model.items[at].price_cents {
     expect refusal(reply) == "409 needs_markdown"
   } else if next.is_under_a_floor() {
@@ -310,6 +326,12 @@ fn reprice(edit model: Model, at: Index, steps: Int, named: Int?) {
   today = model.items[at].price_cents
   replaces = named.map(off => max(today + 50 * off, 1))
   revise(edit model, at, item => item.price_cents = max(today + 50 * steps, 1), replaces)
+}
+
+// The floor that's named is this many cents from today's.
+fn set_floor(edit model: Model, at: Index, cents: Int, named: Int?) {
+  replaces_floor = named.map(off => max(model.items[at].floor_cents + off, 1))
+  revise(edit model, at, item => item.floor_cents = cents, replaces_floor: replaces_floor)
 }
 
 // ## What managers do
@@ -448,6 +470,7 @@ type Action =
   | reprice(Index, Steps)
   | reprice_from_memory(Index, Steps, Steps?)
   | set_floor(Index, Amount)
+  | set_floor_from_memory(Index, Amount, Steps?)
   | restock(Index, Index)
   | move(Index, Few)
   | set_endings([Bool; 4])
@@ -479,7 +502,8 @@ fn act(edit model: Model, action: Action, step: Int) {
     }
     :reprice(at, steps) => reprice(edit model, at, steps, 0)
     :reprice_from_memory(at, steps, named) => reprice(edit model, at, steps, named)
-    :set_floor(at, cents) => revise(edit model, at, item => item.floor_cents = 2 * cents)
+    :set_floor(at, cents) => set_floor(edit model, at, 2 * cents, 0)
+    :set_floor_from_memory(at, cents, named) => set_floor(edit model, at, 2 * cents, named)
     :restock(at, units) => revise(edit model, at, item => item.on_hand = units)
     :move(at, shelf) => revise(edit model, at, item => item.shelf = shelves[shelf])
     :set_endings(is_dropped) => {
