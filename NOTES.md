@@ -1,10 +1,7 @@
 # Notes
 
 ## Open questions about the spec
-- The ticket on price checks lists "each markdown that has the item among its changes and hasn't
-  ended", for every role, and its case 5 has a manager see a proposal there. But rule 8 says that only
-  a manager is shown a proposal. For now rule 8 wins: a buyer or the back room gets just the running
-  markdowns. Should they see proposals too?
+None.
 
 ## Rules that must always hold
 1. Every rule that a buyer has recorded holds, in whole cents.
@@ -33,6 +30,8 @@
     restoration is refused, ending every markdown, in any order, puts every price back.
 14. A price check changes nothing, and never shows half of an acceptance.
 15. A price check's regular price is always the one that a restoration would go by.
+16. A floor only falls at the request of someone who named the floor that it replaces, whatever their
+    role.
 
 ## Other rules
 - "Below" allows no tie: a price has to be at least one cent lower.
@@ -59,7 +58,7 @@
 - A markdown's `ended_at` is its restoration's `accepted_at`.
 - An item can't be removed while a rule, a proposal or an accepted markdown names it.
 - Once a manager has removed an item, a buyer may add its SKU again at any price, lower or higher.
-  That's a new item, so it replaces no price and makes no retagging list.
+  That's a new item, so it replaces no price or floor, and makes no retagging list.
 - A refused markdown or restoration isn't kept. A proposal that can't be accepted stays, and can be
   tried again.
 - Any rise in a proposed markdown's cost makes it stale, even from one delivered unit.

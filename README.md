@@ -83,18 +83,23 @@ message, and the store's own refusals have a `code`. These are a markdown's:
 | 409 `not_lower` | The price asked isn't below the item's |
 | 409 `stale` | Since it was proposed, its changes have come to differ or its cost has risen. Propose it again |
 
-A revision has any of an item's fields. It may also have `replaces_price_cents`, from 1 to 100000000,
-which a raise needs and which isn't stored. A refused revision saves nothing. After 400, 403 and 404,
-these are its refusals, in order:
+A revision has any of an item's fields. Raising the price also needs `replaces_price_cents`, and
+lowering the floor needs `replaces_floor_cents`. Each is from 1 to 100000000, and isn't stored. A refused
+revision saves nothing. After 400, 403 and 404, these are its refusals, in order:
 
 | Status and code | Meaning |
 |-|-|
 | 409 `price_changed` | `replaces_price_cents` isn't the item's price now, even if the revision has no price |
 | 409 `unconfirmed_raise` | It raises the price without `replaces_price_cents`, as an item that was read before a markdown would |
+| 409 `floor_changed` | `replaces_floor_cents` isn't the item's floor now, even if the revision has no floor |
+| 409 `unconfirmed_floor` | It lowers the floor without `replaces_floor_cents` |
 | 409 `needs_markdown` | It lowers the price |
 | 422 `below_floor` | The price would be below the floor |
 | 422 `ending_not_allowed` | The price doesn't have an allowed ending |
 | 409 `rule_broken` | The price is too high for the `rule` that's named |
+
+Send only the fields that you want to change. An old copy of an item can still overwrite a newer name,
+shelf or stock count, or raise a floor that has since been lowered.
 
 ## Ending a markdown
 - An item's *regular price* is the highest that it has had.
@@ -166,7 +171,8 @@ A price check has the item's `sku`, `name`, `shelf` and `price_cents` as they ar
   That comparison never calls an unchanged proposal stale.
 - Only a running markdown can be restored.
 - Revising an item never lowers its price. It only raises it if the request named the current price,
-  and saves nothing if the request named another. Reading that from the request's JSON is only tested.
+  and only lowers the floor if it named the current floor. It saves nothing if the request named
+  another price or floor. Reading those from the request's JSON is only tested.
 - No change writes until it has waited for its turn.
 
 These are about what the program reads from the database and sends to it. What the SQL then does is

@@ -115,6 +115,14 @@ fn revise(buyer: Buyer, edit queued: Queued, sku: Code, patch: http.Patch<Revisi
     fail error.conflict("A raise needs replaces_price_cents.", code: "unconfirmed_raise")
   }
 
+  if revision.replaces_floor_cents is some(named) {
+    if named != before.floor_cents {
+      fail error.conflict("That isn't the item's floor now. Read it again.", code: "floor_changed")
+    }
+  } else if after.floor_cents < before.floor_cents {
+    fail error.conflict("A lower floor needs replaces_floor_cents.", code: "unconfirmed_floor")
+  }
+
   if after.price_cents < before.price_cents {
     fail error.conflict("Only a markdown can lower a price.", code: "needs_markdown")
   }

@@ -203,6 +203,56 @@ test "sending back an item that was read before its floor was raised doesn't und
   })
 }
 
+test "lowering a floor has to name today's, and raising or repeating it doesn't" {
+  with_server(() => {
+    open_store()
+    add_wok()
+    buyer = hire("bea", "buyer")
+    lowering = `{"floor_cents":800,"replaces_floor_cents":1000}`
+    lowered = buyer.patch("/items/wok", lowering)
+    expect lowered.status() == 200
+      and lowered.body
+        == `{"sku":"wok","name":"The wok","shelf":"A1","price_cents":4999,"floor_cents":800,"on_hand":10}`
+    expect refusal(buyer.patch("/items/wok", lowering)) == "409 floor_changed"
+    for body in [`{"on_hand":7}`, `{"floor_cents":800}`, `{"floor_cents":3500}`] {
+      expect buyer.patch("/items/wok", body).status() == 200
+    }
+
+    raised = buyer.get("/items/wok").body
+    for (body, code) in [
+      (`{"shelf":"C1","replaces_floor_cents":800}`, "floor_changed"),
+      (`{"price_cents":5499,"floor_cents":1}`, "unconfirmed_raise"),
+      (`{"price_cents":5499,"replaces_floor_cents":800}`, "unconfirmed_raise"),
+      (`{"replaces_price_cents":1,"replaces_floor_cents":800}`, "price_changed"),
+      (`{"price_cents":3999,"floor_cents":1}`, "unconfirmed_floor"),
+      (`{"price_cents":3999,"replaces_floor_cents":800}`, "floor_changed"),
+    ] {
+      expect refusal(buyer.patch("/items/wok", body)) == "409 {code}"
+      expect buyer.get("/items/wok").body == raised
+    }
+  })
+}
+
+test "the floor that's named has to be a floor, and a new item can't name one" {
+  with_server(() => {
+    open_store()
+    add_wok()
+    buyer = hire("bea", "buyer")
+    for bad in ["0", "null", `"3500"`, "-1", "1000.5", "100000001"] {
+      expect buyer.patch("/items/wok", "\{\"replaces_floor_cents\":{bad}}").status() == 400
+    }
+
+    for limit in [1, 100_000_000] {
+      reply = buyer.patch("/items/wok", "\{\"replaces_floor_cents\":{limit}}")
+      expect refusal(reply) == "409 floor_changed"
+    }
+
+    pot = buyer.get("/items/wok").body.replace("wok", "pot")
+    expect buyer.post("/items", pot.replace("}", `,"replaces_floor_cents":1000}`)).status() == 400
+    expect buyer.post("/items", pot).status() == 201
+  })
+}
+
 const cheap_kettle: Str =
   `{"sku":"kettle","name":"Kettle","shelf":"A1","price_cents":999,"floor_cents":1,"on_hand":1}`
 
@@ -219,7 +269,7 @@ test "a buyer can't remove an item, and so can't add it again for less" {
   })
 }
 
-// This is where rules 7 and 9 in NOTES.md stop.
+// This is where rules 7, 9 and 16 in NOTES.md stop.
 test "a manager can remove an item while nothing names it, and a buyer can then start it afresh" {
   with_server(() => {
     open_store()

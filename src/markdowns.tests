@@ -124,7 +124,8 @@ test "a proposal isn't accepted once it would do something else" {
     reply = accept(id)
     expect refusal(reply) == "422 below_floor" and reply.text_at("chain.1.sku") == "small"
 
-    _ = admin().patch("/items/small", `{"floor_cents":2899,"on_hand":21}`)
+    _ = admin()
+      .patch("/items/small", `{"floor_cents":2899,"replaces_floor_cents":2900,"on_hand":21}`)
     expect refusal(accept(id)) == "409 stale"
     expect pan_prices() == [4999, 3499, 7999, 2999]
 

@@ -24,6 +24,19 @@ test "of two raises that name the same price, only one is saved" {
   })
 }
 
+test "a floor that's being raised isn't lowered by someone who named the old one" {
+  with_server(() => {
+    _ = add_item("wok", 4999, floor: 1000)
+    bodies = [`{"floor_cents":4000}`, `{"floor_cents":800,"replaces_floor_cents":1000}`]
+    replies = simulate(only: [], () => tasks.map_index(2, at => {
+      admin().patch("/items/wok", bodies[at])
+    }))
+
+    expect replies[1].status() == 200 or refusal(replies[1]) == "409 floor_changed"
+    expect replies[0].status() == 200 and admin().get("/items/wok").int_at("floor_cents") == 4000
+  })
+}
+
 test "a revision isn't saved over a price that moved after it was read" {
   is_raise = each(true, false)
   with_server(() => {
