@@ -2,8 +2,8 @@ import keys { KeyChecks }
 import tasks
 import server/scenarios { TestClient, anonymous }
 import ./scene {
-  accept, accept_ending, add_item, admin, end, fake_keys, hire, mark_down, propose, propose_ending,
-  refusal, reprice, with_store,
+  accept, accept_ending, add_item, admin, correct, end, fake_keys, hire, mark_down, propose,
+  propose_ending, raise, refusal, reprice, with_store,
 }
 
 with scenarios
@@ -161,5 +161,30 @@ test "a check during an acceptance shows all of it or none" {
         expect seen == after
       }
     }))
+  })
+}
+
+// ## Correcting a regular price
+
+test "a mistyped raise doesn't stay the regular price once a manager has corrected it" {
+  with_store(() => {
+    (ann, rob) = (hire("ann", "manager"), hire("rob", "back_room"))
+    raise("kettle", 49_999)
+    _ = propose("kettle", 3999)
+    a = mark_down("kettle", 4999)
+    r = propose_ending(a).int_at("id")
+
+    corrected = correct(ann, "kettle", 4999)
+    expect checked(rob, "kettle") == ["4999 of 4999", "{a} kettle: 49999 to 4999"]
+    expect corrected.status() == 200 and corrected.body == ann.get("/items/kettle/price-check").body
+    expect refusal(accept_ending(r)) == "409 stale"
+    ended = end(a)
+    expect ended.json_at("changes") == "[]" and ended.json_at("still_reduced") == "[]"
+
+    raise("kettle", 5499)
+    b = mark_down("kettle", 2999)
+    expect checked(rob, "kettle") == ["2999 of 5499", "{b} kettle: 5499 to 2999"]
+    _ = end(b)
+    expect checked(rob, "kettle") == ["5499 of 5499"]
   })
 }

@@ -135,3 +135,8 @@ pub fn end(markdown_id: Int) -> Reply {
   expect reply.status() == 200
   reply
 }
+
+pub fn correct(caller: TestClient, sku: Str, regular_price: Int) -> Reply {
+  body = json.object().int("regular_price_cents", regular_price).finish()
+  caller.put("/items/{sku}/regular-price", body)
+}
