@@ -6,8 +6,8 @@ import json { Json }
 import keys { KeyChecks }
 import server/scenarios { Reply, TestClient }
 import ./scene {
-  accept, accept_ending, add_counted_rule, admin, fake_keys, hire, propose, propose_ending, refusal,
-  with_server,
+  accept, accept_ending, add_counted_rule, admin, correct, fake_keys, hire, propose, propose_ending,
+  refusal, with_server,
 }
 
 with scenarios
@@ -450,6 +450,23 @@ fn end_one(edit model: Model, pick: Index) -> Bool {
   true
 }
 
+// The value is in steps of 50 cents from today's price.
+fn correct_regular_price(edit model: Model, at: Index, steps: Int) {
+  today = model.items[at].price_cents
+  value = max(today + 50 * steps, 1)
+  reply = correct(admin(), skus[at], value)
+  if value < today or value > model.regular_prices[at] {
+    expect refusal(reply) == "422 out_of_range"
+  } else if not model.endings.has(value % 100) {
+    expect refusal(reply) == "422 ending_not_allowed"
+  } else {
+    expect reply.status() == 200 and reply.int_at("regular_price_cents") == value
+    model.regular_prices[at] = value
+  }
+
+  expect_price_check(admin(), is_manager: true, model, at)
+}
+
 // ## A day
 
 type Amount = Int where 1 <= it <= 400
@@ -465,6 +482,7 @@ type Action =
   | end(Index)
   | propose_ending(Index)
   | accept_ending(Few)
+  | correct(Index, Steps)
   | record(Index, (Index, Times), (Index, Times))
   | remove_rule(Index)
   | reprice(Index, Steps)
@@ -489,6 +507,7 @@ fn act(edit model: Model, action: Action, step: Int) {
     :accept_ending(back) => if not model.restorations.is_empty() {
       accept_restoration(edit model, max(model.restorations.size - 1 - back, 0))
     }
+    :correct(at, steps) => correct_regular_price(edit model, at, steps)
     :record(item, a, b) => {
       record(edit model, Rule {
         name: "r{step}",
@@ -575,6 +594,25 @@ test "the server agrees with a model through overlapping sales" (
   set_time_limit(120s)
   run_day(rounds.flat_map(((item, less, steps, ending)) => {
     var actions: List<Action> = [:mark_down(item, less / 4 + 1), :reprice(item, steps / 2)]
+    if ending is some(pick) { actions.push(:end(pick)) }
+    actions
+  }))
+}
+
+// Nor does it often correct an item that has sales and proposals from both before and after.
+test "the server agrees with a model through corrections" (
+  rounds: [(Few, Steps, (Amount, Amount), Steps, Index, Index?); 8],
+) {
+  set_time_limit(120s)
+  run_day(rounds.flat_map(((item, raised, (waiting, less), corrected, late, ending)) => {
+    var actions: List<Action> = [
+      :reprice(item, raised),
+      :propose(item, waiting / 4 + 1),
+      :mark_down(item, less / 2 + 1),
+      :correct(item, corrected / 2),
+      :accept(late),
+    ]
+
     if ending is some(pick) { actions.push(:end(pick)) }
     actions
   }))
