@@ -32,6 +32,7 @@ None.
 15. A price check's regular price is always the one that a restoration would go by.
 16. A floor only falls at the request of someone who named the floor that it replaces, whatever their
     role.
+17. A regular price is never below the item's price, and only falls by a manager's correction.
 
 ## Other rules
 - "Below" allows no tie: a price has to be at least one cent lower.
@@ -51,6 +52,9 @@ None.
   restoration covers it, even once the rule or the ending that kept it down has changed.
 - Regular prices and holds are worked out from the old prices that markdowns recorded, in the order of
   their acceptance. So they include sales from before there were restorations.
+- A correction alters no hold, so a hold may be above the regular price. A restoration keeps to both.
+- A regular price may be corrected to one that its item's rules don't allow yet. That corrects no
+  other item's, so those that are below it may stay reduced.
 - A refused restoration leaves its markdown running, and there's no other way to end it.
 - A manager's price check lists a proposal until it's withdrawn, even if it has gone stale.
 - A price check doesn't get slower as other items are marked down. It does read every markdown that

@@ -55,6 +55,7 @@ The roles are `back_room`, `buyer`, `manager` and `admin`. Each may do all that 
 |-|-|-|
 | `GET /retag-lists`, `/retag-lists/:id` | back_room | Lists the retagging lists, latest first, or shows one. Each has the id of its markdown or restoration, and a `kind` that says which |
 | `GET /items/:sku/price-check` | back_room | Shows an item's price, its regular price and the markdowns that touch it |
+| `PUT /items/:sku/regular-price` | manager | Corrects its regular price, and replies with its price check |
 | `GET /endings` | back_room | Shows the allowed endings. A new store has only 99 |
 | `PUT /endings` | buyer | Replaces them |
 | `POST`, `GET /items` | buyer | Adds an item, or lists them |
@@ -102,7 +103,7 @@ Send only the fields that you want to change. An old copy of an item can still o
 shelf or stock count, or raise a floor that has since been lowered.
 
 ## Ending a markdown
-- An item's *regular price* is the highest that it has had.
+- An item's *regular price* is the highest that it has had, unless a manager has corrected it (below).
 - A markdown is *running* from its acceptance until it's ended. Meanwhile it *holds* its marked item
   to the price asked, or to the highest that a revision has since given it, if that's more.
 - A restoration *covers* the items that its markdown changed, then any item with a rule that has a
@@ -132,6 +133,20 @@ A price check has the item's `sku`, `name`, `shelf` and `price_cents` as they ar
   new price may no longer be the one for the tag.
 - An item can be below its regular price with no markdown listed, as when a restoration has left it
   reduced.
+
+## Correcting a regular price
+A mistyped raise becomes the regular price. To undo one, a manager marks the item down, and then sends
+`{"regular_price_cents": 4999}` to `PUT /items/:sku/regular-price`. From then on, the regular price is
+the highest of that value and the prices that the item has afterwards, until another correction.
+
+A correction moves no price, makes no retagging list, ends no markdown, and alters no hold or recorded
+change. A waiting restoration that would go above it becomes stale. After 400, 403 and 404, these are
+its refusals, in order:
+
+| Status and code | Meaning |
+|-|-|
+| 422 `out_of_range` | The value is below today's price, or above today's regular price |
+| 422 `ending_not_allowed` | It doesn't have an allowed ending |
 
 ## What's proved, checked and tested
 **Proved of working out a markdown,** even where the rules form a loop:
@@ -173,6 +188,7 @@ A price check has the item's `sku`, `name`, `shelf` and `price_cents` as they ar
 - Revising an item never lowers its price. It only raises it if the request named the current price,
   and only lowers the floor if it named the current floor. It saves nothing if the request named
   another price or floor. Reading those from the request's JSON is only tested.
+- A correction is only saved if it's between the item's price and its regular price, or equal to one.
 - No change writes until it has waited for its turn.
 
 These are about what the program reads from the database and sends to it. What the SQL then does is
@@ -193,13 +209,14 @@ only tested, or checked as below.
 
 **Only tested:**
 - The queries, the saved total cost, value and `still_reduced`, the replies' JSON and the retagging
-  lists. Generated days of markdowns, restorations, late acceptances, raises, and changes to rules,
-  floors, stock, shelves and endings are compared with a plain model. The lists' order is also tested
-  under a dictionary's collation.
+  lists. Generated days of markdowns, restorations, late acceptances, raises, corrections, and changes
+  to rules, floors, stock, shelves and endings are compared with a plain model. The lists' order is also
+  tested under a dictionary's collation.
 - That ending every markdown, in any order, puts every price back if no restoration is refused, and
   that markdowns from before there were restorations can be ended.
 - What a price check shows, against the same model, and that it never shows half of an acceptance. It
-  and a restoration take the regular price from one query, `access.priced_items`.
+  and a restoration take the regular price from one query, `access.priced_items`. That this is never
+  below the price, and only falls by a correction, is tested in the same way.
 - That a new retagging list appears above every earlier one, even if its acceptance had to wait or
   the clock was set back. test/large_store.py watches the first page while eight callers accept
   1,200 markdowns.

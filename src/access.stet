@@ -109,6 +109,11 @@ Changes is tables.Shared { name = "price_change" }
 
 pub fn changes_for(_: Manager) -> sql.Writable<Changes, sql.Everyone> { Changes.rows() }
 
+pub type Corrections {}
+Corrections is tables.Shared { name = "correction" }
+
+pub fn corrections_for(_: Manager) -> sql.Writable<Corrections, sql.Everyone> { Corrections.rows() }
+
 pub data PricedItem is Json, Row {
   sku: Text,
   name: Text,
@@ -118,14 +123,21 @@ pub data PricedItem is Json, Row {
 }
 
 // A price only falls by a markdown, which records what it fell from, so the highest that an item
-// has had is today's or one of those. Proposals needn't be left out, since their old prices were
-// real too, and so never alter the answer.
+// has had is today's or one of those. After a correction, only the markdowns that were accepted
+// since then count. Without one, proposals needn't be left out, since their old prices were real
+// too, and so never alter the answer.
 pub fn priced_items(_: Employee) -> sql.Rows<PricedItem> {
   """
-    select sku, name, shelf, price_cents, greatest(
-      price_cents,
+    select sku, name, shelf, price_cents, greatest(price_cents, coalesce(
+      (select greatest(correction.regular_price_cents, (
+          select max(change.old_price_cents) from {Changes.rows()} change
+          where change.sku = correction.sku
+            and change.old_price_cents > correction.regular_price_cents
+            and correction.last_accepted_at < (
+              select own.accepted_at from {Markdowns.rows()} own where own.id = change.markdown_id)))
+        from {Corrections.rows()} correction where correction.sku = item.sku),
       (select max(change.old_price_cents) from {Changes.rows()} change where change.sku = item.sku)
-    ) as regular_price_cents
+    )) as regular_price_cents
     from {Items.rows()} item
     """
 }

@@ -1,8 +1,9 @@
 // Loads the part of the store that a restoration could touch, and how far each price in it may
 // rise.
 //
-// Regular prices and holds aren't stored. A price only falls by a markdown, which records what it
-// fell from, so the highest that an item has had since any moment is today's or one of those.
+// Regular prices and holds are worked out as they're needed. A price only falls by a markdown,
+// which records what it fell from, so the highest that an item has had since any moment is today's
+// or one of those.
 import sql { Row }
 import server/db { Tx }
 import ./access { Manager }

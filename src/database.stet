@@ -158,6 +158,17 @@ pub Migrations is db.Schema {
     ),
     db_rules.on_update("restored_once", "restoration", "old.accepted_at is null"),
     db_rules.on_delete("restoration_is_kept", "restoration", "old.accepted_at is null"),
+    // This has each item's latest correction. Every markdown that was accepted before it is dated
+    // `last_accepted_at` or earlier, and every other is dated later, whatever the clock does.
+    db.step(
+      "create_correction",
+      """
+        create table correction (
+          sku text primary key references item on delete cascade,
+          regular_price_cents bigint not null,
+          last_accepted_at timestamptz not null)
+        """,
+    ),
   ]
 }
 

@@ -5,7 +5,7 @@ import server/db { Tx }
 import server/http
 import server/verbs { Verbs }
 import ./access { Buyer, Employee }
-import ./money { Ending }
+import ./money { Cents, Ending }
 import ./refusals
 import ./turns { Queued }
 
@@ -16,6 +16,12 @@ pub fn add_routes(edit router: http.Router<Text>) {
 
 pub fn load(edit tx: Tx) -> List<Ending> {
   tx.all<Ending>("select cents from {access.endings()} order by cents")
+}
+
+pub fn check_allows(edit tx: Tx, price: Cents) {
+  if not money.has_allowed_ending(price, load(edit tx)) {
+    fail error.new(422, "The price doesn't have an allowed ending.", code: "ending_not_allowed")
+  }
 }
 
 type Endings = List<Ending> where 1 <= it.size <= 100, "must have 1 to 100 endings"

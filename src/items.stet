@@ -145,7 +145,5 @@ fn check_price(edit tx: Tx, item: Item) {
     fail error.new(422, "The price is below the floor.", code: "below_floor")
   }
 
-  if not money.has_allowed_ending(item.price_cents, endings.load(edit tx)) {
-    fail error.new(422, "The price doesn't have an allowed ending.", code: "ending_not_allowed")
-  }
+  endings.check_allows(edit tx, item.price_cents)
 }

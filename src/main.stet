@@ -33,6 +33,9 @@ claim never uses repricing.set_prices except [markdowns.apply, restorations.appl
 // price.
 claim never uses access.items_to_edit except [items.add, items.revise]
 
+// A regular price is only overridden by a manager's correction.
+claim never uses access.corrections_for except [price_checks.add_correction]
+
 // A change waits for its turn before it reads or writes anything.
 claim before Db.write inside verbs.Verbs.change { turns.lock returned _ }
 
@@ -44,6 +47,7 @@ claim never uses Db.write except [
   items.add,
   items.revise,
   items.remove,
+  price_checks.add_correction,
   rules.add,
   rules.remove,
   markdowns.add_proposal,

@@ -38,6 +38,7 @@ fn set_up_staff(name: Str) -> Customer {
       (buyer, "/markdowns/*"),
       (buyer, "/restorations/*"),
       (buyer, "DELETE /items/*"),
+      (buyer, "/items/:sku/regular-price"),
       (back_room, "/* except /retag-lists/* /items/:sku/price-check /endings /healthz"),
       (back_room, "POST PUT PATCH DELETE /*"),
     ],

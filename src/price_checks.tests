@@ -1,9 +1,13 @@
 import keys { KeyChecks }
+import sql
 import tasks
-import server/scenarios { TestClient, anonymous }
+import server/scenarios { TestClient, anonymous, kill, start }
+import server/test_db
+import ./database
+import ./main
 import ./scene {
-  accept, accept_ending, add_item, admin, correct, end, fake_keys, hire, mark_down, propose,
-  propose_ending, raise, refusal, reprice, with_store,
+  accept, accept_ending, add_item, admin, correct, end, fake_keys, hire, mark_down, price_of,
+  propose, propose_ending, raise, refusal, reprice, with_store,
 }
 
 with scenarios
@@ -186,5 +190,108 @@ test "a mistyped raise doesn't stay the regular price once a manager has correct
     expect checked(rob, "kettle") == ["2999 of 5499", "{b} kettle: 5499 to 2999"]
     _ = end(b)
     expect checked(rob, "kettle") == ["5499 of 5499"]
+  })
+}
+
+test "a correction has to be a manager's, in range and with an allowed ending, and moves nothing" {
+  with_store(() => {
+    ann = hire("ann", "manager")
+    raise("large", 49_999)
+    a = mark_down("large", 3000)
+    paths = ["/items", "/retag-lists", "/markdowns/{a}"]
+    before = paths.map(path => ann.get(path).body)
+
+    for cents in [2949, 2950, 50_099, 100_000_000] {
+      expect refusal(correct(ann, "large", cents)) == "422 out_of_range"
+    }
+
+    expect refusal(correct(ann, "large", 5000)) == "422 ending_not_allowed"
+    for bad in ["0", "null", `"4999"`, "100000001", `4999,"price_cents":4999`] {
+      expect ann.put("/items/large/regular-price", "\{\"regular_price_cents\":{bad}}").status()
+        == 400
+    }
+
+    for caller in [hire("bea", "buyer"), hire("rob", "back_room")] {
+      expect correct(caller, "large", 4999).status() == 403
+    }
+
+    expect correct(ann, "wok", 4999).status() == 404
+    expect checked(ann, "large")[0] == "2999 of 49999"
+
+    for caller in [ann, admin()] { expect correct(caller, "large", 4999).status() == 200 }
+    expect refusal(correct(ann, "large", 5499)) == "422 out_of_range"
+    expect paths.map(path => ann.get(path).body) == before
+
+    expect end(a).int_at("value_restored_cents") == 37_300
+    expect [price_of("large"), price_of("small"), price_of("set")] == [4999, 3499, 7999]
+  })
+}
+
+test "a corrected regular price keeps down the items that are below it" {
+  with_store(() => {
+    raise("large", 49_999)
+    a = mark_down("large", 3000)
+    expect correct(hire("ann", "manager"), "large", 3499).status() == 200
+    ended = end(a)
+    expect [price_of("large"), price_of("small"), price_of("set")] == [3499, 3449, 6899]
+    expect ended.int_at("value_restored_cents") == 18_000
+    expect ended.json_at("still_reduced")
+      == `[{"sku":"set","price_cents":6899,"regular_price_cents":7999},`
+        + `{"sku":"small","price_cents":3449,"regular_price_cents":3499}]`
+  })
+}
+
+// What the last release stored after a buyer raised the kettle to 49999, and it was marked down to
+// 4999. The clock has since been set back.
+const mistyped_kettle: Sql = """
+  insert into ending (cents) values (49);
+  insert into item (sku, name, shelf, price_cents, floor_cents, on_hand)
+    values ('kettle', 'Kettle', 'A1', 4999, 1, 1);
+  insert into markdown (sku, asked_cents, total_cost_cents, accepted_at)
+    values ('kettle', 4999, 45000, now() + interval '1 day');
+  insert into price_change (markdown_id, sku, old_price_cents, new_price_cents, on_hand)
+    values (1, 'kettle', 49999, 4999, 1)
+  """
+
+test "a regular price from before there were corrections can be corrected, whatever the clock says" {
+  test_db.run(main.main, database.Migrations.steps[..21], inserts: [mistyped_kettle], () => {
+    expect checked(admin(), "kettle")[0] == "4999 of 49999"
+    expect correct(admin(), "kettle", 4999).status() == 200
+    kill()
+    start([])
+    expect checked(admin(), "kettle")[0] == "4999 of 4999"
+
+    raise("kettle", 5499)
+    _ = mark_down("kettle", 2999)
+    expect checked(admin(), "kettle")[0] == "2999 of 5499"
+  })
+}
+
+test "a correction doesn't keep its item from being removed, and goes with it" {
+  with_store(() => {
+    ann = hire("ann", "manager")
+    _ = add_item("lid", 1249)
+    expect correct(ann, "lid", 1249).status() == 200
+    expect ann.delete("/items/lid").status() == 204
+    _ = add_item("lid", 999)
+    expect checked(ann, "lid") == ["999 of 999"]
+  })
+}
+
+test "of a correction and a restoration to the price that it corrects, only one gets in" {
+  with_store(() => {
+    raise("kettle", 49_999)
+    id = propose_ending(mark_down("kettle", 4999)).int_at("id")
+    replies = simulate(only: [], () => tasks.map_index(2, at => {
+      if at == 0 { accept_ending(id) } else { correct(admin(), "kettle", 4999) }
+    }))
+
+    if replies[0].status() == 200 {
+      expect refusal(replies[1]) == "422 out_of_range"
+      expect checked(admin(), "kettle")[0] == "49999 of 49999"
+    } else {
+      expect refusal(replies[0]) == "409 stale" and replies[1].status() == 200
+      expect checked(admin(), "kettle")[0] == "4999 of 4999"
+    }
   })
 }
