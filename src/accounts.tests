@@ -1,6 +1,6 @@
 import keys { KeyChecks }
 import server/scenarios { anonymous }
-import ./scene { admin, fake_keys, hire, with_server }
+import ./scene { admin, all_pages, fake_keys, hire, with_server, with_token }
 
 with scenarios
 with Keys, KeyChecks = fake_keys()
@@ -21,5 +21,35 @@ test "the admin can find a manager who has left, and shut them out" {
     expect second.text_at("items.0.name") == "ann"
     expect admin().post("/accounts/{second.int_at("items.0.id")}/token", "").status() == 201
     expect ann.get("/endings").status() == 401 and rob.get("/endings").status() == 200
+  })
+}
+
+type Few = Int where 1 <= it <= 12
+data Entry is Json { id: Int, name: Text, role: Role }
+
+// A name may come up twice, and an account may never be given a token.
+test "every account can be found and shut out by going through the list" (
+  hires: [(Few, Role, Bool); 12],
+  limit: Few,
+) {
+  with_server(() => {
+    var added: List<Entry> = [Entry { id: 1, name: "admin", role: :admin }]
+    var tokens = [admin().post("/accounts/1/token", "").text_at("token")].list()
+    for (number, role, has_token) in hires {
+      name: Text = "pat {number}"
+      reply = admin().post("/accounts", json.encode(NewAccount { name, role }))
+      if reply.status() == 409 { continue }
+      id = reply.int_at("id")
+      added.push(Entry { id, name, role })
+      if has_token {
+        tokens.push(admin().post("/accounts/{id}/token", "").text_at("token"))
+      }
+    }
+
+    expect tokens.all(token => with_token("pat", token).get("/endings").status() == 200)
+    listed = all_pages<Entry>("/accounts?limit={limit}")
+    expect listed == added
+    for entry in listed { _ = admin().post("/accounts/{entry.id}/token", "") }
+    expect tokens.all(token => with_token("pat", token).get("/endings").status() == 401)
   })
 }

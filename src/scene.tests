@@ -29,7 +29,7 @@ pub fn with_dictionary_order(scene: fn()) {
   test_db.run(main.main, database.Migrations.steps, inserts: [recollate], scene)
 }
 
-fn with_token(name: Str, token: Str) -> TestClient {
+pub fn with_token(name: Str, token: Str) -> TestClient {
   as_user(name).with_header("authorization", "Bearer {token}")
 }
 
@@ -39,6 +39,17 @@ pub fn hire(name: Str, role: Str) -> TestClient {
   body = json.object().text("name", name).text("role", role).finish()
   id = admin().post("/accounts", body).int_at("id")
   with_token(name, admin().post("/accounts/{id}/token", "").text_at("token"))
+}
+
+// Reads every page of a list. `path` has a query already.
+pub fn all_pages<T: json.Json + Owned>(path: Str) -> List<T> {
+  var items = List<T>(), after = ""
+  loop {
+    reply = admin().get("{path}&after={after}")
+    expect reply.status() == 200
+    items.append(json.decode<List<T>>(reply.json_at("items")))
+    after = json.parse(reply.body).at("next").opt_text() else return items
+  }
 }
 
 pub fn add_item(
