@@ -74,8 +74,6 @@ None.
 - A retagging list shows today's price, shelf and stock, so an old one never undoes a later change.
   It includes items with no stock, whose shelf still has a tag.
 - The back room's lists keep the old price and the stock, though it could add up the cost from them.
-- Account 1 is the admin's. A token that's made for it works beside ADMIN_TOKEN, and outlasts a change
-  to that setting. An account can't be removed, so to shut someone out, give theirs a new token.
 - Two shelves are the same only if their text is exactly the same. So "a1" is listed apart from "A1",
   and so is "A1" with an invisible character after it. SKUs are case-sensitive too.
 - A retagging list sorts shelves and SKUs by bytes, so A10 comes before A2.

@@ -70,6 +70,7 @@ The roles are `back_room`, `buyer`, `manager` and `admin`. Each may do all that 
 | `GET`, `DELETE /restorations/:id` | manager | Shows one with its `changes`, `value_restored_cents` and what's `still_reduced`, or withdraws a proposal |
 | `POST /restorations/:id/accept` | manager | Applies it, and ends its markdown. A repeat changes nothing. If it changes no price, it makes no retagging list |
 | `POST /accounts`, `/accounts/:id/token` | admin | Adds an account, or gives it a new token and ends its last |
+| `GET /accounts` | admin | Lists every account's `id`, `name` and `role`, lowest id first |
 | `GET /healthz` | anyone | Says whether the server is ready. It doesn't check the database |
 
 A list has `items` and, if there are more, a `next` to pass as `?after=`. An error has an `error`
@@ -101,6 +102,14 @@ revision saves nothing. After 400, 403 and 404, these are its refusals, in order
 
 Send only the fields that you want to change. An old copy of an item can still overwrite a newer name,
 shelf or stock count, or raise a floor that has since been lowered.
+
+## Shutting someone out
+An account can't be removed. Find its id with `GET /accounts`, and then give it a new token with
+`POST /accounts/:id/token`, which ends the old one. Don't hand the new one out.
+
+Account 1 is the admin's, and a token that's made for it works beside ADMIN_TOKEN. Changing ADMIN_TOKEN
+ends no account's token, not even account 1's. So if that setting has leaked, or an admin has left,
+change it and then replace every account's token, since an admin can make one for any account.
 
 ## Ending a markdown
 - An item's *regular price* is the highest that it has had, unless a manager has corrected it (below).
@@ -224,6 +233,7 @@ only tested, or checked as below.
 - What each role may call, and that no reply to a buyer or the back room depends on a markdown's
   recorded cost, a proposed price, which items a proposal names or whether a restoration is proposed.
   A gap in the lists' ids does show that something was proposed.
+- That the admin's list has every account, and that a new token ends the last.
 - That buyers never leave a SKU cheaper, or dearer without naming its price, in generated series of
   their calls.
 - That taking turns keeps changes from overlapping, and that an acceptance is whole and happens once,

@@ -1,8 +1,10 @@
-// The admin adds accounts, and hands out their tokens.
+// The admin adds accounts, lists them, and hands out their tokens.
 import json { Json }
 import sql { Row }
 import server/auth
+import server/db { Page }
 import server/http { Created }
+import server/owned
 import server/row
 import server/verbs { Verbs }
 import ./access { Admin, Role }
@@ -10,6 +12,7 @@ import ./turns { Queued }
 
 pub fn add_routes(edit router: http.Router<Text>) {
   router.change("POST /accounts", add_account)
+  router.read("GET /accounts", list)
   router.change("POST /accounts/:id/token", replace_token)
 }
 
@@ -24,6 +27,12 @@ fn add_account(admin: Admin, edit queued: Queued, new: NewAccount) -> Created<Ad
     insert into {access.accounts_for(admin)} (name, role) values ({new.name}, {new.role})
     returning *
     """)))
+}
+
+data Account is Json, Row { id: Int, name: Text, role: Role }
+
+fn list(admin: Admin, paging: owned.Wanted<100>) -> Page<Account> {
+  db.page<Account>(access.accounts_for(admin), "id", paging.page())
 }
 
 // The account's last token stops working. `must_change` fails with 404 if no row matches.

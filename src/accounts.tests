@@ -1,5 +1,5 @@
 import keys { KeyChecks }
-import server/scenarios { anonymous }
+import server/scenarios { anonymous, start }
 import ./scene { admin, all_pages, fake_keys, hire, with_server, with_token }
 
 with scenarios
@@ -51,5 +51,20 @@ test "every account can be found and shut out by going through the list" (
     expect listed == added
     for entry in listed { _ = admin().post("/accounts/{entry.id}/token", "") }
     expect tokens.all(token => with_token("pat", token).get("/endings").status() == 401)
+  })
+}
+
+test "changing ADMIN_TOKEN ends no account's token, not even account 1's" {
+  with_server(() => {
+    ann = hire("ann", "manager")
+    first = with_token("first", admin().post("/accounts/1/token", "").text_at("token"))
+    Keys.put("ADMIN_TOKEN", "another token for the admin")
+    start([])
+    expect admin().get("/endings").status() == 401
+    expect ann.get("/endings").status() == 200 and first.get("/accounts").status() == 200
+
+    new_admin = with_token("new admin", "another token for the admin")
+    expect new_admin.post("/accounts/1/token", "").status() == 201
+    expect first.get("/endings").status() == 401
   })
 }
