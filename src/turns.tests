@@ -1,10 +1,11 @@
 // No constraint keeps these changes apart, so only their turns do.
 import keys { KeyChecks }
 import tasks
-import server/scenarios
+import server/scenarios { anonymous, wait }
+import server/test_db
 import ./scene {
-  accept, add_item, admin, fake_keys, hire, price_of, propose, refusal, reprice, stock_pans,
-  with_server,
+  accept, add_item, admin, fake_keys, hire, mark_down, price_of, propose, propose_ending, correct,
+  add_rule, refusal, reprice, stock_pans, with_server,
 }
 
 with scenarios
@@ -78,5 +79,119 @@ test "a delivery can't slip in between an acceptance's costing and its commit" {
     } else {
       expect replies[0].int_at("total_cost_cents") == 38_600 and price_of("small") == 2899
     }
+  })
+}
+
+// ## While a change takes long
+
+// Takes the turn and keeps it, as a large acceptance in another copy of the server would.
+fn hold_turn(time: Duration) {
+  with db.Pool = db.new_pool(), db.Db = test_db.of_scene() {
+    db.transaction_no_retry(tx => {
+      _ = tx.one<Int>("select set_config('idle_in_transaction_session_timeout', '0', true)::int")
+      _ = tx.one<Int>("select taken from turn for update")
+      wait(time)
+    })
+  }
+}
+
+// A call of each route that changes the store.
+const changes: List<(Text, Text, Text)> = [
+  ("POST", "/accounts", `{"name":"pat","role":"buyer"}`),
+  ("POST", "/accounts/1/token", ""),
+  ("PUT", "/endings", `{"endings":[49,99]}`),
+  (
+    "POST",
+    "/items",
+    `{"sku":"lid","name":"Lid","shelf":"A1","price_cents":999,"floor_cents":1,"on_hand":1}`,
+  ),
+  ("PATCH", "/items/small", `{"on_hand":1}`),
+  ("DELETE", "/items/lid", ""),
+  ("PUT", "/items/large/regular-price", `{"regular_price_cents":4999}`),
+  ("POST", "/rules", `{"name":"r","sku":"kettle","below":[{"sku":"set"}]}`),
+  ("DELETE", "/rules/r", ""),
+  ("POST", "/markdowns", `{"sku":"kettle","price_cents":1999}`),
+  ("POST", "/markdowns/1/accept", ""),
+  ("DELETE", "/markdowns/3", ""),
+  ("POST", "/restorations", `{"markdown_id":1}`),
+  ("POST", "/restorations/3/accept", ""),
+  ("DELETE", "/restorations/3", ""),
+]
+
+const reads: List<Text> = [
+  "/accounts", "/endings", "/items", "/items/kettle", "/items/set/price-check", "/rules",
+  "/rules?sku=set", "/markdowns", "/markdowns/1", "/restorations", "/restorations/2",
+  "/retag-lists", "/retag-lists/1", "/healthz",
+]
+
+// The larger crowd is more than the requests that the server runs at once.
+test "no read waits, however many changes of whatever kind are waiting" {
+  set_time_limit(120s)
+  (per_route, kinds) = each((20, changes), (700, copy changes[4..5]))
+  with_server(() => {
+    stock_pans()
+    _ = propose_ending(mark_down("large", 3000))
+    reader = hire("ada", "admin")
+    _ = tasks.all(
+      () => hold_turn(10s),
+      () => {
+        wait(1s)
+        tasks.map_index(per_route * kinds.size, at => {
+          (method, path, body) = kinds[at % kinds.size]
+          expect admin().call(method, path, body).status() < 500
+        })
+      },
+      () => {
+        wait(2s)
+        for path in reads {
+          began = Clock.now()
+          expect reader.get(path).status() == 200
+          expect Clock.now() - began < 100ms
+        }
+      },
+    )
+  })
+}
+
+test "a change waits 30 seconds for its turn, and is then refused for good" {
+  is_in_time = each(true, false)
+  with_server(() => {
+    stock_pans()
+    (_, replies) = tasks.all(
+      () => hold_turn(if is_in_time { 30s } else { 40s }),
+      () => {
+        wait(1s)
+        tasks.map_index(20, _ => {
+          began = Clock.now()
+          reply = admin().patch("/items/small", `{"on_hand":7}`)
+          expect 28s < Clock.now() - began < 32s
+          reply
+        })
+      },
+    )
+
+    expect replies.all(reply => reply.status() == if is_in_time { 200 } else { 503 })
+    wait(1m)
+    expect admin().get("/items/small").int_at("on_hand") == if is_in_time { 7 } else { 20 }
+  })
+}
+
+test "a change from the wrong caller, or with a bad body, is refused without waiting for a turn" {
+  with_server(() => {
+    rob = hire("rob", "back_room")
+    _ = tasks.all(
+      () => hold_turn(10s),
+      () => {
+        wait(1s)
+        tasks.map_index(3, at => expect add_item("pan{at}", 999).status() == 201)
+      },
+      () => {
+        wait(2s)
+        began = Clock.now()
+        expect anonymous().delete("/rules/r").status() == 401
+        expect rob.delete("/rules/r").status() == 403 and add_item("pan", 0).status() == 400
+        expect Clock.now() - began < 100ms
+      },
+    )
   })
 }
