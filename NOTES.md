@@ -33,6 +33,7 @@ None.
 16. A floor only falls at the request of someone who named the floor that it replaces, whatever their
     role.
 17. A regular price is never below the item's price, and only falls by a manager's correction.
+18. Reads don't wait for changes, however many are waiting for their turn.
 
 ## Other rules
 - "Below" allows no tie: a price has to be at least one cent lower.
@@ -67,7 +68,7 @@ None.
   tried again.
 - Any rise in a proposed markdown's cost makes it stale, even from one delivered unit.
 - Changes take turns. While a large markdown or restoration is being proposed or accepted, others
-  wait, for up to 30 seconds. Reads don't wait.
+  wait, for up to 30 seconds. They then get 503, and aren't saved.
 - An accepted markdown records the stock and the cost as they were at its acceptance.
 - An acceptance is dated when it has its turn. If the database's clock has gone back, it's dated a
   microsecond after the last one instead, until the clock catches up.

@@ -13,6 +13,9 @@ DATABASE_URL, and creates its own tables. Without that setting, this starts a de
     export ADMIN_TOKEN=$(openssl rand -hex 16)
     kit/bin/with-database tmp/main &
 
+It uses up to 16 of the database's connections, unless SQL_POOL says otherwise. With fewer than five,
+reads may have to wait for changes.
+
 It listens on 127.0.0.1:8080, unless HOST or PORT says otherwise. Once it's ready, try it as the
 admin, who may do everything:
 
@@ -238,6 +241,9 @@ only tested, or checked as below.
   their calls.
 - That taking turns keeps changes from overlapping, and that an acceptance is whole and happens once,
   through races, crashes and lost replies.
+- That reads don't wait for changes, with crowds of every kind of change waiting. test/busy_store.py
+  times reads while 100,000 changes are accepted and 100 revisions wait. A read can still share a
+  processor core with the acceptance, so the slowest took about 0.1 seconds.
 - Size. test/large_store.py changes 10,000 prices in under a second, and 60,000 while other changes
   keep arriving. With 100,000, a proposal took about 2 seconds and its acceptance 4. A restoration of
   as many took 2 to 4 seconds, and its acceptance 4 to 6.

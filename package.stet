@@ -8,3 +8,7 @@ limits src/main.stet
   // One file says which rows a statement can reach. Plain SQL can reach any.
   only src/access may use server/tables
   nobody may use db.unchecked
+
+  // A route that saves is added by turns.change, so that it waits without holding up reads.
+  only src/turns may use verbs.Verbs.write, db.transaction
+  nobody may use verbs.Verbs.change, verbs.Verbs.change_after, verbs.Verbs.change_then

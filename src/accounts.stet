@@ -2,18 +2,18 @@
 import json { Json }
 import sql { Row }
 import server/auth
-import server/db { Page }
+import server/db { Page, Tx }
 import server/http { Created }
 import server/owned
 import server/row
 import server/verbs { Verbs }
 import ./access { Admin, Role }
-import ./turns { Queued }
+import ./turns
 
 pub fn add_routes(edit router: http.Router<Text>) {
-  router.change("POST /accounts", add_account)
+  turns.change(edit router, "POST /accounts", add_account)
   router.read("GET /accounts", list)
-  router.change("POST /accounts/:id/token", replace_token)
+  turns.change(edit router, "POST /accounts/:id/token", replace_token)
 }
 
 type Name = Text where 1 <= it.char_count() <= 100
@@ -21,8 +21,7 @@ type Name = Text where 1 <= it.char_count() <= 100
 data NewAccount is Json { name: Name, role: Role }
 data Added is Json, Row { id: Int }
 
-fn add_account(admin: Admin, edit queued: Queued, new: NewAccount) -> Created<Added> {
-  edit tx = queued.wait()
+fn add_account(admin: Admin, edit tx: Tx, new: NewAccount) -> Created<Added> {
   Created(row.required(tx.execute_one<Added>("""
     insert into {access.accounts_for(admin)} (name, role) values ({new.name}, {new.role})
     returning *
@@ -36,8 +35,7 @@ fn list(admin: Admin, paging: owned.Wanted<100>) -> Page<Account> {
 }
 
 // The account's last token stops working. `must_change` fails with 404 if no row matches.
-fn replace_token(admin: Admin, edit queued: Queued, id: Int) -> http.Response {
-  edit tx = queued.wait()
+fn replace_token(admin: Admin, edit tx: Tx, id: Int) -> http.Response {
   token = auth.new_token()
   tx.must_change(
     "update {access.accounts_for(admin)} set token_hash = {token.hash} where id = {id}"

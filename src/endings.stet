@@ -7,11 +7,11 @@ import server/verbs { Verbs }
 import ./access { Buyer, Employee }
 import ./money { Cents, Ending }
 import ./refusals
-import ./turns { Queued }
+import ./turns
 
 pub fn add_routes(edit router: http.Router<Text>) {
   router.query("GET /endings", show)
-  router.change("PUT /endings", replace_all)
+  turns.change(edit router, "PUT /endings", replace_all)
 }
 
 pub fn load(edit tx: Tx) -> List<Ending> {
@@ -29,8 +29,7 @@ data Allowed is Json { endings: Endings }
 
 fn show(_: Employee, edit tx: Tx) -> Allowed { Allowed { endings: load(edit tx) } }
 
-fn replace_all(buyer: Buyer, edit queued: Queued, allowed: Allowed) -> Allowed {
-  edit tx = queued.wait()
+fn replace_all(buyer: Buyer, edit tx: Tx, allowed: Allowed) -> Allowed {
   stranded = tx.one<Text>("""
     select sku from {access.items_for(buyer)} where ending <> all({allowed.endings})
     order by sku limit 1

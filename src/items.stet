@@ -12,14 +12,14 @@ import ./endings
 import ./fields { Code, Label, Units }
 import ./money { Cents }
 import ./rules
-import ./turns { Queued }
+import ./turns
 
 pub fn add_routes(edit router: http.Router<Text>) {
-  router.change("POST /items", add)
+  turns.change(edit router, "POST /items", add)
   router.read("GET /items", list)
   router.query("GET /items/:sku", show)
-  router.change("PATCH /items/:sku", revise)
-  router.change("DELETE /items/:sku", remove)
+  turns.change(edit router, "PATCH /items/:sku", revise)
+  turns.change(edit router, "DELETE /items/:sku", remove)
 }
 
 data Item is Json {
@@ -37,11 +37,10 @@ fn find(buyer: Buyer, edit tx: Tx, sku: Code) -> Item? {
   tx.find<Item>(access.items_for(buyer), sku)
 }
 
-fn add(buyer: Buyer, edit queued: Queued, item: Item) -> Created<Item> {
+fn add(buyer: Buyer, edit tx: Tx, item: Item) -> Created<Item> {
   // It can't overwrite or remove an item.
   claim never uses Db.write except [db.Tx.insert]
 
-  edit tx = queued.wait()
   if find(buyer, edit tx, item.sku) is not none {
     fail error.conflict("Another item has that SKU.", code: "sku_taken")
   }
@@ -66,7 +65,7 @@ data Revision {
 
 Revision is Json { null_is_none = false }
 
-fn revise(buyer: Buyer, edit queued: Queued, sku: Code, patch: http.Patch<Revision>) -> Item {
+fn revise(buyer: Buyer, edit tx: Tx, sku: Code, patch: http.Patch<Revision>) -> Item {
   // A revision never lowers a price.
   claim never uses Db.write except [db.Tx.save]
   claim before db.Tx.save<access.Items, sql.Everyone, Item>(_, _, _, saved) {
@@ -99,7 +98,6 @@ fn revise(buyer: Buyer, edit queued: Queued, sku: Code, patch: http.Patch<Revisi
       }
   }
 
-  edit tx = queued.wait()
   before = error.found(find(buyer, edit tx, sku))
   revision = patch.applied_to(Revision { item: format.Flat(before) })
   after = revision.item.value
@@ -135,8 +133,7 @@ fn revise(buyer: Buyer, edit queued: Queued, sku: Code, patch: http.Patch<Revisi
 
 // This takes a manager, since a buyer may then add the SKU again at any price. A foreign key
 // refuses it with 409 while anything refers to the item.
-fn remove(manager: Manager, edit queued: Queued, sku: Code) {
-  edit tx = queued.wait()
+fn remove(manager: Manager, edit tx: Tx, sku: Code) {
   tx.must_change("delete from {access.catalog_for(manager)} where sku = {sku}")
 }
 

@@ -9,7 +9,6 @@ import system
 import server/config
 import server/db { Db }
 import server/http
-import server/verbs
 import ./access { Role }
 import ./accounts
 import ./database
@@ -37,7 +36,7 @@ claim never uses access.items_to_edit except [items.add, items.revise]
 claim never uses access.corrections_for except [price_checks.add_correction]
 
 // A change waits for its turn before it reads or writes anything.
-claim before Db.write inside verbs.Verbs.change { turns.lock returned _ }
+claim before Db.write inside turns.in_turn { turns.lock returned _ }
 
 // A new way to write has to be listed here, so check then that it keeps the rules in NOTES.md.
 claim never uses Db.write except [
@@ -93,17 +92,19 @@ fn main() {
   opened.migrate<database.Migrations>()
 
   // Up to four cores serve requests. They share what's created above, and the database's
-  // connections. Each has its own copy of anything that's created inside this call.
-  cores.each(config.core_count(port), _ => {
-    with Db = opened {
-      http.serve(
-        host,
-        port,
-        http_config,
-        request => access.sign_in(request, admin_token),
-        refusals.render,
-        add_routes,
-      )
-    }
-  })
+  // connections. Each has its own copy of anything that's created inside `cores.each`.
+  with turns.Line = turns.new_line() {
+    cores.each(config.core_count(port), _ => {
+      with Db = opened {
+        http.serve(
+          host,
+          port,
+          http_config,
+          request => access.sign_in(request, admin_token),
+          refusals.render,
+          add_routes,
+        )
+      }
+    })
+  }
 }

@@ -16,16 +16,16 @@ import ./money { Cents }
 import ./planning
 import ./reach
 import ./repricing { Repriced }
-import ./turns { Queued }
+import ./turns
 
 pub fn add_routes(edit router: http.Router<Text>) {
   router.read("GET /markdowns", list)
 
   router.with(limits.whole_store, group => {
-    group.change("POST /markdowns", add_proposal)
+    turns.change(edit group, "POST /markdowns", add_proposal)
     group.query("GET /markdowns/:id", show)
-    group.change("POST /markdowns/:id/accept", accept_proposal)
-    group.change("DELETE /markdowns/:id", withdraw)
+    turns.change(edit group, "POST /markdowns/:id/accept", accept_proposal)
+    turns.change(edit group, "DELETE /markdowns/:id", withdraw)
   })
 }
 
@@ -48,7 +48,7 @@ Markdown is Json { writes_null = true }
 
 data StoredChange is Row { markdown_id: Int, change: Change }
 
-fn add_proposal(manager: Manager, edit queued: Queued, proposal: Proposal) -> http.Response {
+fn add_proposal(manager: Manager, edit tx: Tx, proposal: Proposal) -> http.Response {
   claim apply never called
 
   // What's kept as the proposal is what was worked out for it, and what the manager is shown.
@@ -58,7 +58,6 @@ fn add_proposal(manager: Manager, edit queued: Queued, proposal: Proposal) -> ht
 
   claim before reply(_, summary, changes) { save_changes(_, _, summary.id, changes) returned _ }
 
-  edit tx = queued.wait()
   reached = reach.load(manager, edit tx, proposal.sku)
     else fail error.new(422, "There's no such item.", code: "unknown_item")
   plan = match planning.judge(reached, proposal.price_cents) {
@@ -87,7 +86,7 @@ spec fn was_worked_out(changes: [Change], sku: Code, asked: Cents) -> Bool {
 }
 
 // Prices, rules, floors and stock may all have moved since the proposal, so it's followed afresh.
-fn accept_proposal(manager: Manager, edit queued: Queued, id: Int) -> http.Response {
+fn accept_proposal(manager: Manager, edit tx: Tx, id: Int) -> http.Response {
   // It only applies a proposal that's still waiting, and then just what it has worked out.
   claim before apply(_, _, applied, changes) {
     applied == id and any find(_, _, found) returned proposed {
@@ -114,7 +113,6 @@ fn accept_proposal(manager: Manager, edit queued: Queued, id: Int) -> http.Respo
       or any find(_, _, _) returned proposed { proposed.accepted_at is not none }
   }
 
-  edit tx = queued.wait()
   proposed = find(manager, edit tx, id)
   shown = load_changes(manager, edit tx, id)
   if proposed.accepted_at is not none { return reply(200, proposed, shown) }
@@ -156,8 +154,7 @@ fn apply(manager: Manager, edit tx: Tx, id: Int, changes: [Change]) {
   repricing.set_prices(manager, edit tx, new_prices, changes)
 }
 
-fn withdraw(manager: Manager, edit queued: Queued, id: Int) {
-  edit tx = queued.wait()
+fn withdraw(manager: Manager, edit tx: Tx, id: Int) {
   proposed = find(manager, edit tx, id)
   if proposed.accepted_at is not none {
     fail error.conflict("It has been accepted.", code: "already_accepted")

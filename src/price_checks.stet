@@ -11,12 +11,12 @@ import ./endings
 import ./fields { Code }
 import ./limits
 import ./money { Cents }
-import ./turns { Queued }
+import ./turns
 
 pub fn add_routes(edit router: http.Router<Text>) {
   router.with(limits.whole_store, group => {
     group.query("GET /items/:sku/price-check", show)
-    group.change("PUT /items/:sku/regular-price", add_correction)
+    turns.change(edit group, "PUT /items/:sku/regular-price", add_correction)
   })
 }
 
@@ -45,12 +45,7 @@ fn find(employee: Employee, edit tx: Tx, sku: Code) -> PricedItem {
 
 data Correction is Json { regular_price_cents: Cents }
 
-fn add_correction(
-  manager: Manager,
-  edit queued: Queued,
-  sku: Code,
-  correction: Correction,
-) -> PriceCheck {
+fn add_correction(manager: Manager, edit tx: Tx, sku: Code, correction: Correction) -> PriceCheck {
   // It never raises a regular price, or takes one below the item's price.
   claim never uses Db.write except [save]
   claim before save(_, _, corrected, cents) {
@@ -58,7 +53,6 @@ fn add_correction(
       and item.price_cents <= cents <= item.regular_price_cents
   }
 
-  edit tx = queued.wait()
   item = find(manager.caller, edit tx, sku)
   cents = correction.regular_price_cents
   if cents < item.price_cents or cents > item.regular_price_cents {

@@ -16,16 +16,16 @@ import ./limits
 import ./markdowns
 import ./repricing { Repriced }
 import ./restoring { Plan, Reduced }
-import ./turns { Queued }
+import ./turns
 
 pub fn add_routes(edit router: http.Router<Text>) {
   router.read("GET /restorations", list)
 
   router.with(limits.whole_store, group => {
-    group.change("POST /restorations", add_proposal)
+    turns.change(edit group, "POST /restorations", add_proposal)
     group.query("GET /restorations/:id", show)
-    group.change("POST /restorations/:id/accept", accept_proposal)
-    group.change("DELETE /restorations/:id", withdraw)
+    turns.change(edit group, "POST /restorations/:id/accept", accept_proposal)
+    turns.change(edit group, "DELETE /restorations/:id", withdraw)
   })
 }
 
@@ -52,7 +52,7 @@ Restoration is Json { writes_null = true }
 data StoredRise is Row { restoration_id: Int, change: Change }
 data StoredReduced is Row { restoration_id: Int, item: Reduced }
 
-fn add_proposal(manager: Manager, edit queued: Queued, proposal: Proposal) -> http.Response {
+fn add_proposal(manager: Manager, edit tx: Tx, proposal: Proposal) -> http.Response {
   claim apply never called
 
   // What's kept as the proposal is what was worked out for it, and what the manager is shown.
@@ -66,7 +66,6 @@ fn add_proposal(manager: Manager, edit queued: Queued, proposal: Proposal) -> ht
     }
   }
 
-  edit tx = queued.wait()
   plan = work_out(manager, edit tx, proposal.markdown_id)
   summary = row.required(tx.execute_one<Summary>("""
     insert into {access.restorations_for(manager)} (markdown_id, value_restored_cents)
@@ -77,7 +76,7 @@ fn add_proposal(manager: Manager, edit queued: Queued, proposal: Proposal) -> ht
 }
 
 // Prices, rules, holds and stock may all have moved since the proposal, so it's worked out afresh.
-fn accept_proposal(manager: Manager, edit queued: Queued, id: Int) -> http.Response {
+fn accept_proposal(manager: Manager, edit tx: Tx, id: Int) -> http.Response {
   // It only applies a proposal that's still waiting, and then just what it has worked out.
   claim before apply(_, _, applied, plan) {
     applied == id and any find(_, _, found) returned proposed {
@@ -106,7 +105,6 @@ fn accept_proposal(manager: Manager, edit queued: Queued, id: Int) -> http.Respo
     }) or any find(_, _, _) returned proposed { proposed.accepted_at is not none }
   }
 
-  edit tx = queued.wait()
   proposed = find(manager, edit tx, id)
   shown = load_changes(manager, edit tx, id)
   if proposed.accepted_at is not none {
@@ -159,8 +157,7 @@ fn work_out(manager: Manager, edit tx: Tx, markdown_id: Int) -> Plan {
   restoring.judge(cover.load(manager, edit tx, markdown_id, markdown.sku))
 }
 
-fn withdraw(manager: Manager, edit queued: Queued, id: Int) {
-  edit tx = queued.wait()
+fn withdraw(manager: Manager, edit tx: Tx, id: Int) {
   proposed = find(manager, edit tx, id)
   if proposed.accepted_at is not none {
     fail error.conflict("It has been accepted.", code: "already_accepted")

@@ -11,12 +11,12 @@ import ./fields { Code }
 import ./money { Cents }
 import ./refusals
 import ./spread { Count }
-import ./turns { Queued }
+import ./turns
 
 pub fn add_routes(edit router: http.Router<Text>) {
-  router.change("POST /rules", add)
+  turns.change(edit router, "POST /rules", add)
   router.query("GET /rules", list)
-  router.change("DELETE /rules/:name", remove)
+  turns.change(edit router, "DELETE /rules/:name", remove)
 }
 
 data Part is Json { sku: Code, count: Count = 1 }
@@ -26,8 +26,7 @@ data Rule is Json { name: Code, sku: Code, below: Parts }
 data RuleRow is Row { name: Code, sku: Code }
 data PartRow is Row { rule_name: Code, sku: Code, count: Count }
 
-fn add(buyer: Buyer, edit queued: Queued, rule: Rule) -> Created<Rule> {
-  edit tx = queued.wait()
+fn add(buyer: Buyer, edit tx: Tx, rule: Rule) -> Created<Rule> {
   check_items(buyer, edit tx, [rule.sku] + rule.below.map(part => part.sku))
   rules = access.rules_for(buyer)
   if tx.one<Text>("select name from {rules} where name = {rule.name}") is not none {
@@ -99,7 +98,6 @@ fn with_parts(rule: RuleRow, parts: [PartRow]) -> Rule {
   Rule { name: rule.name, sku: rule.sku, below }
 }
 
-fn remove(buyer: Buyer, edit queued: Queued, name: Code) {
-  edit tx = queued.wait()
+fn remove(buyer: Buyer, edit tx: Tx, name: Code) {
   tx.must_change("delete from {access.rules_for(buyer)} where name = {name}")
 }
