@@ -1,7 +1,8 @@
 import keys { KeyChecks }
 import server/scenarios
 import ./scene {
-  add_item, add_rule, admin, fake_keys, price_of, refusal, reprice, stock_pans, with_server,
+  add_item, add_rule, admin, all_pages, fake_keys, price_of, refusal, reprice, stock_pans,
+  with_server,
 }
 
 with scenarios
@@ -46,5 +47,29 @@ test "a price can't be raised past a rule" {
     expect refusal(reply) == "409 rule_broken" and reply.text_at("rule") == "small-under-large"
     expect price_of("small") == 3499
     expect reprice(admin(), "small", 4899, replaces: 3499).status() == 200
+  })
+}
+
+type Few = Int where 0 <= it < 4
+type Number = Int where 0 <= it < 30
+
+test "an item's pages have just the rules that name it, in the order of all the rules" (
+  drawn: [(Number, Few, Few, Few); 12],
+  limit: Few,
+) {
+  with_server(() => {
+    for n in 0..4 { _ = add_item("i{n}", 199 + 100 * n) }
+    for (number, limited, a, b) in drawn {
+      parts: List<Text> = if a == b { ["i{a}"] } else { ["i{a}", "i{b}"] }
+      _ = add_rule("r{number}", "i{limited}", parts.map(part => part[..]), count: 3)
+    }
+
+    all = all_pages<Rule>("/rules?limit=100")
+    expect all.map(rule => rule.name).is_sorted()
+    for n in 0..4 {
+      sku: Text = "i{n}"
+      expect all_pages<Rule>("/rules?sku={sku}&limit={limit + 1}")
+        == all.filter(rule => rule.sku == sku or rule.below.any(part => part.sku == sku))
+    }
   })
 }

@@ -3,6 +3,7 @@
 
 SIZE sets how many do.
 """
+import itertools
 import os
 import sys
 import time
@@ -13,9 +14,9 @@ from large_store import call, load, run, sql
 SIZE = int(os.environ.get("SIZE", 300_000))
 
 
-def page(query):
+def page(query, is_quiet=False):
     began = time.monotonic()
-    found = call("GET", f"/rules?{query}")
+    found = call("GET", f"/rules?{query}", is_quiet=is_quiet)
     assert time.monotonic() - began < 1, f"?{query} was slow"
     return [rule["name"] for rule in found["items"]], found.get("next")
 
@@ -32,4 +33,43 @@ def everything_below_one_item():
     assert page("sku=s0")[0] == names[:100]
 
 
+def add_rules(hub, names, is_part):
+    """Adds an item, and rules with these names. It's a part of those that `is_part` picks."""
+    sql(f"""
+        insert into item (sku, name, shelf, price_cents, floor_cents, on_hand) values
+          ('{hub}', 'Item', 'A1', 499, 1, 1), ('{hub}-dear', 'Item', 'A1', 999, 1, 1),
+          ('{hub}-cheap', 'Item', 'A1', 99, 1, 1);
+        create temporary table named as
+          select name, {is_part} as is_part from unnest(array{names}) with ordinality listed (name, n);
+        insert into rule (name, sku)
+          select name, case when is_part then '{hub}-cheap' else '{hub}' end from named;
+        insert into rule_part (rule_name, sku, count)
+          select name, case when is_part then '{hub}' else '{hub}-dear' end, 1 from named
+        """)
+
+
+def all_pages(sku):
+    names, after = page(f"sku={sku}")
+    while after is not None:
+        more, after = page(f"sku={sku}&after={after}", is_quiet=True)
+        names += more
+    return names
+
+
+def every_page_however_an_item_is_named():
+    # An item is a part of its rules, is limited by them, or both. Their names come before the
+    # others', among them or after them. They're listed before Postgres has analyzed them, and after.
+    shapes = itertools.product(["true", "false", "n % 2 = 0"], ["0", "s", "z"])
+    for at, (is_part, prefix) in enumerate(shapes):
+        names = sorted(f"{prefix}{n:05}hub{at}" for n in range(5000))
+        add_rules(f"hub{at}", names, is_part)
+        assert all_pages(f"hub{at}") == names
+        sql("analyze rule, rule_part")
+        assert all_pages(f"hub{at}") == names
+
+
 run(everything_below_one_item)
+
+# With the least memory that Postgres allows, a few thousand rules do what very many would.
+sql("select format('alter database %I set work_mem = 64', current_database()) \\gexec")
+run(every_page_however_an_item_is_named)
