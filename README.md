@@ -247,6 +247,8 @@ only tested, or checked as below.
 - Size. test/large_store.py changes 10,000 prices in under a second, and 60,000 while other changes
   keep arriving. With 100,000, a proposal took about 2 seconds and its acceptance 4. A restoration of
   as many took 2 to 4 seconds, and its acceptance 4 to 6.
+- That each page of an item's rules comes in under a second. test/many_rules.py has 300,000 that name
+  one item, and a page of those took under 0.1 seconds. That grows in step with the item's rules.
 - That a price check doesn't slow down as other items are marked down. test/long_history.py gives
   another item 300,000 markdowns. With 3 million, a check still took under a millisecond. An item's own
   markdowns add about 2 ms a thousand, whether or not they've ended.

@@ -77,19 +77,27 @@ pub fn check_limits_on(buyer: Buyer, edit tx: Tx, sku: Code, new_price: Cents? =
 // `sku` picks out the rules that name an item, on either side.
 data Filter is http.Query { sku: Code? = none }
 
+data Named is Row { name: Code }
+
+// The names are paged first, so that only the page's rules have to be looked up.
 fn list(buyer: Buyer, edit tx: Tx, filter: Filter, paging: owned.Wanted<100>) -> Page<Rule> {
   (all_rules, all_parts) = (access.rules_for(buyer), access.parts_for(buyer))
-  var rows = all_rules.read_only()
-  if filter.sku is some(sku) {
-    rows = rows.where(
-      "sku = {sku} or name in (select part.rule_name from {all_parts} part where part.sku = {sku})"
-    )
+
+  // A rule only names an item once, so none is on both sides of the union. Given `or` instead,
+  // Postgres may search all of the item's parts again for each rule in the store.
+  listed: sql.Rows<Named> = match filter.sku {
+    none => "select name from {all_rules}"
+    some(sku) => """
+      select name from {all_rules} where sku = {sku}
+      union all select rule_name from {all_parts} where sku = {sku}
+      """
   }
 
-  page = tx.page<RuleRow>(rows, "name", paging.page())
+  page = tx.page<Named>(listed, "name", paging.page())
   names = page.items.map(rule => rule.name)
+  rules = tx.all<RuleRow>("select * from {all_rules} where name = any({names}) order by name")
   parts = tx.all<PartRow>("select * from {all_parts} where rule_name = any({names}) order by sku")
-  Page { items: page.items.map(rule => with_parts(rule, parts)), next: page.next }
+  Page { items: rules.map(rule => with_parts(rule, parts)), next: page.next }
 }
 
 fn with_parts(rule: RuleRow, parts: [PartRow]) -> Rule {
