@@ -251,4 +251,5 @@ only tested, or checked as below.
   one item, and a page of those took under 0.1 seconds. That grows in step with the item's rules.
 - That a price check doesn't slow down as other items are marked down. test/long_history.py gives
   another item 300,000 markdowns. With 3 million, a check still took under a millisecond. An item's own
-  markdowns add about 2 ms a thousand, whether or not they've ended.
+  markdowns add about 2 ms a thousand, whether or not they've ended, and up to twice that once it
+  has been corrected.

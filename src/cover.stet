@@ -40,6 +40,9 @@ pub fn load(manager: Manager, edit tx: Tx, markdown_id: Int, marked: Code) -> Co
 
 // Returns each covered item's regular price.
 fn regular_prices(manager: Manager, edit tx: Tx, markdown_id: Int) -> List<ItemPrice> {
+  // For thousands of items, Postgres would take longer to compile the last query than to run it.
+  _ = tx.one<Text>("select set_config('jit', 'off', true)")
+
   changes = access.changes_for(manager)
   changed = tx.all<Code>("select sku from {changes} where markdown_id = {markdown_id}")
   tx.all<ItemPrice>("""

@@ -29,7 +29,7 @@ def add_item(sku, sales, running):
         """)
 
 
-def quickest_check(sku, running):
+def quickest_check(sku, running, regular=1099):
     """The quickest of several says the least about what else the machine is doing."""
     times = []
     for _ in range(15):
@@ -38,7 +38,7 @@ def quickest_check(sku, running):
         times.append(time.monotonic() - began)
         ids = [entry["id"] for entry in checked["markdowns"]]
         assert len(ids) == running and ids == sorted(ids, reverse=True)
-        assert checked["regular_price_cents"] == 1099
+        assert checked["regular_price_cents"] == regular
     print(f"{min(times) * 1000:7.1f} ms to check {sku}, with {running} running", flush=True)
     return min(times)
 
@@ -57,6 +57,13 @@ def after_the_other_item():
         assert quickest_check(sku, 2) < 3 * earlier + 0.003, f"checking {sku} has slowed down"
 
 
+def after_corrections():
+    for sku, running in [("always", SALES // 3), ("seldom", 2), ("often", 2)]:
+        corrected = call("PUT", f"/items/{sku}/regular-price", {"regular_price_cents": 999})
+        assert len(corrected["markdowns"]) == running
+    assert quickest_check("seldom", 2, 999) < 3 * before["seldom"] + 0.003, "it has slowed down"
+
+
 before = {}
 run(before_the_other_item)
-run(after_the_other_item)
+run(after_the_other_item, after_corrections)
