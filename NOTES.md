@@ -9,8 +9,8 @@ None.
 3. No price drops further than the rules require, and a markdown never raises one.
 4. Nothing is priced below its floor. A markdown that needs that changes nothing, and shows the
    chain responsible. No other markdown is blamed on a floor.
-5. A markdown is applied whole and once, at the prices that the manager saw, and never costs more
-   than they were told.
+5. A markdown or a restoration is applied whole and once, at the prices that the manager saw. A
+   markdown never costs more than they were told.
 6. A markdown's or a restoration's retagging list has every item that it changed and no other, under
    the shelf where it is, and never has the back room put an outdated price on a tag.
 7. Nothing that buyers do without a manager leaves a SKU at a lower price than it had. An item's price
@@ -20,20 +20,19 @@ None.
    list has all its terms.
 9. A price only rises at the request of someone who named the price that it replaces, whatever their
    role. Accepting a restoration counts as naming the prices that it replaces.
-10. A new retagging list always appears above every earlier one, since the back room reads from the
+10. A floor only falls at the request of someone who named the floor that it replaces, whatever their
+    role.
+11. A new retagging list always appears above every earlier one, since the back room reads from the
     top and stops at a list that it has seen. That holds across markdowns and restorations, which
     never share an id.
-11. A restoration never lowers a price, never takes one above its regular price or another running
+12. A restoration never lowers a price, never takes one above its regular price or another running
     markdown's hold, and leaves no covered item cheaper than it has to be. Nothing else moves.
-12. A restoration is applied whole and once, at the prices that the manager saw.
 13. If a store starts at its regular prices, only markdowns and restorations happen, and no
     restoration is refused, ending every markdown, in any order, puts every price back.
 14. A price check changes nothing, and never shows half of an acceptance.
-15. A price check's regular price is always the one that a restoration would go by.
-16. A floor only falls at the request of someone who named the floor that it replaces, whatever their
-    role.
-17. A regular price is never below the item's price, and only falls by a manager's correction.
-18. Reads don't wait for changes, however many are waiting for their turn.
+15. An item has one regular price, which a price check shows and a restoration goes by. It's never
+    below the item's price, and only falls by a manager's correction.
+16. Reads don't wait for changes, however many are waiting for their turn.
 
 ## Other rules
 - "Below" allows no tie: a price has to be at least one cent lower.
@@ -46,27 +45,20 @@ None.
 - A price may equal its floor. Every item has a floor, of at least one cent.
 - A new rule has to hold already. If it doesn't, mark its item down first.
 - An ending can't be dropped while a price has it.
-- Revising an item can raise its price, if its rules still hold, but can't lower it.
 - A raise by a revision doesn't spread, makes no retagging list and ends no markdown.
-- What a restoration covers goes by today's rules, starting from the items that its markdown changed.
+- What a restoration covers goes by today's rules, and not those that its markdown followed.
 - An item that a restoration leaves reduced stays so until a revision raises it or another
   restoration covers it, even once the rule or the ending that kept it down has changed.
-- Regular prices and holds are worked out from the old prices that markdowns recorded, in the order of
-  their acceptance. So they include sales from before there were restorations.
-- A correction alters no hold, so a hold may be above the regular price. A restoration keeps to both.
+- Regular prices and holds count every sale, even one from before there were restorations.
 - A regular price may be corrected to one that its item's rules don't allow yet. That corrects no
   other item's, so those that are below it may stay reduced.
-- A refused restoration leaves its markdown running, and there's no other way to end it.
 - A manager's price check lists a proposal until it's withdrawn, even if it has gone stale.
-- A price check doesn't get slower as other items are marked down. It does read every markdown that
-  has its own item among its changes, even those that have ended.
 - A markdown's `ended_at` is its restoration's `accepted_at`.
 - An item can't be removed while a rule, a proposal or an accepted markdown names it.
 - Once a manager has removed an item, a buyer may add its SKU again at any price, lower or higher.
   That's a new item, so it replaces no price or floor, and makes no retagging list.
 - A refused markdown or restoration isn't kept. A proposal that can't be accepted stays, and can be
   tried again.
-- Any rise in a proposed markdown's cost makes it stale, even from one delivered unit.
 - Changes take turns. While a large markdown or restoration is being proposed or accepted, others
   wait, for up to 30 seconds. They then get 503, and aren't saved.
 - An accepted markdown records the stock and the cost as they were at its acceptance.
@@ -74,10 +66,8 @@ None.
   microsecond after the last one instead, until the clock catches up.
 - A retagging list shows today's price, shelf and stock, so an old one never undoes a later change.
   It includes items with no stock, whose shelf still has a tag.
-- The back room's lists keep the old price and the stock, though it could add up the cost from them.
-- Two shelves are the same only if their text is exactly the same. So "a1" is listed apart from "A1",
-  and so is "A1" with an invisible character after it. SKUs are case-sensitive too.
-- A retagging list sorts shelves and SKUs by bytes, so A10 comes before A2.
+- Shelves and SKUs are compared and, in a retagging list, sorted by their bytes. So A10 comes before
+  A2, and "a1" is listed apart from "A1", as is "A1" with an invisible character after it.
 - A chain through a sum has every part of it that had dropped. If several items would break their
   floors, it leads to the first that's found.
 - In a chain, a rule that was used more than twice, as in a loop, appears at its first and last uses,

@@ -269,7 +269,7 @@ test "a buyer can't remove an item, and so can't add it again for less" {
   })
 }
 
-// This is where rules 7, 9 and 16 in NOTES.md stop.
+// This is where rules 7, 9 and 10 in NOTES.md stop.
 test "a manager can remove an item while nothing names it, and a buyer can then start it afresh" {
   with_server(() => {
     open_store()
