@@ -1,5 +1,5 @@
 import keys { KeyChecks }
-import server/scenarios { anonymous, start }
+import server/scenarios { anonymous, kill, run_command, start }
 import ./scene { admin, all_pages, fake_keys, hire, with_server, with_token }
 
 with scenarios
@@ -21,6 +21,25 @@ test "the admin can find a manager who has left, and shut them out" {
     expect second.text_at("items.0.name") == "ann"
     expect admin().post("/accounts/{second.int_at("items.0.id")}/token", "").status() == 201
     expect ann.get("/endings").status() == 401 and rob.get("/endings").status() == 200
+  })
+}
+
+test "a new account needs a free name and a real role, and a new token needs an account" {
+  with_server(() => {
+    _ = hire("rob", "back_room")
+    for (name, role, status) in [
+      ("rob", "buyer", 409),
+      ("pat", "clerk", 400),
+      ("", "buyer", 400),
+      ("x".repeat(101)[..], "buyer", 400),
+    ] {
+      body = json.object().text("name", name).text("role", role).finish()
+      expect admin().post("/accounts", body).status() == status
+    }
+
+    expect admin().post("/accounts/99/token", "").status() == 404
+    expect admin().get("/accounts").json_at("items")
+      == `[{"id":1,"name":"admin","role":"admin"},{"id":2,"name":"rob","role":"back_room"}]`
   })
 }
 
@@ -66,5 +85,24 @@ test "changing ADMIN_TOKEN ends no account's token, not even account 1's" {
     new_admin = with_token("new admin", "another token for the admin")
     expect new_admin.post("/accounts/1/token", "").status() == 201
     expect first.get("/endings").status() == 401
+  })
+}
+
+fn expect_not_to_start() {
+  refused = run_command("")
+  expect refused.exit_code == 2 and refused.stderr.contains("ADMIN_TOKEN")
+}
+
+test "the server only starts with an ADMIN_TOKEN of at least 16 bytes" {
+  with_server(() => {
+    kill()
+    _ = Keys.known.swap_remove("ADMIN_TOKEN")
+    expect_not_to_start()
+    Keys.put("ADMIN_TOKEN", "x".repeat(15))
+    expect_not_to_start()
+
+    Keys.put("ADMIN_TOKEN", "x".repeat(16))
+    start([])
+    expect with_token("admin", "x".repeat(16)).get("/accounts").status() == 200
   })
 }

@@ -6,8 +6,8 @@ import server/test_db
 import ./database
 import ./main
 import ./scene {
-  accept, accept_ending, add_item, admin, correct, end, fake_keys, hire, mark_down, price_of,
-  propose, propose_ending, raise, refusal, reprice, with_store,
+  accept, accept_ending, add_item, add_rule, admin, correct, end, fake_keys, hire, mark_down,
+  price_of, propose, propose_ending, raise, refusal, reprice, with_store,
 }
 
 with scenarios
@@ -132,6 +132,43 @@ test "an item that a restoration left reduced has no entry, and the regular pric
   })
 }
 
+test "an item that a rule kept down stays so once the rule has gone, until another sale is ended" {
+  with_store(() => {
+    a = mark_down("kettle", 2999)
+    expect add_rule("kettle-under-small", "kettle", ["small"]).status() == 201
+    expect end(a).int_at("value_restored_cents") == 2250 and price_of("kettle") == 3449
+
+    expect admin().delete("/rules/kettle-under-small").status() == 204
+    expect checked(admin(), "kettle") == ["3449 of 4999"]
+    expect end(mark_down("kettle", 1999)).int_at("value_restored_cents") == 15_000
+    expect price_of("kettle") == 4999
+  })
+}
+
+test "a raise makes both kinds of proposal stale, and one accepted late is still listed by its id" {
+  with_store(() => {
+    a = mark_down("kettle", 3999)
+    (r, p) = (propose_ending(a).int_at("id"), propose("kettle", 2999).int_at("id"))
+    raise("kettle", 4499)
+    for (reply, message) in [
+      (accept(p), "Its prices would now differ, or it would cost more."),
+      (accept_ending(r), "Its prices would now differ."),
+    ] {
+      expect refusal(reply) == "409 stale" and reply.text_at("error") == message
+    }
+
+    b = mark_down("kettle", 3999)
+    late = accept(p)
+    expect late.status() == 200 and late.int_at("total_cost_cents") == 5000
+    expect checked(admin(), "kettle") == [
+      "2999 of 4999",
+      "{b} kettle: 4499 to 3999",
+      "{p} kettle: 3999 to 2999",
+      "{a} kettle: 4999 to 3999",
+    ]
+  })
+}
+
 test "a SKU that's added again doesn't inherit the removed item's regular price" {
   with_store(() => {
     (ann, bea) = (hire("ann", "manager"), hire("bea", "buyer"))
@@ -238,6 +275,17 @@ test "a corrected regular price keeps down the items that are below it" {
     expect ended.json_at("still_reduced")
       == `[{"sku":"set","price_cents":6899,"regular_price_cents":7999},`
         + `{"sku":"small","price_cents":3449,"regular_price_cents":3499}]`
+  })
+}
+
+test "a restoration stops at a corrected regular price that's below another sale's hold" {
+  with_store(() => {
+    (a, b) = (mark_down("kettle", 3999), mark_down("kettle", 2999))
+    expect correct(hire("ann", "manager"), "kettle", 3499).status() == 200
+    ended = end(b)
+    expect ended.int_at("value_restored_cents") == 2500 and ended.json_at("still_reduced") == "[]"
+    expect checked(admin(), "kettle") == ["3499 of 3499", "{a} kettle: 4999 to 3999"]
+    expect end(a).json_at("changes") == "[]"
   })
 }
 

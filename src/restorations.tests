@@ -210,6 +210,20 @@ test "a buyer's raise lifts a hold, and the regular price too" {
   })
 }
 
+test "a hold goes by the price that was asked, so a new ending can let its item rise" {
+  with_store(() => {
+    (a, b) = (mark_down("kettle", 3999), mark_down("kettle", 3048))
+    set_endings([29, 49, 99])
+    first = end(a)
+    expect rises(first) == ["kettle 2999 to 3029"] and first.int_at("value_restored_cents") == 150
+    expect reductions(first) == ["kettle 3029 of 4999"]
+
+    second = end(b)
+    expect rises(second) == ["kettle 3029 to 4999"]
+    expect second.int_at("value_restored_cents") == 9850
+  })
+}
+
 test "a restoration keeps today's endings and rules" {
   with_store(() => {
     _ = add_item("lid", 1249)
@@ -253,6 +267,26 @@ test "other prices make a proposal stale, but other stock doesn't" {
     expect refusal(accept_ending(t)) == "409 not_running"
     expect admin().delete("/restorations/{t}").status() == 204 and accept_ending(t).status() == 404
     expect refusal(admin().delete("/restorations/{s}")) == "409 already_accepted"
+  })
+}
+
+test "each kind's routes only know its own ids, and neither can be withdrawn once it's accepted" {
+  with_store(() => {
+    a = mark_down("large", 3000)
+    r = propose_ending(a).int_at("id")
+    replies = [
+      admin().get("/markdowns/{r}"),
+      accept(r),
+      admin().delete("/markdowns/{r}"),
+      accept_ending(a),
+    ]
+    expect replies.all(each => each.status() == 404) and price_of("large") == 2999
+
+    expect accept_ending(r).status() == 200
+    for withdrawal in [admin().delete("/markdowns/{a}"), admin().delete("/restorations/{r}")] {
+      expect withdrawal.status() == 409
+      expect withdrawal.body == `{"error":"It has been accepted.","code":"already_accepted"}`
+    }
   })
 }
 

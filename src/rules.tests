@@ -2,7 +2,7 @@ import keys { KeyChecks }
 import server/scenarios
 import ./scene {
   add_item, add_rule, admin, all_pages, fake_keys, price_of, refusal, reprice, stock_pans,
-  with_server,
+  with_server, with_store,
 }
 
 with scenarios
@@ -37,6 +37,26 @@ test "a new rule has to make sense, and to hold already" {
     expect admin().get("/rules").int_at("items.size") == 2
 
     expect add_rule("r", "large", ["small"], count: 2).status() == 201
+  })
+}
+
+test "a new rule's items are judged first, then its name, and then whether it holds" {
+  with_store(() => {
+    unknown = add_rule("small-under-large", "small", ["wok"])
+    expect refusal(unknown) == "422 unknown_item" and unknown.text_at("sku") == "wok"
+    repeated = add_rule("small-under-large", "small", ["small"])
+    expect refusal(repeated) == "422 repeated_item" and repeated.text_at("sku") == "small"
+    expect refusal(add_rule("small-under-large", "large", ["small"])) == "409 name_taken"
+    broken = add_rule("r", "large", ["small"])
+    expect refusal(broken) == "409 rule_broken" and broken.text_at("rule") == "r"
+  })
+}
+
+test "an unknown SKU has no rules, and one that's malformed is refused" {
+  with_store(() => {
+    listed = admin().get("/rules?sku=wok")
+    expect listed.status() == 200 and listed.body == `{"items":[]}`
+    expect admin().get("/rules?sku=a.b").status() == 400
   })
 }
 
