@@ -1,5 +1,12 @@
 // Who is calling, and which rows they may reach. A statement takes each table from one of these
 // functions, and a handler can only call those that take the kind of caller it has admitted.
+//
+// Below a manager, some tables are only reached through a view, which shows less than the table.
+// The views are parts of this module, so that no other module needs the whole table:
+// - `priced_items` gives any employee an item's name, shelf, price and regular price.
+// - `open_markdowns` gives them the markdowns that a price check lists.
+// - `list_headings` and `changes_and_items` give them the retagging lists.
+part views/regular_prices, views/markdown_status, views/retag_lists
 
 import json { Json }
 import keys
@@ -114,34 +121,6 @@ Corrections is tables.Shared { name = "correction" }
 
 pub fn corrections_for(_: Manager) -> sql.Writable<Corrections, sql.Everyone> { Corrections.rows() }
 
-pub data PricedItem is Json, Row {
-  sku: Text,
-  name: Text,
-  shelf: Text,
-  price_cents: Int,
-  regular_price_cents: Int,
-}
-
-// A price only falls by a markdown, which records what it fell from, so the highest that an item
-// has had is today's or one of those. After a correction, only the markdowns that were accepted
-// since then count. Without one, proposals needn't be left out, since their old prices were real
-// too, and so never alter the answer.
-pub fn priced_items(_: Employee) -> sql.Rows<PricedItem> {
-  """
-    select sku, name, shelf, price_cents, greatest(price_cents, coalesce(
-      (select greatest(correction.regular_price_cents, (
-          select max(change.old_price_cents) from {Changes.rows()} change
-          where change.sku = correction.sku
-            and change.old_price_cents > correction.regular_price_cents
-            and correction.last_accepted_at < (
-              select own.accepted_at from {Markdowns.rows()} own where own.id = change.markdown_id)))
-        from {Corrections.rows()} correction where correction.sku = item.sku),
-      (select max(change.old_price_cents) from {Changes.rows()} change where change.sku = item.sku)
-    )) as regular_price_cents
-    from {Items.rows()} item
-    """
-}
-
 pub type Restorations {}
 Restorations is tables.Shared { name = "restoration" }
 
@@ -159,72 +138,4 @@ StillReduced is tables.Shared { name = "still_reduced" }
 
 pub fn still_reduced_for(_: Manager) -> sql.Writable<StillReduced, sql.Everyone> {
   StillReduced.rows()
-}
-
-pub type Kind = markdown | restoration
-pub Kind is Json
-pub Kind is Row
-
-// What the back room may know of a markdown or a restoration: not its cost or its value, and
-// nothing until it's accepted.
-pub data Heading is Json, Row { id: Int, kind: Kind, sku: Text, accepted_at: Moment }
-
-// Each side is sorted as a page is, or Postgres would sort the whole union for each page. With
-// `exists` in place of `min`, it may read every rise too.
-pub fn list_headings(_: Employee) -> sql.Rows<Heading> {
-  """
-    select * from (
-      (select id, 'markdown' as kind, sku, accepted_at from {Markdowns.rows()}
-        where accepted_at is not null order by accepted_at desc, id desc)
-      union all
-      (select id, 'restoration',
-          (select ended.sku from {Markdowns.rows()} ended where ended.id = restoration.markdown_id),
-          accepted_at
-        from {Restorations.rows()} restoration
-        where accepted_at is not null and (
-          select min(rise.sku) from {Rises.rows()} rise where rise.restoration_id = restoration.id
-        ) is not null
-        order by accepted_at desc, id desc)) either
-    """
-}
-
-pub data Retagged is Row { sku: Text, old_price_cents: Int }
-
-pub fn changes_and_items(_: Employee, list: Heading) -> (sql.Rows<Retagged>, sql.Rows<Items>) {
-  changes: sql.Rows<Retagged> = match list.kind {
-    :markdown => "select sku, old_price_cents from {Changes.rows()} where markdown_id = {list.id}"
-    :restoration =>
-      "select sku, old_price_cents from {Rises.rows()} where restoration_id = {list.id}"
-  }
-
-  (changes, Items.rows().read_only())
-}
-
-// What a price check may show of a markdown that hasn't ended. The prices are the checked item's,
-// and the SKU is the marked item's.
-pub data OpenMarkdown is Row {
-  id: Int,
-  sku: Text,
-  accepted_at: Moment?,
-  old_price_cents: Int,
-  new_price_cents: Int,
-}
-
-pub OpenMarkdown is Json { writes_null = true }
-
-// Only a manager is shown those that are still proposals.
-//
-// Each change looks up its own markdown and ending. Given a plain join or `exists`, Postgres may
-// read every other item's too.
-pub fn open_markdowns(employee: Employee, sku: Str) -> sql.Rows<OpenMarkdown> {
-  sees_proposals = employee.role >= manager_rank
-  """
-    select own.id, own.sku, own.accepted_at, change.old_price_cents, change.new_price_cents
-    from {Changes.rows()} change cross join lateral (
-      select * from {Markdowns.rows()} markdown where markdown.id = change.markdown_id limit 1) own
-    where change.sku = {sku} and (own.accepted_at is not null or {sees_proposals}) and (
-      select ending.id from {Restorations.rows()} ending
-      where ending.markdown_id = own.id and ending.accepted_at is not null
-    ) is null
-    """
 }
