@@ -87,9 +87,12 @@ Items is tables.Shared {
   fixed = ["sku"]
 }
 
-pub fn items_for(_: Buyer) -> sql.Rows<Items> { Items.rows().read_only() }
+// Each use of this table has its own function, so that the claims in src/main.stet can tell them
+// apart. A buyer edits items only by adding or revising one. A manager also reprices and removes
+// them.
+pub fn items_to_read(_: Buyer) -> sql.Rows<Items> { Items.rows().read_only() }
 pub fn items_to_edit(_: Buyer) -> sql.Writable<Items, sql.Everyone> { Items.rows() }
-pub fn catalog_for(_: Manager) -> sql.Writable<Items, sql.Everyone> { Items.rows() }
+pub fn items_to_manage(_: Manager) -> sql.Writable<Items, sql.Everyone> { Items.rows() }
 
 pub type Rules {}
 Rules is tables.Shared { name = "rule" }

@@ -66,7 +66,7 @@ fn lowest_holds(manager: Manager, edit tx: Tx, skus: [Code], ending: Int) -> Lis
   tx.all<ItemPrice>("""
     select history.sku, greatest(
       min(greatest(history.asked_cents, history.later_peak)),
-      (select item.price_cents from {access.catalog_for(manager)} item where item.sku = history.sku)
+      (select item.price_cents from {access.items_to_manage(manager)} item where item.sku = history.sku)
     ) as price_cents
     from (
       select change.sku, markdown.asked_cents,

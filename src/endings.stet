@@ -31,7 +31,7 @@ fn show(_: Employee, edit tx: Tx) -> Allowed { Allowed { endings: load(edit tx) 
 
 fn replace_all(buyer: Buyer, edit tx: Tx, allowed: Allowed) -> Allowed {
   stranded = tx.one<Text>("""
-    select sku from {access.items_for(buyer)} where ending <> all({allowed.endings})
+    select sku from {access.items_to_read(buyer)} where ending <> all({allowed.endings})
     order by sku limit 1
     """)
   if stranded is some(sku) {

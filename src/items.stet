@@ -1,4 +1,4 @@
-// Buyers keep the catalog, and managers remove items from it.
+// Buyers add and revise items, and managers remove them.
 import error
 import format
 import json { Json }
@@ -34,7 +34,7 @@ data Item is Json {
 Item is Row { keyed_by = ["sku"] }
 
 fn find(buyer: Buyer, edit tx: Tx, sku: Code) -> Item? {
-  tx.find<Item>(access.items_for(buyer), sku)
+  tx.find<Item>(access.items_to_read(buyer), sku)
 }
 
 fn add(buyer: Buyer, edit tx: Tx, item: Item) -> Created<Item> {
@@ -51,7 +51,7 @@ fn add(buyer: Buyer, edit tx: Tx, item: Item) -> Created<Item> {
 }
 
 fn list(buyer: Buyer, paging: owned.Wanted<500>) -> Page<Item> {
-  db.page<Item>(access.items_for(buyer), "sku", paging.page())
+  db.page<Item>(access.items_to_read(buyer), "sku", paging.page())
 }
 
 fn show(buyer: Buyer, edit tx: Tx, sku: Code) -> Item { error.found(find(buyer, edit tx, sku)) }
@@ -134,7 +134,7 @@ fn revise(buyer: Buyer, edit tx: Tx, sku: Code, patch: http.Patch<Revision>) -> 
 // This takes a manager, since a buyer may then add the SKU again at any price. A foreign key
 // refuses it with 409 while anything refers to the item.
 fn remove(manager: Manager, edit tx: Tx, sku: Code) {
-  tx.must_change("delete from {access.catalog_for(manager)} where sku = {sku}")
+  tx.must_change("delete from {access.items_to_manage(manager)} where sku = {sku}")
 }
 
 fn check_price(edit tx: Tx, item: Item) {

@@ -28,8 +28,7 @@ claim never uses markdowns.apply except [markdowns.accept_proposal]
 claim never uses restorations.apply except [restorations.accept_proposal]
 claim never uses repricing.set_prices except [markdowns.apply, restorations.apply]
 
-// A buyer can only change the catalog by adding an item or revising one, and neither lowers a
-// price.
+// A buyer can only change the items by adding or revising one, and neither lowers a price.
 claim never uses access.items_to_edit except [items.add, items.revise]
 
 // A regular price is only overridden by a manager's correction.

@@ -80,7 +80,7 @@ test "only a manager can tell that a restoration has been proposed" {
   })
 }
 
-// Leaves the catalog the same whatever it's given, with one markdown accepted and one waiting.
+// Leaves the items the same whatever it's given, with one markdown accepted and one waiting.
 fn mark_down_pans(on_hand: Int, asked: Int) -> Reply {
   _ = admin().patch("/items/small", json.object().int("on_hand", on_hand).finish())
   _ = accept(propose("large", 3000).int_at("id"))

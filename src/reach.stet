@@ -65,7 +65,7 @@ pub fn load_named(
   }
 
   stock = tx.all<Stock>("""
-    select sku, price_cents, floor_cents, on_hand from {access.catalog_for(manager)}
+    select sku, price_cents, floor_cents, on_hand from {access.items_to_manage(manager)}
     where sku = any({skus.keys()}) order by sku collate "C"
     """)
 

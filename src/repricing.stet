@@ -23,7 +23,7 @@ pub fn set_prices(manager: Manager, edit tx: Tx, saved: sql.Rows<Repriced>, chan
   }
 
   var repriced = tx.execute_all<Repriced>("""
-    update {access.catalog_for(manager)} set price_cents = (
+    update {access.items_to_manage(manager)} set price_cents = (
       select change.price_cents from {saved} change where change.sku = item.sku)
     where sku in (select change.sku from {saved} change)
     returning sku, price_cents

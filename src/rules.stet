@@ -41,7 +41,7 @@ fn add(buyer: Buyer, edit tx: Tx, rule: Rule) -> Created<Rule> {
 }
 
 fn check_items(buyer: Buyer, edit tx: Tx, skus: [Code]) {
-  known = tx.all<Code>("select sku from {access.items_for(buyer)} where sku = any({skus})")
+  known = tx.all<Code>("select sku from {access.items_to_read(buyer)} where sku = any({skus})")
   for at, sku in skus {
     if not known.has(sku) {
       refusal = error.new(422, "There's no such item.", code: "unknown_item")
@@ -58,7 +58,7 @@ fn check_items(buyer: Buyer, edit tx: Tx, skus: [Code]) {
 // Fails, and so undoes the change, if one of the item's rules doesn't allow its price, or the one
 // that it's about to get.
 pub fn check_limits_on(buyer: Buyer, edit tx: Tx, sku: Code, new_price: Cents? = none) {
-  items = access.items_for(buyer)
+  items = access.items_to_read(buyer)
   broken = tx.one<Text>("""
     select rule.name from {access.rules_for(buyer)} rule
     join {items} limited on limited.sku = rule.sku
