@@ -15,6 +15,8 @@ import server/auth
 import server/http { SignedIn, Staff }
 import server/tables
 import server/verbs
+import ./fields { Code }
+import ./money { Cents }
 
 // ## Callers
 

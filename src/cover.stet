@@ -8,7 +8,6 @@ import sql { Row }
 import server/db { Tx }
 import ./access { Manager }
 import ./fields { Code }
-import ./markdowns
 import ./money { Cents }
 import ./reach { Reach, StoredRule }
 
@@ -52,15 +51,16 @@ fn regular_prices(manager: Manager, edit tx: Tx, markdown_id: Int) -> List<ItemP
     """)
 }
 
-// Returns the lowest hold on each of these items that has one, apart from that of `ending`.
+// Returns the lowest hold on each of these items that has one, apart from that of the markdown
+// `except_id`.
 //
 // Only a revision takes a price past a hold. So a hold is the price asked, or the highest that the
 // item has had since, if that's more.
-fn lowest_holds(manager: Manager, edit tx: Tx, skus: [Code], ending: Int) -> List<ItemPrice> {
-  all = markdowns.summaries(manager)
+fn lowest_holds(manager: Manager, edit tx: Tx, skus: [Code], except_id: Int) -> List<ItemPrice> {
+  all = access.statuses_for(manager)
   held = tx.all<Code>("""
     select distinct sku from {all} markdown
-    where sku = any({skus}) and accepted_at is not null and ended_at is null and id <> {ending}
+    where sku = any({skus}) and is_running and id <> {except_id}
     """)
 
   tx.all<ItemPrice>("""
@@ -70,7 +70,7 @@ fn lowest_holds(manager: Manager, edit tx: Tx, skus: [Code], ending: Int) -> Lis
     ) as price_cents
     from (
       select change.sku, markdown.asked_cents,
-        markdown.sku = change.sku and markdown.ended_at is null and markdown.id <> {ending} as holds,
+        markdown.sku = change.sku and markdown.is_running and markdown.id <> {except_id} as holds,
         max(change.old_price_cents) over (
           partition by change.sku order by markdown.accepted_at desc, markdown.id desc
           rows between unbounded preceding and 1 preceding) as later_peak

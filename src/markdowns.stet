@@ -8,7 +8,7 @@ import server/http
 import server/owned
 import server/row
 import server/verbs { Verbs }
-import ./access { Manager }
+import ./access { Manager, MarkdownStatus }
 import ./costing { Change }
 import ./fields { Code }
 import ./limits
@@ -31,7 +31,7 @@ pub fn add_routes(edit router: http.Router<Text>) {
 
 data Proposal is Json { sku: Code, price_cents: Cents }
 
-pub data Summary is Row {
+data Summary is Row {
   id: Int,
   sku: Code,
   asked_cents: Cents,
@@ -42,6 +42,10 @@ pub data Summary is Row {
 }
 
 Summary is Json { writes_null = true }
+
+// What a write returns. The table has no `ended_at`, but a markdown that has only just been
+// proposed or accepted can't have ended.
+const new_summary: Sql = "*, null::timestamptz as ended_at"
 
 data Markdown { summary: format.Flat<Summary>, changes: List<Change> }
 Markdown is Json { writes_null = true }
@@ -68,7 +72,7 @@ fn add_proposal(manager: Manager, edit tx: Tx, proposal: Proposal) -> http.Respo
   summary = row.required(tx.execute_one<Summary>("""
     insert into {access.markdowns_for(manager)} (sku, asked_cents, total_cost_cents)
     values ({proposal.sku}, {proposal.price_cents}, {plan.total_cost_cents})
-    returning *, null::timestamptz as ended_at
+    returning {new_summary}
     """))
   save_changes(manager, edit tx, summary.id, plan.changes)
   reply(201, summary, plan.changes)
@@ -133,7 +137,7 @@ fn accept_proposal(manager: Manager, edit tx: Tx, id: Int) -> http.Response {
   accepted = row.required(tx.execute_one<Summary>("""
     update {access.markdowns_for(manager)} set total_cost_cents = {plan.total_cost_cents},
       accepted_at = (select next.at from {repricing.next_date(manager)} next)
-    where id = {id} returning *, null::timestamptz as ended_at
+    where id = {id} returning {new_summary}
     """))
   reply(200, accepted, plan.changes)
 }
@@ -170,15 +174,9 @@ data Filter { running: Flag? = none }
 Filter is http.Query { null_is_none = false }
 
 fn list(manager: Manager, filter: Filter, paging: owned.Wanted<100>) -> Page<Summary> {
-  var rows = summaries(manager)
+  var rows = access.statuses_for(manager)
   if filter.running is some(flag) {
-    rows = rows.where(
-      if flag == "true" {
-        "accepted_at is not null and ended_at is null"
-      } else {
-        "accepted_at is null or ended_at is not null"
-      }
-    )
+    rows = rows.where(if flag == "true" { "is_running" } else { "not is_running" })
   }
 
   db.page<Summary>(rows, "id desc", paging.page())
@@ -193,25 +191,16 @@ fn reply(status: u16, summary: Summary, changes: [Change]) -> http.Response {
   http.json(status, json.encode(Markdown { summary: format.Flat(summary), changes: copy changes }))
 }
 
-// An accepted markdown's own row never changes. It's ended when a restoration of it is accepted.
-pub fn summaries(manager: Manager) -> sql.Rows<Summary> {
-  """
-    select markdown.*, ending.accepted_at as ended_at from {access.markdowns_for(manager)} markdown
-    left join {access.restorations_for(manager)} ending
-      on ending.markdown_id = markdown.id and ending.accepted_at is not null
-    """
-}
-
 fn find(manager: Manager, edit tx: Tx, id: Int) -> Summary {
-  error.found(tx.find<Summary>(summaries(manager), id))
+  error.found(tx.find<Summary>(access.statuses_for(manager), id))
 }
 
-pub fn find_running(manager: Manager, edit tx: Tx, id: Int) -> Summary {
+pub fn find_running(manager: Manager, edit tx: Tx, id: Int) -> MarkdownStatus {
   claim if succeeds { result.accepted_at is not none and result.ended_at is none }
 
-  markdown = tx.find<Summary>(summaries(manager), id)
+  markdown = tx.find<MarkdownStatus>(access.statuses_for(manager), id)
     else fail error.new(422, "There's no such markdown.", code: "unknown_markdown")
-  if markdown.accepted_at is none or markdown.ended_at is not none {
+  if not markdown.is_running {
     fail error.conflict("The markdown isn't running.", code: "not_running")
   }
 

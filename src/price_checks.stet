@@ -34,9 +34,12 @@ fn show(employee: Employee, edit tx: Tx, sku: Code) -> PriceCheck {
 }
 
 fn find(employee: Employee, edit tx: Tx, sku: Code) -> PricedItem {
-  // If one item has most of the changes, a plan that's kept for any SKU would read them all. This
-  // lasts for the rest of the transaction.
-  _ = tx.one<Text>("select set_config('plan_cache_mode', 'force_custom_plan', true)")
+  // If one item has most of the changes, a plan that's kept for any SKU would read them all. And
+  // compiling a query for thousands of them costs more than it saves. Both settings last for the
+  // rest of the transaction.
+  _ = tx.one<Text>("""
+    select set_config('plan_cache_mode', 'force_custom_plan', true) || set_config('jit', 'off', true)
+    """)
 
   error.found(
     tx.one<PricedItem>("select * from {access.priced_items(employee)} item where sku = {sku}")
