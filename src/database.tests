@@ -6,7 +6,7 @@ import server/row
 import server/scenarios
 import server/test_db
 import ./scene {
-  accept, admin, end, fake_keys, mark_down, price_of, propose, propose_ending, stock_pans,
+  accept, admin, end, fake_keys, mark_down, price_of, propose, propose_restoration, stock_pans,
   with_server,
 }
 
@@ -180,11 +180,11 @@ test "the database refuses to raise a markdown's cost, or to change or remove an
   })
 }
 
-test "the database refuses to end a markdown twice, or to change or remove its ending" {
+test "the database refuses to end a markdown twice, or to change or remove its restoration" {
   with_server(() => {
     stock_pans()
     sale = mark_down("large", 3000)
-    (spare, id) = (propose_ending(sale).int_at("id"), end(sale).int_at("id"))
+    (spare, id) = (propose_restoration(sale).int_at("id"), end(sale).int_at("id"))
     expect send("update restoration set accepted_at = now() where id = {spare}") fails error.Error {
       status: 409,
       ..,

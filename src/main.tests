@@ -4,7 +4,7 @@ import server/access_test { Customer }
 import server/scenarios { Reply, anonymous }
 import server/two_worlds
 import ./scene {
-  accept, add_item, add_rule, admin, fake_keys, hire, mark_down, propose, propose_ending,
+  accept, add_item, add_rule, admin, fake_keys, hire, mark_down, propose, propose_restoration,
   stock_pans, with_server,
 }
 
@@ -28,7 +28,7 @@ fn set_up_staff(name: Str) -> Customer {
   (large, small) = ("{name}-large", "{name}-small")
   _ = [add_item(large, 4999), add_item(small, 3499), add_item("{name}-spare", 999)]
   _ = add_rule(name, small, [large])
-  _ = propose_ending(mark_down(large, 3999))
+  _ = propose_restoration(mark_down(large, 3999))
   _ = propose(large, 2999)
   Customer {
     people: [admin(), manager, buyer, back_room],
@@ -73,7 +73,7 @@ test "only a manager can tell that a restoration has been proposed" {
     stock_pans()
     outsiders = [hire("bea", "buyer"), hire("rob", "back_room"), anonymous()]
     sale = mark_down("large", 3000)
-    _ = worlds.secretly(owner: admin(), outsiders: outsiders, () => propose_ending(sale))
+    _ = worlds.secretly(owner: admin(), outsiders: outsiders, () => propose_restoration(sale))
     worlds.also_get([
       "/retag-lists/1", "/retag-lists/2", "/restorations/2", "/items/set/price-check",
     ])

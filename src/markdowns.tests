@@ -3,7 +3,7 @@ import tasks
 import server/scenarios { kill, start }
 import ./scene {
   accept, add_counted_rule, add_item, add_rule, admin, end, fake_keys, mark_down, price_of, propose,
-  propose_ending, refusal, reprice, stock_pans, with_server,
+  propose_restoration, refusal, reprice, stock_pans, with_server,
 }
 
 with scenarios
@@ -219,7 +219,7 @@ test "markdowns can be listed by whether they're running" {
     (first, ended, last) =
       (mark_down("set", 6999), mark_down("large", 3000), mark_down("kettle", 1999))
     proposed = propose("small", 2499).int_at("id")
-    _ = [end(ended), propose_ending(last), propose_ending(last)]
+    _ = [end(ended), propose_restoration(last), propose_restoration(last)]
     expect listed_ids("") == [proposed, last, ended, first]
     expect listed_ids("running=true") == [last, first]
     expect listed_ids("running=false") == [proposed, ended]

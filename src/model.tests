@@ -6,8 +6,8 @@ import json { Json }
 import keys { KeyChecks }
 import server/scenarios { Reply, TestClient }
 import ./scene {
-  accept, accept_ending, add_counted_rule, admin, correct, fake_keys, hire, propose, propose_ending,
-  refusal, with_server,
+  accept, add_counted_rule, admin, correct, fake_keys, hire, propose, propose_restoration, refusal,
+  with_server,
 }
 
 with scenarios
@@ -395,7 +395,7 @@ fn withdraw(edit markdown: Markdown) {
 }
 
 fn add_restoration(edit model: Model, of: Int) -> Bool {
-  reply = propose_ending(model.markdowns[of].id)
+  reply = propose_restoration(model.markdowns[of].id)
   if model.markdowns[of].hold is none {
     is_gone = model.markdowns[of].stage == :withdrawn
     expect refusal(reply) == if is_gone { "422 unknown_markdown" } else { "409 not_running" }
@@ -417,7 +417,7 @@ fn add_restoration(edit model: Model, of: Int) -> Bool {
 
 fn accept_restoration(edit model: Model, at: Int) {
   shown = copy model.restorations[at]
-  reply = accept_ending(shown.id)
+  reply = scene.accept_restoration(shown.id)
   if shown.stage == :accepted { return expect_restoration(reply, shown) }
   if model.markdowns[shown.of].hold is none {
     expect refusal(reply) == "409 not_running"
@@ -480,8 +480,8 @@ type Action =
   | accept(Index)
   | withdraw(Index)
   | end(Index)
-  | propose_ending(Index)
-  | accept_ending(Few)
+  | propose_restoration(Index)
+  | accept_restoration(Few)
   | correct(Index, Steps)
   | record(Index, (Index, Times), (Index, Times))
   | remove_rule(Index)
@@ -503,8 +503,8 @@ fn act(edit model: Model, action: Action, step: Int) {
     :accept(back) => accept_proposal(edit model, max(latest - back, 0))
     :withdraw(back) => withdraw(edit model.markdowns[max(latest - back, 0)])
     :end(pick) => _ = end_one(edit model, pick)
-    :propose_ending(back) => _ = add_restoration(edit model, max(latest - back, 0))
-    :accept_ending(back) => if not model.restorations.is_empty() {
+    :propose_restoration(back) => _ = add_restoration(edit model, max(latest - back, 0))
+    :accept_restoration(back) => if not model.restorations.is_empty() {
       accept_restoration(edit model, max(model.restorations.size - 1 - back, 0))
     }
     :correct(at, steps) => correct_regular_price(edit model, at, steps)
@@ -592,9 +592,9 @@ test "the server agrees with a model through overlapping sales" (
   rounds: [(Few, Amount, Steps, Index?); 10],
 ) {
   set_time_limit(120s)
-  run_day(rounds.flat_map(((item, less, steps, ending)) => {
+  run_day(rounds.flat_map(((item, less, steps, ended)) => {
     var actions: List<Action> = [:mark_down(item, less / 4 + 1), :reprice(item, steps / 2)]
-    if ending is some(pick) { actions.push(:end(pick)) }
+    if ended is some(pick) { actions.push(:end(pick)) }
     actions
   }))
 }
@@ -604,7 +604,7 @@ test "the server agrees with a model through corrections" (
   rounds: [(Few, Steps, (Amount, Amount), Steps, Index, Index?); 8],
 ) {
   set_time_limit(120s)
-  run_day(rounds.flat_map(((item, raised, (waiting, less), corrected, late, ending)) => {
+  run_day(rounds.flat_map(((item, raised, (waiting, less), corrected, late, ended)) => {
     var actions: List<Action> = [
       :reprice(item, raised),
       :propose(item, waiting / 4 + 1),
@@ -613,7 +613,7 @@ test "the server agrees with a model through corrections" (
       :accept(late),
     ]
 
-    if ending is some(pick) { actions.push(:end(pick)) }
+    if ended is some(pick) { actions.push(:end(pick)) }
     actions
   }))
 }
@@ -628,9 +628,9 @@ test "ending every markdown, in any order, puts every price back" (
     var model = open_store()
     for step, (item, a, b) in rules { act(edit model, :record(item, a, b), step) }
     regular = admin().get("/items").body
-    for step, (item, less, ending) in sales {
+    for step, (item, less, ended) in sales {
       act(edit model, :mark_down(item, less), step)
-      if ending is some(pick) { _ = end_one(edit model, pick) }
+      if ended is some(pick) { _ = end_one(edit model, pick) }
     }
 
     for pick in order { _ = end_one(edit model, pick) }

@@ -6,8 +6,8 @@ import server/test_db
 import ./database
 import ./main
 import ./scene {
-  accept, accept_ending, add_item, add_rule, admin, correct, end, fake_keys, hire, mark_down,
-  price_of, propose, propose_ending, raise, refusal, reprice, with_store,
+  accept, accept_restoration, add_item, add_rule, admin, correct, end, fake_keys, hire, mark_down,
+  price_of, propose, propose_restoration, raise, refusal, reprice, with_store,
 }
 
 with scenarios
@@ -55,7 +55,7 @@ test "a markdown that spread to an item is listed until it has ended" {
     expect checked(rob, "kettle") == ["4999 of 4999"]
 
     // A restoration that's only proposed ends nothing.
-    _ = propose_ending(a)
+    _ = propose_restoration(a)
     expect checked(rob, "small") == ["2949 of 3499", "{a} large: 3499 to 2949"]
     _ = end(a)
     expect checked(rob, "small") == ["3499 of 3499"]
@@ -148,11 +148,11 @@ test "an item that a rule kept down stays so once the rule has gone, until anoth
 test "a raise makes both kinds of proposal stale, and one accepted late is still listed by its id" {
   with_store(() => {
     a = mark_down("kettle", 3999)
-    (r, p) = (propose_ending(a).int_at("id"), propose("kettle", 2999).int_at("id"))
+    (r, p) = (propose_restoration(a).int_at("id"), propose("kettle", 2999).int_at("id"))
     raise("kettle", 4499)
     for (reply, message) in [
       (accept(p), "Its prices would now differ, or it would cost more."),
-      (accept_ending(r), "Its prices would now differ."),
+      (accept_restoration(r), "Its prices would now differ."),
     ] {
       expect refusal(reply) == "409 stale" and reply.text_at("error") == message
     }
@@ -183,18 +183,23 @@ test "a SKU that's added again doesn't inherit the removed item's regular price"
 
 test "a check during an acceptance shows all of it or none" {
   set_time_limit(120s)
-  is_ending = each(false, true)
+  is_restoration = each(false, true)
   with_store(() => {
     (rob, sale) = (hire("rob", "back_room"), propose("large", 3000).int_at("id"))
-    id = if is_ending { propose_ending(accept(sale).int_at("id")).int_at("id") } else { sale }
+    id = if is_restoration {
+      propose_restoration(accept(sale).int_at("id")).int_at("id")
+    } else {
+      sale
+    }
+
     regular: List<Text> = ["7999 of 7999"]
     reduced: List<Text> = ["5899 of 7999", "{sale} large: 7999 to 5899"]
 
     // The readers keep checking until they've seen the acceptance.
-    (before, after) = if is_ending { (reduced, regular) } else { (regular, reduced) }
+    (before, after) = if is_restoration { (reduced, regular) } else { (regular, reduced) }
     _ = simulate(only: [], () => tasks.map_index(3, at => {
       if at == 0 {
-        reply = if is_ending { accept_ending(id) } else { accept(id) }
+        reply = if is_restoration { accept_restoration(id) } else { accept(id) }
         expect reply.status() == 200
       } else {
         var seen = checked(rob, "set")
@@ -213,12 +218,12 @@ test "a mistyped raise doesn't stay the regular price once a manager has correct
     raise("kettle", 49_999)
     _ = propose("kettle", 3999)
     a = mark_down("kettle", 4999)
-    r = propose_ending(a).int_at("id")
+    r = propose_restoration(a).int_at("id")
 
     corrected = correct(ann, "kettle", 4999)
     expect checked(rob, "kettle") == ["4999 of 4999", "{a} kettle: 49999 to 4999"]
     expect corrected.status() == 200 and corrected.body == ann.get("/items/kettle/price-check").body
-    expect refusal(accept_ending(r)) == "409 stale"
+    expect refusal(accept_restoration(r)) == "409 stale"
     ended = end(a)
     expect ended.json_at("changes") == "[]" and ended.json_at("still_reduced") == "[]"
 
@@ -329,9 +334,9 @@ test "a correction doesn't keep its item from being removed, and goes with it" {
 test "of a correction and a restoration to the price that it corrects, only one gets in" {
   with_store(() => {
     raise("kettle", 49_999)
-    id = propose_ending(mark_down("kettle", 4999)).int_at("id")
+    id = propose_restoration(mark_down("kettle", 4999)).int_at("id")
     replies = simulate(only: [], () => tasks.map_index(2, at => {
-      if at == 0 { accept_ending(id) } else { correct(admin(), "kettle", 4999) }
+      if at == 0 { accept_restoration(id) } else { correct(admin(), "kettle", 4999) }
     }))
 
     if replies[0].status() == 200 {

@@ -62,7 +62,7 @@ fn boxed_ring(price: Cents, floor: Cents) -> Shop {
 }
 
 // A refusal's code, and the item that its chain ends at.
-fn ending_of(verdict: Verdict) -> Text {
+fn summary_of(verdict: Verdict) -> Text {
   :refused(refusal) = verdict else panic("it should be refused")
   "{refusal.code.name} {refusal.chain.last()?.sku else ""}"
 }
@@ -70,13 +70,13 @@ fn ending_of(verdict: Verdict) -> Text {
 test "a loop is followed to its floor, however many items follow it" {
   var shop = boxed_ring(499_999, floor: 100_000)
   shop.add_followers(300, "ring", 499_899)
-  expect ending_of(shop.mark_down("box", 99)) == "below_floor ring"
+  expect summary_of(shop.mark_down("box", 99)) == "below_floor ring"
 }
 
 test "a loop that outlasts the work limit still shows a floor that it has broken further on" {
   var shop = boxed_ring(99_999_899, floor: 1)
   shop.add_followers(1, "ring", 99_999_799, floor: 99_000_000)
-  expect ending_of(shop.mark_down("box", 99)) == "below_floor follower-0"
+  expect summary_of(shop.mark_down("box", 99)) == "below_floor follower-0"
 }
 
 // Whether lowering the rule's item can come back to one of its parts.

@@ -82,8 +82,8 @@ fn accept_proposal(manager: Manager, edit tx: Tx, id: Int) -> http.Response {
     applied == id and any find(_, _, found) returned proposed {
       found == id
         and proposed.accepted_at is none
-        and last work_out(_, _, ending) returned fresh
-        and ending == proposed.markdown_id
+        and last work_out(_, _, markdown_id) returned fresh
+        and markdown_id == proposed.markdown_id
         and fresh == plan
     }
   }

@@ -5,8 +5,9 @@ import server/test_db
 import ./database
 import ./main
 import ./scene {
-  accept, accept_ending, add_item, add_rule, admin, end, fake_keys, hire, mark_down, price_of,
-  propose, propose_ending, raise, refusal, reprice, set_endings, with_dictionary_order, with_store,
+  accept, accept_restoration, add_item, add_rule, admin, end, fake_keys, hire, mark_down, price_of,
+  propose, propose_restoration, raise, refusal, reprice, set_endings, with_dictionary_order,
+  with_store,
 }
 
 with scenarios
@@ -25,7 +26,7 @@ fn reductions(shown: Reply) -> List<Text> {
 test "a proposal shows every rise and the value, and moves no price" {
   with_store(() => {
     sale = mark_down("large", 3000)
-    shown = propose_ending(sale)
+    shown = propose_restoration(sale)
     expect shown.status() == 201 and shown.json_at("accepted_at") == "null"
     expect shown.int_at("markdown_id") == sale and shown.int_at("id") != sale
     expect shown.json_at("changes")
@@ -40,9 +41,12 @@ test "a proposal shows every rise and the value, and moves no price" {
 
 test "only a markdown that has been accepted can be restored" {
   with_store(() => {
-    expect refusal(propose_ending(propose("large", 3000).int_at("id"))) == "409 not_running"
-    other = propose_ending(mark_down("kettle", 3999)).int_at("id")
-    for id in [9999, 0, -1, other] { expect refusal(propose_ending(id)) == "422 unknown_markdown" }
+    expect refusal(propose_restoration(propose("large", 3000).int_at("id"))) == "409 not_running"
+    other = propose_restoration(mark_down("kettle", 3999)).int_at("id")
+    for id in [9999, 0, -1, other] {
+      expect refusal(propose_restoration(id)) == "422 unknown_markdown"
+    }
+
     expect admin().post("/restorations", "\{}").status() == 400
   })
 }
@@ -57,7 +61,7 @@ test "a hold is the highest that revisions gave an item, even after later markdo
 
     // Neither of these was accepted, so they hold nothing.
     _ = [propose("kettle", 499), propose("kettle", 99)]
-    expect propose_ending(last).json_at("still_reduced")
+    expect propose_restoration(last).json_at("still_reduced")
       == `[{"sku":"kettle","price_cents":3999,"regular_price_cents":4999}]`
   })
 }
@@ -67,18 +71,19 @@ test "a restoration covers what its markdown changed, and what today's rules lea
     sale = mark_down("large", 3000)
     _ = admin().delete("/rules/small-under-large")
     _ = mark_down("kettle", 1999)
-    expect rises(propose_ending(sale)).has("small 2949 to 3499")
-    expect reductions(propose_ending(sale)) == []
+    expect rises(propose_restoration(sale)).has("small 2949 to 3499")
+    expect reductions(propose_restoration(sale)) == []
 
     _ = add_rule("kettle-under-set", "kettle", ["set"])
-    expect reductions(propose_ending(sale)) == ["kettle 1999 of 4999"]
+    expect reductions(propose_restoration(sale)) == ["kettle 1999 of 4999"]
   })
 }
 
 test "proposals are listed latest first without their lists, until they're withdrawn" {
   with_store(() => {
     sale = mark_down("large", 3000)
-    (first, second) = (propose_ending(sale).int_at("id"), propose_ending(sale).int_at("id"))
+    (first, second) =
+      (propose_restoration(sale).int_at("id"), propose_restoration(sale).int_at("id"))
     page = admin().get("/restorations")
     expect page.int_at("items.0.id") == second and page.int_at("items.1.id") == first
     expect page.json_at("items.0")
@@ -98,7 +103,7 @@ test "a proposal is shown as it was made, with its SKUs sorted by bytes" {
   with_dictionary_order(() => {
     _ = [add_item("a", 4999), add_item("B", 3999), add_rule("B-under-a", "B", ["a"])]
     _ = mark_down("a", 2999)
-    shown = propose_ending(mark_down("a", 1999))
+    shown = propose_restoration(mark_down("a", 1999))
     expect rises(shown) == ["B 1899 to 2899", "a 1999 to 2999"]
     expect reductions(shown) == ["B 2899 of 3999", "a 2999 of 4999"]
     expect admin().get("/restorations/{shown.int_at("id")}").body == shown.body
@@ -116,18 +121,18 @@ fn ended_at(markdown_id: Int) -> Text {
 test "accepting puts the prices back and ends the markdown, once" {
   with_store(() => {
     sale = mark_down("large", 3000)
-    id = propose_ending(sale).int_at("id")
+    id = propose_restoration(sale).int_at("id")
     expect ended_at(sale) == "null"
 
-    accepted = accept_ending(id)
+    accepted = accept_restoration(id)
     expect accepted.status() == 200 and pan_prices() == [4999, 3499, 7999]
     expect ended_at(sale) != "null" and ended_at(sale) == accepted.json_at("accepted_at")
     expect admin().get("/markdowns").json_at("items.0.ended_at") == ended_at(sale)
     expect accept(sale).json_at("ended_at") == ended_at(sale) and pan_prices() == [4999, 3499, 7999]
-    expect refusal(propose_ending(sale)) == "409 not_running"
+    expect refusal(propose_restoration(sale)) == "409 not_running"
 
     _ = mark_down("large", 3000)
-    repeat = accept_ending(id)
+    repeat = accept_restoration(id)
     expect repeat.status() == 200 and repeat.body == accepted.body
     expect pan_prices() == [2999, 2949, 5899]
   })
@@ -136,11 +141,11 @@ test "accepting puts the prices back and ends the markdown, once" {
 test "an accepted restoration has a retagging list of its own, at the top" {
   with_store(() => {
     (rob, sale) = (hire("rob", "back_room"), mark_down("large", 3000))
-    id = propose_ending(sale).int_at("id")
+    id = propose_restoration(sale).int_at("id")
     expect rob.get("/retag-lists/{id}").status() == 404
     expect rob.get("/retag-lists").int_at("items.size") == 1
 
-    accepted_at = accept_ending(id).json_at("accepted_at")
+    accepted_at = accept_restoration(id).json_at("accepted_at")
     expect rob.get("/retag-lists").json_at("items.0")
       == "\{\"id\":{id},\"kind\":\"restoration\",\"sku\":\"large\",\"accepted_at\":{accepted_at}}"
     expect rob.get("/retag-lists").text_at("items.1.kind") == "markdown"
@@ -253,19 +258,20 @@ test "prices that can only rise together are restored" {
 test "other prices make a proposal stale, but other stock doesn't" {
   with_store(() => {
     a = mark_down("large", 3000)
-    r = propose_ending(a).int_at("id")
+    r = propose_restoration(a).int_at("id")
     _ = mark_down("set", 4999)
-    expect refusal(accept_ending(r)) == "409 stale" and ended_at(a) == "null"
+    expect refusal(accept_restoration(r)) == "409 stale" and ended_at(a) == "null"
 
-    (s, t) = (propose_ending(a).int_at("id"), propose_ending(a).int_at("id"))
+    (s, t) = (propose_restoration(a).int_at("id"), propose_restoration(a).int_at("id"))
     _ = admin().patch("/items/large", `{"on_hand":12}`)
-    accepted = accept_ending(s)
+    accepted = accept_restoration(s)
     expect accepted.status() == 200 and pan_prices() == [4999, 3499, 4999]
     expect accepted.int_at("value_restored_cents") == 35_000
     expect admin().get("/restorations/{s}").body == accepted.body
 
-    expect refusal(accept_ending(t)) == "409 not_running"
-    expect admin().delete("/restorations/{t}").status() == 204 and accept_ending(t).status() == 404
+    expect refusal(accept_restoration(t)) == "409 not_running"
+    expect admin().delete("/restorations/{t}").status() == 204
+      and accept_restoration(t).status() == 404
     expect refusal(admin().delete("/restorations/{s}")) == "409 already_accepted"
   })
 }
@@ -273,16 +279,16 @@ test "other prices make a proposal stale, but other stock doesn't" {
 test "each kind's routes only know its own ids, and neither can be withdrawn once it's accepted" {
   with_store(() => {
     a = mark_down("large", 3000)
-    r = propose_ending(a).int_at("id")
+    r = propose_restoration(a).int_at("id")
     replies = [
       admin().get("/markdowns/{r}"),
       accept(r),
       admin().delete("/markdowns/{r}"),
-      accept_ending(a),
+      accept_restoration(a),
     ]
     expect replies.all(each => each.status() == 404) and price_of("large") == 2999
 
-    expect accept_ending(r).status() == 200
+    expect accept_restoration(r).status() == 200
     for withdrawal in [admin().delete("/markdowns/{a}"), admin().delete("/restorations/{r}")] {
       expect withdrawal.status() == 409
       expect withdrawal.body == `{"error":"It has been accepted.","code":"already_accepted"}`
@@ -292,7 +298,7 @@ test "each kind's routes only know its own ids, and neither can be withdrawn onc
 
 test "a buyer and the back room can't reach a restoration" {
   with_store(() => {
-    id = propose_ending(mark_down("large", 3000)).int_at("id")
+    id = propose_restoration(mark_down("large", 3000)).int_at("id")
     for caller in [hire("bea", "buyer"), hire("rob", "back_room")] {
       replies = [
         caller.post("/restorations", `{"markdown_id":1}`),
@@ -344,9 +350,9 @@ test "two managers who end one markdown together end it once" {
   is_one_proposal = each(true, false)
   with_store(() => {
     sale = mark_down("large", 3000)
-    first = propose_ending(sale).int_at("id")
-    ids = [first, if is_one_proposal { first } else { propose_ending(sale).int_at("id") }]
-    replies = simulate(only: [], () => tasks.map_index(2, at => accept_ending(ids[at])))
+    first = propose_restoration(sale).int_at("id")
+    ids = [first, if is_one_proposal { first } else { propose_restoration(sale).int_at("id") }]
+    replies = simulate(only: [], () => tasks.map_index(2, at => accept_restoration(ids[at])))
     if is_one_proposal {
       expect replies[0].status() == 200 and replies[0].body == replies[1].body
     } else {
@@ -362,10 +368,10 @@ test "two managers who end one markdown together end it once" {
 test "of a restoration and a change that would alter it, only one gets in" {
   rival = each(0..3)
   with_store(() => {
-    id = propose_ending(mark_down("large", 3000)).int_at("id")
+    id = propose_restoration(mark_down("large", 3000)).int_at("id")
     deeper = propose("set", 4999).int_at("id")
     replies = simulate(only: [], () => tasks.map_index(2, at => match (at, rival) {
-      (0, _) => accept_ending(id)
+      (0, _) => accept_restoration(id)
       (_, 0) => accept(deeper)
       (_, 1) => reprice(admin(), "large", 5499, replaces: 2999)
       else => add_rule("large-under-kettle", "large", ["kettle"])
@@ -385,11 +391,11 @@ test "whatever fails during a restoration, it's applied whole or not at all" {
   set_time_limit(120s)
   with_store(() => {
     sale = mark_down("large", 3000)
-    id = propose_ending(sale).int_at("id")
-    _ = simulate(() => accept_ending(id))
+    id = propose_restoration(sale).int_at("id")
+    _ = simulate(() => accept_restoration(id))
     has_ended = ended_at(sale) != "null"
     expect pan_prices() == if has_ended { [4999, 3499, 7999] } else { [2999, 2949, 5899] }
     expect (admin().get("/retag-lists/{id}").status() == 200) == has_ended
-    expect accept_ending(id).status() == 200 and pan_prices() == [4999, 3499, 7999]
+    expect accept_restoration(id).status() == 200 and pan_prices() == [4999, 3499, 7999]
   })
 }

@@ -5,8 +5,8 @@ import server/db
 import server/scenarios { move_clock }
 import server/test_db
 import ./scene {
-  accept, accept_ending, add_item, add_rule, admin, fake_keys, hire, mark_down, propose,
-  propose_ending, stock_pans, with_dictionary_order, with_server,
+  accept, accept_restoration, add_item, add_rule, admin, fake_keys, hire, mark_down, propose,
+  propose_restoration, stock_pans, with_dictionary_order, with_server,
 }
 
 with scenarios
@@ -144,21 +144,21 @@ type Place = Int where 0 <= it < 4
 
 test "lists are in the order they were accepted in, whatever their ids and the clock say" (
   acceptances: [(Place, Minutes); 4],
-  is_ending: [Bool; 4],
+  is_restoration: [Bool; 4],
 ) {
   with_server(() => {
     var accepted = List<Int>()
     var waiting = List.filled_by(4, at => {
       _ = add_item("item{at}", 999)
-      if not is_ending[at] { return (propose("item{at}", 799).int_at("id"), false) }
+      if not is_restoration[at] { return (propose("item{at}", 799).int_at("id"), false) }
       accepted.insert(0, mark_down("item{at}", 799))
-      (propose_ending(accepted[0]).int_at("id"), true)
+      (propose_restoration(accepted[0]).int_at("id"), true)
     })
 
     for (place, minutes) in acceptances {
       move_clock(1m * minutes)
       (id, ends) = waiting.remove(place % waiting.size)
-      accepted.insert(0, (if ends { accept_ending(id) } else { accept(id) }).int_at("id"))
+      accepted.insert(0, (if ends { accept_restoration(id) } else { accept(id) }).int_at("id"))
       expect list_ids() == accepted
     }
 

@@ -134,15 +134,15 @@ pub fn mark_down(sku: Str, price: Int) -> Int {
   accept(propose(sku, price).int_at("id")).int_at("id")
 }
 
-pub fn propose_ending(markdown_id: Int) -> Reply {
+pub fn propose_restoration(markdown_id: Int) -> Reply {
   admin().post("/restorations", json.object().int("markdown_id", markdown_id).finish())
 }
 
-pub fn accept_ending(id: Int) -> Reply { admin().post("/restorations/{id}/accept", "") }
+pub fn accept_restoration(id: Int) -> Reply { admin().post("/restorations/{id}/accept", "") }
 
 // Proposes and accepts the markdown's restoration.
 pub fn end(markdown_id: Int) -> Reply {
-  reply = accept_ending(propose_ending(markdown_id).int_at("id"))
+  reply = accept_restoration(propose_restoration(markdown_id).int_at("id"))
   expect reply.status() == 200
   reply
 }

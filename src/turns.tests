@@ -4,8 +4,8 @@ import tasks
 import server/scenarios { anonymous, wait }
 import server/test_db
 import ./scene {
-  accept, add_item, admin, fake_keys, hire, mark_down, price_of, propose, propose_ending, correct,
-  add_rule, refusal, reprice, stock_pans, with_server,
+  accept, add_item, admin, fake_keys, hire, mark_down, price_of, propose, propose_restoration,
+  correct, add_rule, refusal, reprice, stock_pans, with_server,
 }
 
 with scenarios
@@ -130,7 +130,7 @@ test "no read waits, however many changes of whatever kind are waiting" {
   (per_route, kinds) = each((20, changes), (700, copy changes[4..5]))
   with_server(() => {
     stock_pans()
-    _ = propose_ending(mark_down("large", 3000))
+    _ = propose_restoration(mark_down("large", 3000))
     reader = hire("ada", "admin")
     _ = tasks.all(
       () => hold_turn(10s),

@@ -18,7 +18,7 @@ pub fn list_headings(_: Employee) -> sql.Rows<Heading> {
         where accepted_at is not null order by accepted_at desc, id desc)
       union all
       (select id, 'restoration',
-          (select ended.sku from {Markdowns.rows()} ended where ended.id = restoration.markdown_id),
+          (select own.sku from {Markdowns.rows()} own where own.id = restoration.markdown_id),
           accepted_at
         from {Restorations.rows()} restoration
         where accepted_at is not null and (
