@@ -12,6 +12,7 @@ import json { Json }
 import keys
 import sql { Row }
 import server/auth
+import server/db
 import server/http { SignedIn, Staff }
 import server/tables
 import server/verbs
@@ -124,7 +125,8 @@ pub fn changes_for(_: Manager) -> sql.Writable<Changes, sql.Everyone> { Changes.
 pub type Corrections {}
 Corrections is tables.Shared { name = "correction" }
 
-pub fn corrections_for(_: Manager) -> sql.Writable<Corrections, sql.Everyone> { Corrections.rows() }
+// Only `save_correction` uses this, since a row has to be dated as `priced_items` expects.
+fn corrections_for(_: Manager) -> sql.Writable<Corrections, sql.Everyone> { Corrections.rows() }
 
 pub type Restorations {}
 Restorations is tables.Shared { name = "restoration" }

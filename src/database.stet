@@ -158,8 +158,7 @@ pub Migrations is db.Schema {
     ),
     db_rules.on_update("restored_once", "restoration", "old.accepted_at is null"),
     db_rules.on_delete("restoration_is_kept", "restoration", "old.accepted_at is null"),
-    // This has each item's latest correction. Every markdown that was accepted before it is dated
-    // `last_accepted_at` or earlier, and every other is dated later, whatever the clock does.
+    // This has each item's latest correction. src/views/regular_prices.stet writes and reads it.
     db.step(
       "create_correction",
       """

@@ -50,8 +50,8 @@ data Correction is Json { regular_price_cents: Cents }
 
 fn add_correction(manager: Manager, edit tx: Tx, sku: Code, correction: Correction) -> PriceCheck {
   // It never raises a regular price, or takes one below the item's price.
-  claim never uses Db.write except [save]
-  claim before save(_, _, corrected, cents) {
+  claim never uses Db.write except [access.save_correction]
+  claim before access.save_correction(_, _, corrected, cents) {
     last find(_, _, corrected) returned item
       and item.price_cents <= cents <= item.regular_price_cents
   }
@@ -63,16 +63,6 @@ fn add_correction(manager: Manager, edit tx: Tx, sku: Code, correction: Correcti
   }
 
   endings.check_allows(edit tx, cents)
-  save(manager, edit tx, sku, cents)
+  access.save_correction(manager, edit tx, sku, cents)
   show(manager.caller, edit tx, sku)
-}
-
-fn save(manager: Manager, edit tx: Tx, sku: Code, cents: Cents) {
-  corrections = access.corrections_for(manager)
-  tx.execute("delete from {corrections} where sku = {sku}")
-  tx.execute("""
-    insert into {corrections} (sku, regular_price_cents, last_accepted_at)
-    values ({sku}, {cents}, coalesce(
-      (select max(earlier.accepted_at) from {access.markdowns_for(manager)} earlier), '-infinity'))
-    """)
 }
