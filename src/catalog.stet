@@ -6,7 +6,7 @@ import ./costing { Change, Stock }
 import ./cover { Cover }
 import ./fields { Code }
 import ./money { Cents, Ending }
-import ./reach { Reach, StoredRule, stands_for }
+import ./reach { Marked, Reach, StoredRule, stands_for }
 import ./spread { Markdown, Store }
 
 // ## The whole store
@@ -59,14 +59,14 @@ spec fn Catalog.includes(self, reached: Reach) -> Bool {
 }
 
 // Whether each rule was loaded that has the marked item, or a loaded rule's item, as a part.
-spec fn Catalog.is_covered_by(self, reached: Reach) -> Bool {
+spec fn Catalog.is_covered_by(self, marked: Marked) -> Bool {
   every rule in @rules {
-    if any sku in rule.part_skus { is_downstream(sku, reached) } { reached.rules.has(rule) }
+    if any sku in rule.part_skus { is_downstream(sku, marked) } { marked.reached.rules.has(rule) }
   }
 }
 
-spec fn is_downstream(sku: Code, reached: Reach) -> Bool {
-  sku == reached.marked_sku() or any rule in reached.rules { rule.sku == sku }
+spec fn is_downstream(sku: Code, marked: Marked) -> Bool {
+  sku == marked.sku() or any rule in marked.reached.rules { rule.sku == sku }
 }
 
 // ## What a verdict means for any store that these rows could have come from
@@ -76,26 +76,26 @@ pub spec fn was_in_order(reached: Reach) -> Bool {
 }
 
 // `allows([])` says that the store was in order to begin with, as the database makes sure.
-pub spec fn is_valid_for_store(changes: [Change], reached: Reach, asked: Cents) -> Bool {
+pub spec fn is_valid_for_store(changes: [Change], marked: Marked, asked: Cents) -> Bool {
   every catalog: Catalog {
-    if catalog.includes(reached) and catalog.is_covered_by(reached) and catalog.allows([]) {
-      catalog.is_marked_down(reached.marked_sku(), asked, changes)
+    if catalog.includes(marked.reached) and catalog.is_covered_by(marked) and catalog.allows([]) {
+      catalog.is_marked_down(marked.sku(), asked, changes)
     }
   }
 }
 
 // This and the next don't depend on every rule downstream having been found.
-pub spec fn is_highest_for_store(changes: [Change], reached: Reach, asked: Cents) -> Bool {
+pub spec fn is_highest_for_store(changes: [Change], marked: Marked, asked: Cents) -> Bool {
   every catalog: Catalog, other: List<Change> {
-    if catalog.includes(reached) and catalog.is_marked_down(reached.marked_sku(), asked, other) {
+    if catalog.includes(marked.reached) and catalog.is_marked_down(marked.sku(), asked, other) {
       catalog.is_no_dearer(other, changes)
     }
   }
 }
 
-pub spec fn is_impossible_for_store(reached: Reach, asked: Cents) -> Bool {
+pub spec fn is_impossible_for_store(marked: Marked, asked: Cents) -> Bool {
   every catalog: Catalog, other: List<Change> {
-    not (catalog.includes(reached) and catalog.is_marked_down(reached.marked_sku(), asked, other))
+    not (catalog.includes(marked.reached) and catalog.is_marked_down(marked.sku(), asked, other))
   }
 }
 

@@ -18,7 +18,7 @@ pub data Bounds { regular_price_cents: Cents, hold_cents: Cents? }
 // rules' other parts.
 pub data Cover { reached: Reach, bounds: Map<Code, Bounds> }
 
-pub fn load(manager: Manager, edit tx: Tx, markdown_id: Int, marked: Code) -> Cover {
+pub fn load(manager: Manager, edit tx: Tx, markdown_id: Int) -> Cover {
   turn_off_jit(edit tx)
   covered = covered_items(manager, edit tx, markdown_id)
 
@@ -33,8 +33,7 @@ pub fn load(manager: Manager, edit tx: Tx, markdown_id: Int, marked: Code) -> Co
     held.hold_cents = hold.hold_cents
   }
 
-  reached = reach.load_named(manager, edit tx, marked, skus, rules_limiting(manager, edit tx, skus))
-    else panic("a foreign key keeps a markdown's item")
+  reached = reach.load(manager, edit tx, skus, rules_limiting(manager, edit tx, skus))
   Cover { reached, bounds }
 }
 

@@ -62,9 +62,9 @@ fn add_proposal(manager: Manager, edit tx: Tx, proposal: Proposal) -> http.Respo
 
   claim before reply(_, summary, changes) { save_changes(_, _, summary.id, changes) returned _ }
 
-  reached = reach.load(manager, edit tx, proposal.sku)
+  marked = reach.load_marked(manager, edit tx, proposal.sku)
     else fail error.new(422, "There's no such item.", code: "unknown_item")
-  plan = match planning.judge(reached, proposal.price_cents) {
+  plan = match planning.judge(marked, proposal.price_cents) {
     :possible(plan) => plan
     :refused(refusal) => return http.json(422, json.encode(refusal))
   }
@@ -81,7 +81,7 @@ fn add_proposal(manager: Manager, edit tx: Tx, proposal: Proposal) -> http.Respo
 // Whether these changes are the latest verdict on this markdown, for the rows that were last
 // loaded.
 spec fn was_worked_out(changes: [Change], sku: Code, asked: Cents) -> Bool {
-  last reach.load(_, _, loaded_sku) returned some(loaded)
+  last reach.load_marked(_, _, loaded_sku) returned some(loaded)
     and last planning.judge(judged, judged_price) returned :possible(plan)
     and loaded_sku == sku
     and judged == loaded
@@ -121,9 +121,9 @@ fn accept_proposal(manager: Manager, edit tx: Tx, id: Int) -> http.Response {
   shown = load_changes(manager, edit tx, id)
   if proposed.accepted_at is not none { return reply(200, proposed, shown) }
 
-  reached =
-    reach.load(manager, edit tx, proposed.sku) else panic("a foreign key keeps a proposal's item")
-  plan = match planning.judge(reached, proposed.asked_cents) {
+  marked = reach.load_marked(manager, edit tx, proposed.sku)
+    else panic("a foreign key keeps a proposal's item")
+  plan = match planning.judge(marked, proposed.asked_cents) {
     :possible(plan) => plan
     :refused(refusal) => return http.json(422, json.encode(refusal))
   }

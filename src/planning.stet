@@ -6,7 +6,7 @@ import ./chain { Chain }
 import ./costing { Change }
 import ./fields { Code }
 import ./money { Cents }
-import ./reach { Reach }
+import ./reach { Marked, Reach }
 import ./spread { Drop, Effort, Markdown }
 
 pub data Plan { changes: List<Change>, total_cost_cents: Int }
@@ -36,25 +36,25 @@ pub Link is Json { writes_null = true }
 // This keeps a markdown's loops to about a second of work and 100 MB.
 pub const effort = Effort { additions: 200_000_000, drops: 1_000_000 }
 
-pub fn judge(reached: Reach, asked: Cents) -> Verdict {
+pub fn judge(marked: Marked, asked: Cents) -> Verdict {
   // After the changes, every rule in the whole store holds and every price is allowed. No other way
   // to mark the item down leaves anything dearer.
   claim if succeeds and result is :possible(plan) {
-    catalog.is_valid_for_store(plan.changes, reached, asked)
-      and catalog.is_highest_for_store(plan.changes, reached, asked)
+    catalog.is_valid_for_store(plan.changes, marked, asked)
+      and catalog.is_highest_for_store(plan.changes, marked, asked)
   }
 
   claim if succeeds and result is :possible(plan) {
-    catalog.is_true_account(plan.changes, plan.total_cost_cents, reached)
+    catalog.is_true_account(plan.changes, plan.total_cost_cents, marked.reached)
   }
 
   // A floor is only blamed if there's no way to mark the item down.
   claim if succeeds and result is :refused(refusal) and refusal.code == :below_floor {
-    catalog.is_impossible_for_store(reached, asked)
+    catalog.is_impossible_for_store(marked, asked)
   }
 
   // Rules that have no loop and are in order are never given up on.
-  claim if succeeds and spread.is_in_dependency_order(reached.store.rules) {
+  claim if succeeds and spread.is_in_dependency_order(marked.reached.store.rules) {
     result is not :refused(Refusal { code: :unsettled, .. })
   }
 
@@ -62,26 +62,28 @@ pub fn judge(reached: Reach, asked: Cents) -> Verdict {
   claim if succeeds
       and result is :refused(refusal)
       and refusal.code == :below_floor
-      and catalog.was_in_order(reached) {
+      and catalog.was_in_order(marked.reached) {
     any found: Chain {
-      shows(refusal, found, reached)
-        and chain.is_responsible(found, reached.store, Markdown { item: reached.marked, asked })
+      shows(refusal, found, marked.reached)
+        and chain.is_responsible(found, marked.reached.store, Markdown { item: marked.item, asked })
     }
   }
 
   // A lower price always gets a verdict, unless its cost could be too large for 64 bits.
-  claim if asked < reached.stock[reached.marked].price_cents and reached.stock.size <= 92_000 {
+  claim if asked < marked.reached.stock[marked.item].price_cents
+      and marked.reached.stock.size <= 92_000 {
     succeeds
   }
 
-  if asked >= reached.stock[reached.marked].price_cents {
+  reached = marked.reached
+  if asked >= reached.stock[marked.item].price_cents {
     fail error.conflict("That isn't below the item's price.", code: "not_lower")
   }
 
-  match spread.follow(reached.store, Markdown { item: reached.marked, asked }, effort) {
+  match spread.follow(reached.store, Markdown { item: marked.item, asked }, effort) {
     :settled(prices) => {
       plan = plan_for(reached, prices)
-      proof catalog.settled_prices_carry_over(reached, asked, prices, plan.changes)
+      proof catalog.settled_prices_carry_over(marked, asked, prices, plan.changes)
       proof catalog.cost_carries_over(reached, prices, plan.changes)
       :possible(plan)
     }

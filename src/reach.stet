@@ -1,4 +1,4 @@
-// Loads the part of the store that a markdown of one item could touch.
+// Loads the part of the store that a markdown or a restoration could touch.
 import graph
 import sql { Row }
 import server/db { Tx }
@@ -11,14 +11,13 @@ import ./spread { Count, Item, Part, Rule, Store }
 
 pub data StoredRule is Row { name: Code, sku: Code, part_skus: List<Code>, counts: List<Count> }
 
-// `store` is `stock` and `rules` with positions in place of SKUs. `marked` is a position too.
+// `store` is `stock` and `rules` with positions in place of SKUs.
 pub type Reach {
   pub readonly stock: List<Stock>,
   pub readonly rules: List<StoredRule>,
   pub readonly store: Store,
-  pub readonly marked: Size,
 }
-  claim @marked < @stock.size and @store.items.size == @stock.size
+  claim @store.items.size == @stock.size
   claim every at, item in @stock {
     @store.items.get(at) is some(same)
       and same.price == item.price_cents
@@ -29,7 +28,11 @@ pub type Reach {
     @store.rules.get(at) is some(rule) and stands_for(rule, stored, @stock)
   }
 
-pub spec fn Reach.marked_sku(self) -> Code { @stock[@marked].sku }
+// What a markdown reaches, and its own item's position there.
+pub type Marked { pub readonly reached: Reach, pub readonly item: Size }
+  claim @item < @reached.stock.size
+
+pub spec fn Marked.sku(self) -> Code { @reached.stock[@item].sku }
 
 // Whether the rule is about the same items as the stored one, each with its own count.
 pub spec fn stands_for(rule: Rule, stored: StoredRule, stock: [Stock]) -> Bool {
@@ -41,24 +44,23 @@ pub spec fn stands_for(rule: Rule, stored: StoredRule, stock: [Stock]) -> Bool {
 }
 
 // Returns none if there's no such item.
-pub fn load(manager: Manager, edit tx: Tx, sku: Code) -> Reach? {
-  claim if succeeds and result is some(reached) { reached.marked_sku() == sku }
+pub fn load_marked(manager: Manager, edit tx: Tx, sku: Code) -> Marked? {
+  claim if succeeds and result is some(marked) { marked.sku() == sku }
 
-  load_named(manager, edit tx, sku, [], rules_downstream(manager, edit tx, sku))
+  mark(load(manager, edit tx, [sku], rules_downstream(manager, edit tx, sku)), sku)
 }
 
-// Loads the marked item, the `others`, and the items that the rules name.
-pub fn load_named(
-  manager: Manager,
-  edit tx: Tx,
-  sku: Code,
-  others: [Code],
-  take stored: List<StoredRule>,
-) -> Reach? {
-  claim if succeeds and result is some(reached) { reached.marked_sku() == sku }
+fn mark(take reached: Reach, sku: Code) -> Marked? {
+  claim (result is none) == every item in old reached.stock { item.sku != sku }
+  claim if result is some(marked) { marked.reached == old reached and marked.sku() == sku }
 
-  var skus = Set.of([sku])
-  skus.extend(others)
+  item = try reached.stock.find_where(each => each.sku == sku)
+  Marked { reached, item }
+}
+
+// Loads these items, and those that the rules name.
+pub fn load(manager: Manager, edit tx: Tx, items: [Code], take stored: List<StoredRule>) -> Reach {
+  var skus = Set.of(items)
   for rule in stored {
     skus.add(rule.sku)
     skus.extend(rule.part_skus)
@@ -69,26 +71,20 @@ pub fn load_named(
     where sku = any({skus.keys()}) order by sku collate "C"
     """)
 
-  arrange(sku, stock, stored, endings.load(edit tx))
+  arrange(stock, stored, endings.load(edit tx))
 }
 
 fn arrange(
-  sku: Code,
   take stock: List<Stock>,
   take rules: List<StoredRule>,
   take allowed: List<Ending>,
-) -> Reach? {
+) -> Reach {
   // Nothing that was loaded is lost or altered.
-  claim (result is none) == every item in old stock { item.sku != sku }
-  claim if result is some(reached) {
-    reached.stock == old stock
-      and is_permutation(reached.rules, old rules)
-      and reached.store.endings == old allowed
-      and reached.marked_sku() == sku
-  }
+  claim result.stock == old stock
+    and is_permutation(result.rules, old rules)
+    and result.store.endings == old allowed
 
   positions = positions_in(stock)
-  marked = try positions.get(sku)
 
   // An item's rules come after those of its parts. Among items that form a loop the dearest come
   // first, so that a ladder of any length takes one round.
@@ -104,7 +100,7 @@ fn arrange(
     endings: allowed,
   }
 
-  Reach { stock, rules, store, marked }
+  Reach { stock, rules, store }
 }
 
 // The rules that have the item as a part, then those that have any of their items as a part, and so

@@ -26,12 +26,11 @@ fn Shop.add_followers(edit self, count: Int, sku: Str, price: Cents, floor: Cent
   }
 }
 
-pub fn Shop.reached_from(self, sku: Str) -> Reach {
-  arrange(copy sku, @stock, @rules, [99]) else panic("there's no such item")
-}
+pub fn Shop.reached(self) -> Reach { arrange(@stock, @rules, [99]) }
 
 fn Shop.mark_down(self, sku: Str, asked: Cents) -> Verdict {
-  planning.judge(@reached_from(sku), asked)
+  marked = mark(@reached(), copy sku) else panic("there's no such item")
+  planning.judge(marked, asked)
 }
 
 test "a markdown that reaches many items through nested sets isn't given up on" {
@@ -124,7 +123,7 @@ test "only a loop's rules are used twice, and only a loop reaches the work limit
     shop.add_rule("boxed", ["ring", "box"])
   }
 
-  store = shop.reached_from("0").store
+  store = shop.reached().store
   effort = Effort { additions: 1_000_000, drops: max_drops }
   outcome = spread.follow(store, Markdown { item: 0, asked: asked * 100 + 199 }, effort)
   drops = match outcome {

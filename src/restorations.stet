@@ -147,14 +147,14 @@ fn work_out(manager: Manager, edit tx: Tx, markdown_id: Int) -> Plan {
   // loaded.
   claim if succeeds {
     markdowns.find_running(_, _, markdown_id) returned _
-      and last cover.load(_, _, markdown_id, _) returned loaded
+      and last cover.load(_, _, markdown_id) returned loaded
       and last restoring.judge(judged) returned plan
       and judged == loaded
       and plan == result
   }
 
-  markdown = markdowns.find_running(manager, edit tx, markdown_id)
-  restoring.judge(cover.load(manager, edit tx, markdown_id, markdown.sku))
+  _ = markdowns.find_running(manager, edit tx, markdown_id)
+  restoring.judge(cover.load(manager, edit tx, markdown_id))
 }
 
 fn withdraw(manager: Manager, edit tx: Tx, id: Int) {

@@ -6,7 +6,7 @@ fn up_to(regular_price_cents: Cents, hold: Cents? = none) -> Bounds {
 }
 
 fn restore(shop: Shop, bounds: [(Code, Bounds)]) -> Plan {
-  judge(Cover { reached: shop.reached_from(bounds[0].0), bounds: Map.of_pairs(bounds) })
+  judge(Cover { reached: shop.reached(), bounds: Map.of_pairs(bounds) })
 }
 
 fn rises(plan: Plan) -> List<Text> {

@@ -20,18 +20,18 @@ proof fn rule_agrees(catalog: Catalog, reached: Reach, at: Int, changes: [Change
 }
 
 // So the calculation's "highest prices" and "no such prices" cover every way to price the store.
-proof fn restrict(catalog: Catalog, reached: Reach, asked: Cents, changes: [Change]) {
-  require catalog.includes(reached)
-  require catalog.is_marked_down(reached.marked_sku(), asked, changes)
-  claim spread.is_acceptable(by_position(changes, reached), reached.store, Markdown {
-    item: reached.marked,
+proof fn restrict(catalog: Catalog, marked: Marked, asked: Cents, changes: [Change]) {
+  require catalog.includes(marked.reached)
+  require catalog.is_marked_down(marked.sku(), asked, changes)
+  claim spread.is_acceptable(by_position(changes, marked.reached), marked.reached.store, Markdown {
+    item: marked.item,
     asked,
   })
 
-  prove every at, rule in reached.store.rules {
-    spread.holds(rule, by_position(changes, reached))
+  prove every at, rule in marked.reached.store.rules {
+    spread.holds(rule, by_position(changes, marked.reached))
   } by {
-    rule_agrees(catalog, reached, at, changes)
+    rule_agrees(catalog, marked.reached, at, changes)
   }
 }
 
@@ -44,34 +44,36 @@ proof fn other_rule_holds(catalog: Catalog, rule: StoredRule, changes: [Change])
   claim catalog.keeps(rule, changes)
 }
 
-spec fn moves_only_downstream(changes: [Change], reached: Reach) -> Bool {
+spec fn moves_only_downstream(changes: [Change], marked: Marked) -> Bool {
   every change in changes {
-    is_downstream(change.sku, reached) and any item in reached.stock { item.sku == change.sku }
+    is_downstream(change.sku, marked)
+      and any item in marked.reached.stock { item.sku == change.sku }
   }
 }
 
 // Changes that suit the loaded rows suit the whole store.
-proof fn extend(catalog: Catalog, reached: Reach, asked: Cents, changes: [Change]) {
-  require catalog.includes(reached) and catalog.is_covered_by(reached) and catalog.allows([])
-  require moves_only_downstream(changes, reached)
-  require spread.is_acceptable(by_position(changes, reached), reached.store, Markdown {
-    item: reached.marked,
-    asked,
-  })
+proof fn extend(catalog: Catalog, marked: Marked, asked: Cents, changes: [Change]) {
+  require catalog.includes(marked.reached) and catalog.is_covered_by(marked) and catalog.allows([])
+  require moves_only_downstream(changes, marked)
+  require spread.is_acceptable(
+    by_position(changes, marked.reached),
+    marked.reached.store,
+    Markdown { item: marked.item, asked },
+  )
 
-  claim catalog.is_marked_down(reached.marked_sku(), asked, changes)
+  claim catalog.is_marked_down(marked.sku(), asked, changes)
 
-  prove every item in reached.stock {
+  prove every item in marked.reached.stock {
     item.floor_cents <= new_price(item, changes) <= item.price_cents
       and catalog.endings.has(new_price(item, changes) % 100)
   }
 
-  prove every at, rule in reached.rules { catalog.keeps(rule, changes) } by {
-    rule_agrees(catalog, reached, at, changes)
+  prove every at, rule in marked.reached.rules { catalog.keeps(rule, changes) } by {
+    rule_agrees(catalog, marked.reached, at, changes)
   }
 
   prove every rule in catalog.rules {
-    if not reached.rules.has(rule) { catalog.keeps(rule, changes) }
+    if not marked.reached.rules.has(rule) { catalog.keeps(rule, changes) }
   } by {
     other_rule_holds(catalog, rule, changes)
   }
@@ -97,51 +99,57 @@ proof fn changes_give_prices(changes: [Change], prices: [Cents], reached: Reach)
   claim by_position(changes, reached) == prices
 }
 
-proof fn changes_are_downstream(changes: [Change], prices: [Cents], reached: Reach) {
-  require lists(changes, prices, reached)
-  require spread.moves_only_limited(prices, reached.store, reached.marked)
-  claim moves_only_downstream(changes, reached)
+proof fn changes_are_downstream(changes: [Change], prices: [Cents], marked: Marked) {
+  require lists(changes, prices, marked.reached)
+  require spread.moves_only_limited(prices, marked.reached.store, marked.item)
+  claim moves_only_downstream(changes, marked)
 }
 
 // An item that wasn't loaded keeps its price, and none may rise.
-proof fn stays_highest(catalog: Catalog, reached: Reach, other: [Change], changes: [Change]) {
-  require catalog.includes(reached)
+proof fn stays_highest(catalog: Catalog, marked: Marked, other: [Change], changes: [Change]) {
+  require catalog.includes(marked.reached)
     and catalog.allows(other)
-    and moves_only_downstream(changes, reached)
-  require spread.is_at_most(by_position(other, reached), by_position(changes, reached))
+    and moves_only_downstream(changes, marked)
+  require spread.is_at_most(
+    by_position(other, marked.reached),
+    by_position(changes, marked.reached),
+  )
   claim catalog.is_no_dearer(other, changes)
 }
 
 pub proof fn settled_prices_carry_over(
-  reached: Reach,
+  marked: Marked,
   asked: Cents,
   prices: [Cents],
   changes: [Change],
 ) {
-  require lists(changes, prices, reached)
-  require spread.is_acceptable(prices, reached.store, Markdown { item: reached.marked, asked })
-  require spread.is_forced(prices, reached.store, Markdown { item: reached.marked, asked })
-  require spread.moves_only_limited(prices, reached.store, reached.marked)
-  claim is_valid_for_store(changes, reached, asked)
-  claim is_highest_for_store(changes, reached, asked)
+  require lists(changes, prices, marked.reached)
+  require spread.is_acceptable(prices, marked.reached.store, Markdown { item: marked.item, asked })
+  require spread.is_forced(prices, marked.reached.store, Markdown { item: marked.item, asked })
+  require spread.moves_only_limited(prices, marked.reached.store, marked.item)
+  claim is_valid_for_store(changes, marked, asked)
+  claim is_highest_for_store(changes, marked, asked)
 
-  changes_are_downstream(changes, prices, reached)
-  if costing.has_distinct_skus(reached.stock) { changes_give_prices(changes, prices, reached) }
+  changes_are_downstream(changes, prices, marked)
+  if costing.has_distinct_skus(marked.reached.stock) {
+    changes_give_prices(changes, prices, marked.reached)
+  }
+
   prove every catalog: Catalog {
-    if catalog.includes(reached) and catalog.is_covered_by(reached) and catalog.allows([]) {
-      catalog.is_marked_down(reached.marked_sku(), asked, changes)
+    if catalog.includes(marked.reached) and catalog.is_covered_by(marked) and catalog.allows([]) {
+      catalog.is_marked_down(marked.sku(), asked, changes)
     }
   } by {
-    extend(catalog, reached, asked, changes)
+    extend(catalog, marked, asked, changes)
   }
 
   prove every catalog: Catalog, other: List<Change> {
-    if catalog.includes(reached) and catalog.is_marked_down(reached.marked_sku(), asked, other) {
+    if catalog.includes(marked.reached) and catalog.is_marked_down(marked.sku(), asked, other) {
       catalog.is_no_dearer(other, changes)
     }
   } by {
-    restrict(catalog, reached, asked, other)
-    stays_highest(catalog, reached, other, changes)
+    restrict(catalog, marked, asked, other)
+    stays_highest(catalog, marked, other, changes)
   }
 }
 
