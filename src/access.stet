@@ -16,7 +16,7 @@ import server/db
 import server/http { SignedIn, Staff }
 import server/tables
 import server/verbs
-import ./fields { Code }
+import ./fields { Code, Kind }
 import ./money { Cents }
 
 // ## Callers

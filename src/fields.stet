@@ -1,4 +1,6 @@
 // The kinds of value that several routes take.
+import json { Json }
+import sql { Row }
 import unicode
 
 // An item's SKU or a rule's name. Either can go in a path as it is.
@@ -17,3 +19,8 @@ pub type Label = Text
 fn is_label(text: Str) -> Bool { 1 <= text.char_count() <= 200 and unicode.trim(text) == text }
 
 pub type Units = Int where 0 <= it <= 1_000_000
+
+// The two things that a manager proposes and accepts. Each has a retagging list.
+pub type Kind = markdown | restoration
+pub Kind is Json
+pub Kind is Row

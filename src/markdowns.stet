@@ -15,7 +15,7 @@ import ./limits
 import ./money { Cents }
 import ./planning
 import ./reach
-import ./repricing { Repriced }
+import ./repricing
 import ./turns
 
 pub fn add_routes(edit router: http.Router<Text>) {
@@ -102,8 +102,9 @@ fn accept_proposal(manager: Manager, edit tx: Tx, id: Int) -> http.Response {
 
   // Those are the prices that the manager saw, at no greater cost.
   claim before apply(_, _, _, changes) {
-    any load_changes(_, _, found) returned shown {
-      found == id
+    any repricing.load_changes(_, _, kind, found) returned shown {
+      kind == :markdown
+        and found == id
         and costing.has_same_prices(changes, shown)
         and costing.cost_of(changes) <= costing.cost_of(shown)
     }
@@ -118,7 +119,7 @@ fn accept_proposal(manager: Manager, edit tx: Tx, id: Int) -> http.Response {
   }
 
   proposed = find(manager, edit tx, id)
-  shown = load_changes(manager, edit tx, id)
+  shown = repricing.load_changes(manager, edit tx, :markdown, id)
   if proposed.accepted_at is not none { return reply(200, proposed, shown) }
 
   marked = reach.load_marked(manager, edit tx, proposed.sku)
@@ -148,22 +149,17 @@ fn apply(manager: Manager, edit tx: Tx, id: Int, changes: [Change]) {
     save_changes(_, _, id, changes) returned _ and save_changes.calls.size == 1
   }
 
-  claim if succeeds { repricing.set_prices(_, _, _, changes) returned _ }
+  claim if succeeds {
+    repricing.set_prices(_, _, :markdown, id, changes) returned _
+  }
 
-  saved = access.changes_for(manager)
-  tx.execute("delete from {saved} where markdown_id = {id}")
+  tx.execute("delete from {access.changes_for(manager)} where markdown_id = {id}")
   save_changes(manager, edit tx, id, changes)
-  new_prices: sql.Rows<Repriced> =
-    "select sku, new_price_cents as price_cents from {saved} where markdown_id = {id}"
-  repricing.set_prices(manager, edit tx, new_prices, changes)
+  repricing.set_prices(manager, edit tx, :markdown, id, changes)
 }
 
 fn withdraw(manager: Manager, edit tx: Tx, id: Int) {
-  proposed = find(manager, edit tx, id)
-  if proposed.accepted_at is not none {
-    fail error.conflict("It has been accepted.", code: "already_accepted")
-  }
-
+  repricing.check_can_withdraw(find(manager, edit tx, id).accepted_at)
   tx.must_change("delete from {access.markdowns_for(manager)} where id = {id}")
 }
 
@@ -184,7 +180,7 @@ fn list(manager: Manager, filter: Filter, paging: owned.Wanted<100>) -> Page<Sum
 
 fn show(manager: Manager, edit tx: Tx, id: Int) -> http.Response {
   summary = find(manager, edit tx, id)
-  reply(200, summary, load_changes(manager, edit tx, id))
+  reply(200, summary, repricing.load_changes(manager, edit tx, :markdown, id))
 }
 
 fn reply(status: u16, summary: Summary, changes: [Change]) -> http.Response {
@@ -205,13 +201,6 @@ pub fn find_running(manager: Manager, edit tx: Tx, id: Int) -> MarkdownStatus {
   }
 
   markdown
-}
-
-// These are in the order that a plan's are.
-fn load_changes(manager: Manager, edit tx: Tx, id: Int) -> List<Change> {
-  tx.all<Change>("""
-    select * from {access.changes_for(manager)} where markdown_id = {id} order by sku collate "C"
-    """)
 }
 
 fn save_changes(manager: Manager, edit tx: Tx, id: Int, changes: [Change]) {

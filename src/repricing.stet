@@ -1,16 +1,36 @@
-// The steps that accepting a markdown and accepting a restoration have in common.
+// The steps that markdowns and restorations have in common, once they've been proposed.
 import error
 import sql { Row }
 import server/db { Tx }
 import ./access { Manager }
 import ./costing { Change }
-import ./fields { Code }
+import ./fields { Code, Kind }
 import ./money { Cents }
 
-pub data Repriced is Row { sku: Code, price_cents: Cents }
+fn saved_changes(manager: Manager, kind: Kind, id: Int) -> sql.Rows<Change> {
+  match kind {
+    :markdown => "select * from {access.changes_for(manager)} where markdown_id = {id}"
+    :restoration => "select * from {access.rises_for(manager)} where restoration_id = {id}"
+  }
+}
 
-// `saved` is the changes' new prices, as the database already has them.
-pub fn set_prices(manager: Manager, edit tx: Tx, saved: sql.Rows<Repriced>, changes: [Change]) {
+// These are in the order that a plan's are.
+pub fn load_changes(manager: Manager, edit tx: Tx, kind: Kind, id: Int) -> List<Change> {
+  tx.all<Change>("""
+    select * from {saved_changes(manager, kind, id)} change order by sku collate "C"
+    """)
+}
+
+pub fn check_can_withdraw(accepted_at: Moment?) {
+  if accepted_at is not none {
+    fail error.conflict("It has been accepted.", code: "already_accepted")
+  }
+}
+
+data Repriced is Row { sku: Code, price_cents: Cents }
+
+// Gives the items their new prices. The caller has just saved `changes` under this kind and id.
+pub fn set_prices(manager: Manager, edit tx: Tx, kind: Kind, id: Int, changes: [Change]) {
   // It only succeeds if the database says that just these items now have just these prices.
   claim if succeeds {
     any db.Tx.execute_all<Repriced>(_, _) returned rows {
@@ -22,9 +42,10 @@ pub fn set_prices(manager: Manager, edit tx: Tx, saved: sql.Rows<Repriced>, chan
     }
   }
 
+  saved = saved_changes(manager, kind, id)
   var repriced = tx.execute_all<Repriced>("""
     update {access.items_to_manage(manager)} set price_cents = (
-      select change.price_cents from {saved} change where change.sku = item.sku)
+      select change.new_price_cents from {saved} change where change.sku = item.sku)
     where sku in (select change.sku from {saved} change)
     returning sku, price_cents
     """)

@@ -14,7 +14,7 @@ import ./costing { Change }
 import ./cover
 import ./limits
 import ./markdowns
-import ./repricing { Repriced }
+import ./repricing
 import ./restoring { Plan, Reduced }
 import ./turns
 
@@ -90,8 +90,8 @@ fn accept_proposal(manager: Manager, edit tx: Tx, id: Int) -> http.Response {
 
   // Those are the prices that the manager saw, both old and new.
   claim before apply(_, _, _, plan) {
-    any load_changes(_, _, found) returned shown {
-      found == id and costing.has_same_prices(plan.changes, shown)
+    any repricing.load_changes(_, _, kind, found) returned shown {
+      kind == :restoration and found == id and costing.has_same_prices(plan.changes, shown)
     }
   }
 
@@ -106,7 +106,7 @@ fn accept_proposal(manager: Manager, edit tx: Tx, id: Int) -> http.Response {
   }
 
   proposed = find(manager, edit tx, id)
-  shown = load_changes(manager, edit tx, id)
+  shown = repricing.load_changes(manager, edit tx, :restoration, id)
   if proposed.accepted_at is not none {
     return reply(200, proposed, shown, load_reduced(manager, edit tx, id))
   }
@@ -131,15 +131,14 @@ fn apply(manager: Manager, edit tx: Tx, id: Int, plan: Plan) {
     save_lists(_, _, id, plan) returned _ and save_lists.calls.size == 1
   }
 
-  claim if succeeds { repricing.set_prices(_, _, _, plan.changes) returned _ }
+  claim if succeeds {
+    repricing.set_prices(_, _, :restoration, id, plan.changes) returned _
+  }
 
-  saved = access.rises_for(manager)
-  tx.execute("delete from {saved} where restoration_id = {id}")
+  tx.execute("delete from {access.rises_for(manager)} where restoration_id = {id}")
   tx.execute("delete from {access.still_reduced_for(manager)} where restoration_id = {id}")
   save_lists(manager, edit tx, id, plan)
-  new_prices: sql.Rows<Repriced> =
-    "select sku, new_price_cents as price_cents from {saved} where restoration_id = {id}"
-  repricing.set_prices(manager, edit tx, new_prices, plan.changes)
+  repricing.set_prices(manager, edit tx, :restoration, id, plan.changes)
 }
 
 fn work_out(manager: Manager, edit tx: Tx, markdown_id: Int) -> Plan {
@@ -158,12 +157,8 @@ fn work_out(manager: Manager, edit tx: Tx, markdown_id: Int) -> Plan {
 }
 
 fn withdraw(manager: Manager, edit tx: Tx, id: Int) {
-  proposed = find(manager, edit tx, id)
-  if proposed.accepted_at is not none {
-    fail error.conflict("It has been accepted.", code: "already_accepted")
-  }
-
-  tx.delete(access.restorations_for(manager), proposed)
+  repricing.check_can_withdraw(find(manager, edit tx, id).accepted_at)
+  tx.must_change("delete from {access.restorations_for(manager)} where id = {id}")
 }
 
 fn list(manager: Manager, paging: owned.Wanted<100>) -> Page<Summary> {
@@ -172,7 +167,8 @@ fn list(manager: Manager, paging: owned.Wanted<100>) -> Page<Summary> {
 
 fn show(manager: Manager, edit tx: Tx, id: Int) -> http.Response {
   summary = find(manager, edit tx, id)
-  reply(200, summary, load_changes(manager, edit tx, id), load_reduced(manager, edit tx, id))
+  changes = repricing.load_changes(manager, edit tx, :restoration, id)
+  reply(200, summary, changes, load_reduced(manager, edit tx, id))
 }
 
 fn reply(status: u16, summary: Summary, changes: [Change], reduced: [Reduced]) -> http.Response {
@@ -189,13 +185,7 @@ fn find(manager: Manager, edit tx: Tx, id: Int) -> Summary {
   error.found(tx.find<Summary>(access.restorations_for(manager), id))
 }
 
-// Both lists are in the order that a plan's are.
-fn load_changes(manager: Manager, edit tx: Tx, id: Int) -> List<Change> {
-  tx.all<Change>("""
-    select * from {access.rises_for(manager)} where restoration_id = {id} order by sku collate "C"
-    """)
-}
-
+// These are in the order that a plan's are.
 fn load_reduced(manager: Manager, edit tx: Tx, id: Int) -> List<Reduced> {
   tx.all<Reduced>("""
     select * from {access.still_reduced_for(manager)} where restoration_id = {id}

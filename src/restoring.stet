@@ -10,7 +10,7 @@ import ./costing { Change, Stock }
 import ./cover { Cover }
 import ./fields { Code }
 import ./money { Cents }
-import ./planning { Obstacle }
+import ./planning
 import ./spread { Item, Store }
 
 pub data Reduced { sku: Code, price_cents: Cents, regular_price_cents: Cents }

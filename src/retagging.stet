@@ -7,7 +7,8 @@ import server/db { Page, Tx }
 import server/http
 import server/owned
 import server/verbs { Verbs }
-import ./access { Employee, Heading, Kind }
+import ./access { Employee, Heading }
+import ./fields { Kind }
 import ./limits
 
 pub fn add_routes(edit router: http.Router<Text>) {

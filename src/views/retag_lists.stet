@@ -1,10 +1,6 @@
 // What any employee may read of an acceptance, to retag its items.
 part of access
 
-pub type Kind = markdown | restoration
-pub Kind is Json
-pub Kind is Row
-
 // What the back room may know of a markdown or a restoration: not its cost or its value, and
 // nothing until it's accepted.
 pub data Heading is Json, Row { id: Int, kind: Kind, sku: Text, accepted_at: Moment }
