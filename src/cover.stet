@@ -9,7 +9,7 @@ import server/db { Tx }
 import ./access { Manager }
 import ./fields { Code }
 import ./money { Cents }
-import ./reach { Reach, Reached, StoredRule }
+import ./reach { Reach, Reached }
 
 // `hold_cents` is the lowest hold that another running markdown has on the item.
 pub data Bounds { regular_price_cents: Cents, hold_cents: Cents? }
@@ -33,8 +33,9 @@ pub fn load(manager: Manager, edit tx: Tx, markdown_id: Int) -> Cover {
     held.hold_cents = hold.hold_cents
   }
 
-  reached = reach.load(manager, edit tx, skus, rules_limiting(manager, edit tx, skus))
-  Cover { reached, bounds }
+  // No other rule's item can rise, so no other rule can break.
+  rules = reach.rules_where(manager, edit tx, "sku = any({skus})")
+  Cover { reached: reach.load(manager, edit tx, skus, rules), bounds }
 }
 
 // For thousands of items, Postgres would take longer to compile these queries than to run them.
@@ -87,18 +88,5 @@ fn lowest_holds(manager: Manager, edit tx: Tx, skus: [Code], except_id: Int) -> 
       join {markdowns} markdown on markdown.id = change.markdown_id
       where markdown.accepted_at is not null and change.sku = any({held})) history
     where history.holds group by history.sku
-    """)
-}
-
-// No other rule's item can rise, so no other rule can break.
-fn rules_limiting(manager: Manager, edit tx: Tx, skus: [Code]) -> List<StoredRule> {
-  (rules, parts) = access.rules_to_follow(manager)
-  tx.all<StoredRule>("""
-    select rule.name, rule.sku,
-      coalesce(array_agg(part.sku order by part.sku), '\{}') as part_skus,
-      coalesce(array_agg(part.count order by part.sku), '\{}') as counts
-    from {rules} rule join {parts} part on part.rule_name = rule.name
-    where rule.sku = any({skus})
-    group by rule.name, rule.sku order by rule.name
     """)
 }

@@ -106,14 +106,25 @@ fn arrange(
 // The rules that have the item as a part, then those that have any of their items as a part, and so
 // on. No other rule's sum can fall, so no other rule can break.
 fn rules_downstream(manager: Manager, edit tx: Tx, sku: Code) -> List<StoredRule> {
+  (_, parts) = access.rules_to_follow(manager)
+  rules_where(manager, edit tx, """
+    name in (
+      select hit.rule_name from {parts} hit
+      join {downstream(manager, [sku])} reached on reached.sku = hit.sku)
+    """)
+}
+
+pub fn rules_where(
+  manager: Manager,
+  edit tx: Tx,
+  condition: sql.Where<access.Rules>,
+) -> List<StoredRule> {
   (rules, parts) = access.rules_to_follow(manager)
   tx.all<StoredRule>("""
     select rule.name, rule.sku,
       coalesce(array_agg(part.sku order by part.sku), '\{}') as part_skus,
       coalesce(array_agg(part.count order by part.sku), '\{}') as counts
-    from {rules} rule join {parts} part on part.rule_name = rule.name
-    where rule.name in (
-      select hit.rule_name from {parts} hit join {downstream(manager, [sku])} reached on reached.sku = hit.sku)
+    from {rules.where(condition)} rule join {parts} part on part.rule_name = rule.name
     group by rule.name, rule.sku order by rule.name
     """)
 }
