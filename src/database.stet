@@ -171,13 +171,27 @@ pub Migrations is db.Schema {
   ]
 }
 
+// ## The triggers that keep the price rules
+//
+// The two migrations below have run, so they still show triggers that were later dropped. These are
+// the ones in force today, and src/database.tests checks that there are no others:
+//
+//     Trigger     Fires on                             Checks at            Comes from
+//     new_prices  an update of items                   the statement's end  rise_checks
+//     new_sku     a change to an item's SKU            the commit           rise_checks
+//     new_item    a new item                           the commit           rule_checks
+//     new_rule    a new or changed rule                the commit           rule_checks
+//     lost_part   a changed or removed part of a rule  the commit           rule_checks
+//     no_parts    a truncation of the parts            the statement's end  rule_checks
+//
 // The routes refuse a change that breaks a rule, so if one of these triggers does, there's a bug.
 // They aren't a db_rules step, since that adds a rule up again for each part that has changed.
 //
-// New prices are checked together, as their statement ends. All else is checked at the commit,
-// and a new part needs no check, since it can only raise a sum. Each check first takes the turn, so
+// A new part needs no check, since it can only raise a sum. Each check first takes the turn, so
 // that it also covers a program that doesn't wait for one. It does that by an update, which fails a
 // transaction whose snapshot is older than the last check.
+
+// `rise_checks` has since dropped `lower_prices`, its function, and `higher_price`.
 const rule_checks: Sql = """
   create function take_turn() returns void language sql set search_path from current as $$
     update turn set taken = taken + 1 where xmin <> pg_current_xact_id()::xid
@@ -246,8 +260,8 @@ const rule_checks: Sql = """
     for each statement execute function check_row()
   """
 
-// This replaces the two price triggers above. They checked higher prices one at a time, which adds
-// a rule up again for each of its parts that a restoration raises.
+// This checks all of a statement's new prices together. `higher_price` checked them one at a time,
+// which adds a rule up again for each of its parts that a restoration raises.
 const rise_checks: Sql = """
   create function check_new_prices() returns trigger language plpgsql
   set search_path from current as $$

@@ -23,6 +23,18 @@ fn set_price(sku: Str, cents: Int) {
   send("update item set price_cents = {cents} where sku = {sku}")
 }
 
+test "the triggers on items and rules are those that src/database.stet lists" {
+  with_server(() => {
+    rows = test_db.rows("""
+      select tgname from pg_trigger
+      where not tgisinternal and tgrelid::regclass::text in ('item', 'rule', 'rule_part')
+      order by tgname
+      """)
+    expect rows.filter_map(columns => columns[0])
+      == ["lost_part", "new_item", "new_prices", "new_rule", "new_sku", "no_parts"]
+  })
+}
+
 test "the database refuses a price that breaks a rule, an ending or a floor" {
   with_server(() => {
     stock_pans()
