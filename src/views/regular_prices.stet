@@ -14,39 +14,21 @@ pub data PricedItem is Json, Row {
   regular_price_cents: Int,
 }
 
-// An item with no correction counts even the former prices that proposals recorded. They were real
-// too, so they never alter the answer, and an index can then find it at once.
+// The subquery finds the highest former price that counts, by reading an index from the top. After
+// a correction, one only counts if its markdown was accepted later. Without one they all do, even a
+// proposal's, since that was a real price too and so never alters the answer.
 pub fn priced_items(_: Employee) -> sql.Rows<PricedItem> {
   """
-    select sku, name, shelf, price_cents, greatest(price_cents, coalesce(
-      (select peak.cents from {corrected_peaks()} peak where peak.sku = item.sku),
-      (select max(former.cents) from {former_prices()} former where former.sku = item.sku)
-    )) as regular_price_cents
-    from {Items.rows()} item
-    """
-}
-
-// `fell_at` is none if the markdown is only a proposal.
-data FormerPrice is Row { sku: Text, cents: Int, fell_at: Moment? }
-
-fn former_prices() -> sql.Rows<FormerPrice> {
-  """
-    select sku, old_price_cents as cents,
-      (select own.accepted_at from {Markdowns.rows()} own where own.id = change.markdown_id) as fell_at
-    from {Changes.rows()} change
-    """
-}
-
-data Peak is Row { sku: Text, cents: Int }
-
-// Each corrected item's corrected value, or a higher price that it has fallen from since.
-fn corrected_peaks() -> sql.Rows<Peak> {
-  """
-    select sku, greatest(regular_price_cents, (
-      select max(former.cents) from {former_prices()} former
-      where former.sku = correction.sku and former.cents > correction.regular_price_cents
-        and former.fell_at > correction.last_accepted_at)) as cents
-    from {Corrections.rows()} correction
+    select item.sku, item.name, item.shelf, item.price_cents,
+      greatest(item.price_cents, correction.regular_price_cents, (
+        select change.old_price_cents from {Changes.rows()} change
+        where change.sku = item.sku
+          and change.old_price_cents > coalesce(correction.regular_price_cents, 0)
+          and (correction.sku is null or correction.last_accepted_at < (
+            select own.accepted_at from {Markdowns.rows()} own where own.id = change.markdown_id))
+        order by change.old_price_cents desc limit 1
+      )) as regular_price_cents
+    from {Items.rows()} item left join {Corrections.rows()} correction on correction.sku = item.sku
     """
 }
 
