@@ -6,7 +6,7 @@ import server/row
 import server/scenarios
 import server/test_db
 import ./scene {
-  accept, admin, end, fake_keys, mark_down, price_of, propose, propose_restoration, stock_pans,
+  accept, admin, end, fake_keys, mark_down, price_of, propose, propose_restoration, with_store,
   with_server,
 }
 
@@ -36,8 +36,7 @@ test "the triggers on items and rules are those that src/database.stet lists" {
 }
 
 test "the database refuses a price that breaks a rule, an ending or a floor" {
-  with_server(() => {
-    stock_pans()
+  with_store(() => {
     expect set_price("large", 3999) fails error.Error { status: 500, .. }
     expect set_price("small", 4999) fails error.Error { status: 500, .. }
     expect set_price("set", 7998) fails error.Error { cause: :foreign_key(_), .. }
@@ -48,8 +47,8 @@ test "the database refuses a price that breaks a rule, an ending or a floor" {
 }
 
 test "the database refuses any other write that would leave a rule broken" {
-  with_server(() => {
-    stock_pans()
+  with_store(() => {
+    set_price("kettle", 2999)  // So it can't stand in for the small pan in the set.
     expect send("update rule set sku = 'set' where sku = 'small'") fails error.Error {
       status: 500,
       ..,
@@ -78,9 +77,7 @@ test "the database refuses any other write that would leave a rule broken" {
 }
 
 test "two programs that don't wait for a turn can't break a rule between them" {
-  with_server(() => {
-    stock_pans()
-
+  with_store(() => {
     // The set has room for either piece to drop $4, but not for both.
     were_saved = simulate(only: [], () => tasks.map_index(2, at => {
       (sku, cents) = [("large", 4599), ("small", 3099)][at]
@@ -102,8 +99,7 @@ test "two programs that don't wait for a turn can't break a rule between them" {
 type Dollars = Int where 40 <= it <= 110
 
 test "the database takes new prices just if every rule holds at them" (tries: [[Dollars?; 3]; 6]) {
-  with_server(() => {
-    stock_pans()
+  with_store(() => {
     var prices = [4999, 3499, 7999]
     for dollars in tries {
       [large, small, set] = [0, 1, 2].map(at => dollars[at].map(n => n * 100 + 99) else prices[at])
@@ -176,10 +172,9 @@ test "checking new prices reads each row a few times, however wide the rules are
 }
 
 test "the database refuses to raise a markdown's cost, or to change or remove an accepted one" {
-  with_server(() => {
-    stock_pans()
+  with_store(() => {
     id = propose("large", 3000).int_at("id")
-    expect send("update markdown set total_cost_cents = 38601") fails error.Error {
+    expect send("update markdown set total_cost_cents = 37301") fails error.Error {
       status: 500,
       ..,
     }
@@ -193,8 +188,7 @@ test "the database refuses to raise a markdown's cost, or to change or remove an
 }
 
 test "the database refuses to end a markdown twice, or to change or remove its restoration" {
-  with_server(() => {
-    stock_pans()
+  with_store(() => {
     sale = mark_down("large", 3000)
     (spare, id) = (propose_restoration(sale).int_at("id"), end(sale).int_at("id"))
     expect send("update restoration set accepted_at = now() where id = {spare}") fails error.Error {
@@ -212,8 +206,7 @@ test "the database refuses to end a markdown twice, or to change or remove its r
 }
 
 test "an acceptance is undone if the database saves other prices than were worked out" {
-  with_server(() => {
-    stock_pans()
+  with_store(() => {
     id = propose("large", 3000).int_at("id")
 
     // This takes a dollar too much off the set, which breaks no rule, ending or floor.
@@ -229,6 +222,6 @@ test "an acceptance is undone if the database saves other prices than were worke
     expect price_of("large") == 4999 and price_of("set") == 7999
 
     send("drop trigger slip on item")
-    expect accept(id).status() == 200 and price_of("set") == 5799
+    expect accept(id).status() == 200 and price_of("set") == 5899
   })
 }

@@ -2,7 +2,7 @@ import keys { KeyChecks }
 import server/scenarios
 import ./scene {
   accept, add_item, add_rule, admin, fake_keys, hire, price_of, propose, refusal, reprice,
-  with_server,
+  with_server, with_store,
 }
 
 with scenarios
@@ -51,29 +51,13 @@ test "a revision can raise a price, but can't lower it or leave it invalid" {
   })
 }
 
-// README.md's store, with a kettle that no rule names.
-fn open_store() {
-  expect admin().put("/endings", `{"endings":[49,99]}`).status() == 200
-  replies = [
-    add_item("large", 4999, floor: 1500, shelf: "B2", on_hand: 10),
-    add_item("small", 3499, floor: 1000, shelf: "A1", on_hand: 20),
-    add_item("set", 7999, floor: 4000, shelf: "B2", on_hand: 3),
-    add_item("kettle", 4999, floor: 2500),
-    add_rule("small-under-large", "small", ["large"]),
-    add_rule("set-under-pieces", "set", ["large", "small"]),
-  ]
-
-  expect replies.all(reply => reply.status() == 201)
-}
-
 fn mark_down_large() {
   expect accept(propose("large", 3000).int_at("id")).status() == 200
   expect [price_of("large"), price_of("small"), price_of("set")] == [2999, 2949, 5899]
 }
 
 test "sending back an item that was read before a markdown doesn't undo the markdown" {
-  with_server(() => {
-    open_store()
+  with_store(() => {
     buyer = hire("bea", "buyer")
     moved = buyer.get("/items/large").body.replace("B2", "C1")
     mark_down_large()
@@ -88,8 +72,7 @@ test "sending back an item that was read before a markdown doesn't undo the mark
 }
 
 test "a revision that names an outdated price saves nothing, even if it has no price" {
-  with_server(() => {
-    open_store()
+  with_store(() => {
     mark_down_large()
     buyer = hire("bea", "buyer")
     marked = buyer.get("/items/large").body
@@ -108,8 +91,7 @@ test "a revision that names an outdated price saves nothing, even if it has no p
 }
 
 test "a raise has to name today's price, and still to keep the rules and the endings" {
-  with_server(() => {
-    open_store()
+  with_store(() => {
     mark_down_large()
     buyer = hire("bea", "buyer")
     expect refusal(buyer.patch("/items/small", `{"price_cents":3499}`)) == "409 unconfirmed_raise"
@@ -128,8 +110,7 @@ test "a raise has to name today's price, and still to keep the rules and the end
 }
 
 test "the price that's named is judged after 400, 403 and 404, and before other refusals" {
-  with_server(() => {
-    open_store()
+  with_store(() => {
     buyer = hire("bea", "buyer")
     expect refusal(reprice(buyer, "large", 3999, replaces: 4999)) == "409 needs_markdown"
     expect refusal(reprice(buyer, "large", 3999, replaces: 2999)) == "409 price_changed"
@@ -157,8 +138,7 @@ test "the price that's named is judged after 400, 403 and 404, and before other 
 }
 
 test "the price that's named has to be a price, and a new item can't name one" {
-  with_server(() => {
-    open_store()
+  with_store(() => {
     buyer = hire("bea", "buyer")
     for bad in ["0", "null", `"4999"`, "-1", "4999.5", "100000001", "true"] {
       expect buyer.patch("/items/large", "\{\"replaces_price_cents\":{bad}}").status() == 400
@@ -180,8 +160,7 @@ fn add_wok() {
 }
 
 test "sending back an item that was read before its floor was raised doesn't undo the floor" {
-  with_server(() => {
-    open_store()
+  with_store(() => {
     add_wok()
     (buyer, manager) = (hire("bea", "buyer"), hire("ann", "manager"))
     moved = buyer.get("/items/wok").body.replace("A1", "C1")
@@ -204,8 +183,7 @@ test "sending back an item that was read before its floor was raised doesn't und
 }
 
 test "lowering a floor has to name today's, and raising or repeating it doesn't" {
-  with_server(() => {
-    open_store()
+  with_store(() => {
     add_wok()
     buyer = hire("bea", "buyer")
     lowering = `{"floor_cents":800,"replaces_floor_cents":1000}`
@@ -234,8 +212,7 @@ test "lowering a floor has to name today's, and raising or repeating it doesn't"
 }
 
 test "the floor that's named has to be a floor, and a new item can't name one" {
-  with_server(() => {
-    open_store()
+  with_store(() => {
     add_wok()
     buyer = hire("bea", "buyer")
     for bad in ["0", "null", `"3500"`, "-1", "1000.5", "100000001"] {
@@ -257,8 +234,7 @@ const cheap_kettle: Str =
   `{"sku":"kettle","name":"Kettle","shelf":"A1","price_cents":999,"floor_cents":1,"on_hand":1}`
 
 test "a buyer can't remove an item, and so can't add it again for less" {
-  with_server(() => {
-    open_store()
+  with_store(() => {
     buyer = hire("bea", "buyer")
     for sku in ["kettle", "large", "wok", "not.a.sku"] {
       expect buyer.delete("/items/{sku}").status() == 403
@@ -271,8 +247,7 @@ test "a buyer can't remove an item, and so can't add it again for less" {
 
 // This is where rules 7, 9 and 10 in NOTES.md stop.
 test "a manager can remove an item while nothing names it, and a buyer can then start it afresh" {
-  with_server(() => {
-    open_store()
+  with_store(() => {
     (buyer, manager) = (hire("bea", "buyer"), hire("ann", "manager"))
     expect manager.delete("/items/wok").status() == 404
 

@@ -5,7 +5,7 @@ import server/scenarios { Reply, anonymous }
 import server/two_worlds
 import ./scene {
   accept, add_item, add_rule, admin, fake_keys, hire, mark_down, propose, propose_restoration,
-  stock_pans, with_server,
+  with_server, with_store,
 }
 
 with scenarios
@@ -53,8 +53,7 @@ test "each role is kept to its own routes" {
 
 test "only a manager can tell that a markdown has been proposed" {
   set_time_limit(5m)
-  two_worlds.run(with_server, worlds => {
-    stock_pans()
+  two_worlds.run(with_store, worlds => {
     ann = hire("ann", "manager")
     outsiders = [hire("bea", "buyer"), hire("rob", "back_room"), anonymous()]
     _ = accept(propose("kettle", 2499).int_at("id"))
@@ -69,8 +68,7 @@ test "only a manager can tell that a markdown has been proposed" {
 
 test "only a manager can tell that a restoration has been proposed" {
   set_time_limit(5m)
-  two_worlds.run(with_server, worlds => {
-    stock_pans()
+  two_worlds.run(with_store, worlds => {
     outsiders = [hire("bea", "buyer"), hire("rob", "back_room"), anonymous()]
     sale = mark_down("large", 3000)
     _ = worlds.secretly(owner: admin(), outsiders: outsiders, () => propose_restoration(sale))
@@ -90,8 +88,7 @@ fn mark_down_pans(on_hand: Int, asked: Int) -> Reply {
 
 test "only a manager can tell what a markdown cost, or what price is proposed" {
   set_time_limit(5m)
-  two_worlds.run(with_server, worlds => {
-    stock_pans()
+  two_worlds.run(with_store, worlds => {
     outsiders = [hire("bea", "buyer"), hire("rob", "back_room"), anonymous()]
     _ = worlds.secretly_either(
       owner: admin(),

@@ -3,40 +3,38 @@ import tasks
 import server/scenarios { kill, start }
 import ./scene {
   accept, add_counted_rule, add_item, add_rule, admin, end, fake_keys, mark_down, price_of, propose,
-  propose_restoration, refusal, reprice, stock_pans, with_server,
+  propose_restoration, refusal, reprice, store_prices, with_server, with_store,
 }
 
 with scenarios
 with Keys, KeyChecks = fake_keys()
 
 test "a proposal shows every change and the total cost, and moves no price" {
-  with_server(() => {
-    stock_pans()
+  with_store(() => {
     reply = propose("large", 3000)
     expect reply.status() == 201 and reply.json_at("accepted_at") == "null"
     expect reply.json_at("changes")
       == "["
         + `{"sku":"large","old_price_cents":4999,"new_price_cents":2999,"on_hand":10},`
-        + `{"sku":"set","old_price_cents":7999,"new_price_cents":5799,"on_hand":3},`
-        + `{"sku":"small","old_price_cents":3499,"new_price_cents":2899,"on_hand":20}]`
-    expect reply.int_at("total_cost_cents") == 2000 * 10 + 2200 * 3 + 600 * 20
+        + `{"sku":"set","old_price_cents":7999,"new_price_cents":5899,"on_hand":3},`
+        + `{"sku":"small","old_price_cents":3499,"new_price_cents":2949,"on_hand":20}]`
+    expect reply.int_at("total_cost_cents") == 2000 * 10 + 2100 * 3 + 550 * 20
 
     expect admin().get("/markdowns/{reply.int_at("id")}").body == reply.body
-    expect admin().get("/markdowns").int_at("items.0.total_cost_cents") == 38_600
+    expect admin().get("/markdowns").int_at("items.0.total_cost_cents") == 37_300
     expect price_of("large") == 4999
   })
 }
 
 test "a proposal that would break a floor shows the chain, and isn't kept" {
-  with_server(() => {
-    stock_pans()
+  with_store(() => {
     reply = propose("large", 1999)
     expect refusal(reply) == "422 below_floor"
     expect reply.json_at("chain")
       == "["
-        + `{"sku":"large","rule":null,"old_price_cents":4999,"at_most_cents":1999,"new_price_cents":1999,"floor_cents":1000},`
-        + `{"sku":"small","rule":"small-under-large","old_price_cents":3499,"at_most_cents":1998,"new_price_cents":1899,"floor_cents":1000},`
-        + `{"sku":"set","rule":"set-under-pieces","old_price_cents":7999,"at_most_cents":3897,"new_price_cents":3799,"floor_cents":4000}]`
+        + `{"sku":"large","rule":null,"old_price_cents":4999,"at_most_cents":1999,"new_price_cents":1999,"floor_cents":1500},`
+        + `{"sku":"small","rule":"small-under-large","old_price_cents":3499,"at_most_cents":1998,"new_price_cents":1949,"floor_cents":1000},`
+        + `{"sku":"set","rule":"set-under-pieces","old_price_cents":7999,"at_most_cents":3947,"new_price_cents":3899,"floor_cents":4000}]`
     expect admin().get("/markdowns").int_at("items.size") == 0
   })
 }
@@ -60,13 +58,12 @@ test "each part of a saved rule keeps its own count" {
 }
 
 test "a proposal has to lower the price of a real item" {
-  with_server(() => {
-    stock_pans()
+  with_store(() => {
     expect refusal(propose("wok", 999)) == "422 unknown_item"
     expect refusal(propose("large", 4999)) == "409 not_lower"
     expect propose("large", 0).status() == 400
 
-    reply = propose("kettle", 98)
+    reply = propose("kettle", 48)
     expect refusal(reply) == "422 below_floor"
       and reply.json_at("chain.0.new_price_cents") == "null"
   })
@@ -82,19 +79,14 @@ test "a loop that would run for fifty million rounds is stopped and shown" {
   })
 }
 
-fn pan_prices() -> List<Int> {
-  ["large", "small", "set", "kettle"].map(sku => price_of(sku)).list()
-}
-
 test "accepting moves every price once, and that outlasts a kill" {
-  with_server(() => {
-    stock_pans()
+  with_store(() => {
     id = propose("large", 3000).int_at("id")
     reply = accept(id)
     expect reply.status() == 200 and reply.json_at("accepted_at") != "null"
     kill()
     start([])
-    expect pan_prices() == [2999, 2899, 5799, 2999]
+    expect store_prices() == [2999, 2949, 5899, 4999]
 
     _ = reprice(admin(), "large", 4999, replaces: 2999)
     expect accept(id).body == reply.body and price_of("large") == 4999
@@ -103,8 +95,7 @@ test "accepting moves every price once, and that outlasts a kill" {
 }
 
 test "a withdrawn proposal can't be accepted" {
-  with_server(() => {
-    stock_pans()
+  with_store(() => {
     id = propose("large", 3000).int_at("id")
     expect admin().delete("/markdowns/{id}").status() == 204
     expect accept(id).status() == 404 and price_of("large") == 4999
@@ -112,43 +103,42 @@ test "a withdrawn proposal can't be accepted" {
 }
 
 test "a proposal isn't accepted once it would do something else" {
-  with_server(() => {
-    stock_pans()
+  with_store(() => {
+    _ = mark_down("kettle", 2999)
     id = propose("large", 3000).int_at("id")
 
-    _ = add_rule("kettle-under-large", "kettle", ["large"])
+    expect add_rule("kettle-under-large", "kettle", ["large"]).status() == 201
     expect refusal(accept(id)) == "409 stale"
     _ = admin().delete("/rules/kettle-under-large")
 
-    _ = admin().patch("/items/small", `{"floor_cents":2900}`)
+    _ = admin().patch("/items/small", `{"floor_cents":2950}`)
     reply = accept(id)
     expect refusal(reply) == "422 below_floor" and reply.text_at("chain.1.sku") == "small"
 
     _ = admin()
-      .patch("/items/small", `{"floor_cents":2899,"replaces_floor_cents":2900,"on_hand":21}`)
+      .patch("/items/small", `{"floor_cents":2949,"replaces_floor_cents":2950,"on_hand":21}`)
     expect refusal(accept(id)) == "409 stale"
-    expect pan_prices() == [4999, 3499, 7999, 2999]
+    expect store_prices() == [4999, 3499, 7999, 2999]
 
     // Sales only make it cheaper.
     _ = admin().patch("/items/small", `{"on_hand":19}`)
-    expect accept(id).int_at("total_cost_cents") == 38_000
+    expect accept(id).int_at("total_cost_cents") == 36_750
     expect admin().get("/markdowns/{id}").int_at("changes.2.on_hand") == 19
   })
 }
 
 test "two markdowns that are each safe alone can't together break a sum" {
-  with_server(() => {
-    stock_pans()
+  with_store(() => {
     ids = [propose("large", 4599).int_at("id"), propose("small", 3099).int_at("id")]
     replies = tasks.map_index(2, at => accept(ids[at]))
     expect replies.map(reply => reply.status()).sorted() == [200, 409]
-    expect pan_prices() == [4599, 3499, 7999, 2999] or pan_prices() == [4999, 3099, 7999, 2999]
+    expect store_prices() == [4599, 3499, 7999, 4999] or store_prices() == [4999, 3099, 7999, 4999]
   })
 }
 
 test "of a markdown and a new rule that it would break, only one gets in" {
-  with_server(() => {
-    stock_pans()
+  with_store(() => {
+    _ = mark_down("kettle", 2999)
     id = propose("large", 3000).int_at("id")
     replies = tasks.map_index(2, at => {
       if at == 0 { accept(id) } else { add_rule("kettle-under-large", "kettle", ["large"]) }
@@ -160,19 +150,17 @@ test "of a markdown and a new rule that it would break, only one gets in" {
 }
 
 test "two managers who accept one proposal together apply it once" {
-  with_server(() => {
-    stock_pans()
+  with_store(() => {
     id = propose("large", 3000).int_at("id")
     replies = simulate(only: [], () => tasks.map_index(2, _ => accept(id)))
     expect replies.all(reply => reply.status() == 200) and replies[0].body == replies[1].body
-    expect pan_prices() == [2999, 2899, 5799, 2999]
+    expect store_prices() == [2999, 2949, 5899, 4999]
   })
 }
 
 test "of an acceptance and a withdrawal or a higher floor, only one gets in" {
   is_withdrawal = each(true, false)
-  with_server(() => {
-    stock_pans()
+  with_store(() => {
     id = propose("large", 3000).int_at("id")
     replies = simulate(only: [], () => tasks.map_index(2, at => {
       if at == 0 {
@@ -180,31 +168,30 @@ test "of an acceptance and a withdrawal or a higher floor, only one gets in" {
       } else if is_withdrawal {
         admin().delete("/markdowns/{id}")
       } else {
-        admin().patch("/items/small", `{"floor_cents":2900}`)
+        admin().patch("/items/small", `{"floor_cents":2950}`)
       }
     }))
 
     statuses = replies.map(reply => reply.status())
     if statuses[0] == 200 {
       expect statuses[1] == if is_withdrawal { 409 } else { 422 }
-      expect pan_prices() == [2999, 2899, 5799, 2999]
+      expect store_prices() == [2999, 2949, 5899, 4999]
     } else {
       expect statuses == if is_withdrawal { [404, 204] } else { [422, 200] }
-      expect pan_prices() == [4999, 3499, 7999, 2999]
+      expect store_prices() == [4999, 3499, 7999, 4999]
     }
   })
 }
 
 test "whatever fails during an acceptance, it's applied whole or not at all" {
   set_time_limit(120s)
-  with_server(() => {
-    stock_pans()
+  with_store(() => {
     id = propose("large", 3000).int_at("id")
     _ = simulate(() => accept(id))
     was_saved = admin().get("/markdowns/{id}").json_at("accepted_at") != "null"
-    expect pan_prices()
-      == if was_saved { [2999, 2899, 5799, 2999] } else { [4999, 3499, 7999, 2999] }
-    expect accept(id).status() == 200 and pan_prices() == [2999, 2899, 5799, 2999]
+    expect store_prices()
+      == if was_saved { [2999, 2949, 5899, 4999] } else { [4999, 3499, 7999, 4999] }
+    expect accept(id).status() == 200 and store_prices() == [2999, 2949, 5899, 4999]
   })
 }
 
@@ -214,8 +201,7 @@ fn listed_ids(query: Str) -> List<Int> {
 }
 
 test "markdowns can be listed by whether they're running" {
-  with_server(() => {
-    stock_pans()
+  with_store(() => {
     (first, ended, last) =
       (mark_down("set", 6999), mark_down("large", 3000), mark_down("kettle", 1999))
     proposed = propose("small", 2499).int_at("id")

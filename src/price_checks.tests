@@ -7,7 +7,7 @@ import ./database
 import ./main
 import ./scene {
   accept, accept_restoration, add_item, add_rule, admin, correct, end, fake_keys, hire, mark_down,
-  price_of, propose, propose_restoration, raise, refusal, reprice, with_store,
+  price_of, propose, propose_restoration, raise, refusal, reprice, store_prices, with_store,
 }
 
 with scenarios
@@ -265,7 +265,7 @@ test "a correction has to be a manager's, in range and with an allowed ending, a
     expect paths.map(path => ann.get(path).body) == before
 
     expect end(a).int_at("value_restored_cents") == 37_300
-    expect [price_of("large"), price_of("small"), price_of("set")] == [4999, 3499, 7999]
+    expect store_prices() == [4999, 3499, 7999, 4999]
   })
 }
 
@@ -275,7 +275,7 @@ test "a corrected regular price keeps down the items that are below it" {
     a = mark_down("large", 3000)
     expect correct(hire("ann", "manager"), "large", 3499).status() == 200
     ended = end(a)
-    expect [price_of("large"), price_of("small"), price_of("set")] == [3499, 3449, 6899]
+    expect store_prices() == [3499, 3449, 6899, 4999]
     expect ended.int_at("value_restored_cents") == 18_000
     expect ended.json_at("still_reduced")
       == `[{"sku":"set","price_cents":6899,"regular_price_cents":7999},`

@@ -6,8 +6,8 @@ import ./database
 import ./main
 import ./scene {
   accept, accept_restoration, add_item, add_rule, admin, end, fake_keys, hire, mark_down, price_of,
-  propose, propose_restoration, raise, refusal, reprice, set_endings, with_dictionary_order,
-  with_store,
+  propose, propose_restoration, raise, refusal, reprice, set_endings, store_prices,
+  with_dictionary_order, with_store,
 }
 
 with scenarios
@@ -112,8 +112,6 @@ test "a proposal is shown as it was made, with its SKUs sorted by bytes" {
 
 // ## Accepting one
 
-fn pan_prices() -> List<Int> { ["large", "small", "set"].map(sku => price_of(sku)).list() }
-
 fn ended_at(markdown_id: Int) -> Text {
   admin().get("/markdowns/{markdown_id}").json_at("ended_at")
 }
@@ -125,16 +123,17 @@ test "accepting puts the prices back and ends the markdown, once" {
     expect ended_at(sale) == "null"
 
     accepted = accept_restoration(id)
-    expect accepted.status() == 200 and pan_prices() == [4999, 3499, 7999]
+    expect accepted.status() == 200 and store_prices() == [4999, 3499, 7999, 4999]
     expect ended_at(sale) != "null" and ended_at(sale) == accepted.json_at("accepted_at")
     expect admin().get("/markdowns").json_at("items.0.ended_at") == ended_at(sale)
-    expect accept(sale).json_at("ended_at") == ended_at(sale) and pan_prices() == [4999, 3499, 7999]
+    expect accept(sale).json_at("ended_at") == ended_at(sale)
+      and store_prices() == [4999, 3499, 7999, 4999]
     expect refusal(propose_restoration(sale)) == "409 not_running"
 
     _ = mark_down("large", 3000)
     repeat = accept_restoration(id)
     expect repeat.status() == 200 and repeat.body == accepted.body
-    expect pan_prices() == [2999, 2949, 5899]
+    expect store_prices() == [2999, 2949, 5899, 4999]
   })
 }
 
@@ -171,7 +170,8 @@ test "of two sales that share a set, ending the first leaves what the second nee
     expect rises(first) == ["large 3999 to 4999", "set 6449 to 7449"]
     expect first.int_at("value_restored_cents") == 13_000
     expect reductions(first) == ["set 7449 of 7999", "small 2499 of 3499"]
-    expect end(b).int_at("value_restored_cents") == 21_650 and pan_prices() == [4999, 3499, 7999]
+    expect end(b).int_at("value_restored_cents") == 21_650
+      and store_prices() == [4999, 3499, 7999, 4999]
   })
 }
 
@@ -207,7 +207,7 @@ test "a buyer's raise lifts a hold, and the regular price too" {
     a = mark_down("large", 3000)
     raise("large", 3499)
     _ = end(mark_down("large", 3199))
-    expect pan_prices() == [3499, 3449, 6899]
+    expect store_prices() == [3499, 3449, 6899, 4999]
 
     raise("large", 5499)
     expect rises(end(a)) == ["set 6899 to 7999", "small 3449 to 3499"]
@@ -240,7 +240,7 @@ test "a restoration keeps today's endings and rules" {
     b = mark_down("large", 3000)
     _ = add_rule("large-under-kettle", "large", ["kettle"])
     expect reductions(end(b)) == ["large 4949 of 4999"]
-    expect pan_prices() == [4949, 3499, 7999] and price_of("lid") == 1199
+    expect store_prices() == [4949, 3499, 7999, 4999] and price_of("lid") == 1199
   })
 }
 
@@ -265,7 +265,7 @@ test "other prices make a proposal stale, but other stock doesn't" {
     (s, t) = (propose_restoration(a).int_at("id"), propose_restoration(a).int_at("id"))
     _ = admin().patch("/items/large", `{"on_hand":12}`)
     accepted = accept_restoration(s)
-    expect accepted.status() == 200 and pan_prices() == [4999, 3499, 4999]
+    expect accepted.status() == 200 and store_prices() == [4999, 3499, 4999, 4999]
     expect accepted.int_at("value_restored_cents") == 35_000
     expect admin().get("/restorations/{s}").body == accepted.body
 
@@ -360,7 +360,7 @@ test "two managers who end one markdown together end it once" {
       expect refusal(replies[1 - winner]) == "409 not_running"
     }
 
-    expect pan_prices() == [4999, 3499, 7999]
+    expect store_prices() == [4999, 3499, 7999, 4999]
     expect admin().get("/retag-lists").int_at("items.size") == 2
   })
 }
@@ -379,10 +379,11 @@ test "of a restoration and a change that would alter it, only one gets in" {
 
     if replies[0].status() == 200 {
       expect refusal(replies[1]) == ["409 stale", "409 price_changed", "409 rule_broken"][rival]
-      expect pan_prices() == [4999, 3499, 7999]
+      expect store_prices() == [4999, 3499, 7999, 4999]
     } else {
       expect refusal(replies[0]) == "409 stale" and replies[1].status() == [200, 200, 201][rival]
-      expect pan_prices() == [[2999, 2949, 4999], [5499, 2949, 5899], [2999, 2949, 5899]][rival]
+      expect store_prices()
+        == [[2999, 2949, 4999, 4999], [5499, 2949, 5899, 4999], [2999, 2949, 5899, 4999]][rival]
     }
   })
 }
@@ -394,8 +395,9 @@ test "whatever fails during a restoration, it's applied whole or not at all" {
     id = propose_restoration(sale).int_at("id")
     _ = simulate(() => accept_restoration(id))
     has_ended = ended_at(sale) != "null"
-    expect pan_prices() == if has_ended { [4999, 3499, 7999] } else { [2999, 2949, 5899] }
+    expect store_prices()
+      == if has_ended { [4999, 3499, 7999, 4999] } else { [2999, 2949, 5899, 4999] }
     expect (admin().get("/retag-lists/{id}").status() == 200) == has_ended
-    expect accept_restoration(id).status() == 200 and pan_prices() == [4999, 3499, 7999]
+    expect accept_restoration(id).status() == 200 and store_prices() == [4999, 3499, 7999, 4999]
   })
 }

@@ -6,15 +6,14 @@ import server/scenarios { move_clock }
 import server/test_db
 import ./scene {
   accept, accept_restoration, add_item, add_rule, admin, fake_keys, hire, mark_down, propose,
-  propose_restoration, stock_pans, with_dictionary_order, with_server,
+  propose_restoration, with_dictionary_order, with_server, with_store,
 }
 
 with scenarios
 with Keys, KeyChecks = fake_keys()
 
 test "an accepted markdown has a list of just its changes, grouped by shelf" {
-  with_server(() => {
-    stock_pans()
+  with_store(() => {
     (rob, id) = (hire("rob", "back_room"), propose("large", 3000).int_at("id"))
     expect rob.get("/retag-lists/{id}").status() == 404
     expect rob.get("/retag-lists").int_at("items.size") == 0
@@ -23,16 +22,15 @@ test "an accepted markdown has a list of just its changes, grouped by shelf" {
     expect rob.get("/retag-lists").int_at("items.0.id") == id
     expect rob.get("/retag-lists/{id}").json_at("shelves")
       == `[{"shelf":"A1","items":[`
-        + `{"sku":"small","name":"The small","old_price_cents":3499,"price_cents":2899,"on_hand":20}]},`
+        + `{"sku":"small","name":"The small","old_price_cents":3499,"price_cents":2949,"on_hand":20}]},`
         + `{"shelf":"B2","items":[`
         + `{"sku":"large","name":"The large","old_price_cents":4999,"price_cents":2999,"on_hand":10},`
-        + `{"sku":"set","name":"The set","old_price_cents":7999,"price_cents":5799,"on_hand":3}]}]`
+        + `{"sku":"set","name":"The set","old_price_cents":7999,"price_cents":5899,"on_hand":3}]}]`
   })
 }
 
 test "an older list follows an item to its new shelf and its new price" {
-  with_server(() => {
-    stock_pans()
+  with_store(() => {
     first = accept(propose("kettle", 2499).int_at("id")).int_at("id")
     second = accept(propose("kettle", 1999).int_at("id")).int_at("id")
     _ = admin().patch("/items/kettle", `{"shelf":"Clearance"}`)
@@ -45,19 +43,18 @@ test "an older list follows an item to its new shelf and its new price" {
 }
 
 test "a list shows today's stock and name, and keeps an item that has sold out" {
-  with_server(() => {
-    stock_pans()
+  with_store(() => {
     id = accept(propose("kettle", 2499).int_at("id")).int_at("id")
     for on_hand in [12, 0] {
       body = json.object().text("name", "Red kettle").int("on_hand", on_hand).finish()
       _ = admin().patch("/items/kettle", body)
       expect admin().get("/retag-lists/{id}").json_at("shelves.0.items")
-        == `[{"sku":"kettle","name":"Red kettle","old_price_cents":2999,"price_cents":2499,`
+        == `[{"sku":"kettle","name":"Red kettle","old_price_cents":4999,"price_cents":2499,`
           + "\"on_hand\":{on_hand}}]"
     }
 
     // The markdown itself keeps the stock that it was costed with.
-    expect admin().get("/markdowns/{id}").int_at("changes.0.on_hand") == 1
+    expect admin().get("/markdowns/{id}").int_at("changes.0.on_hand") == 5
   })
 }
 
@@ -112,8 +109,7 @@ fn keep_busy(edit tx: db.Tx, duration: Duration) {
 }
 
 test "a list that had to wait is dated at its turn, above one that was made meanwhile" {
-  with_server(() => {
-    stock_pans()
+  with_store(() => {
     (waiting, ahead) = (propose("large", 3000).int_at("id"), propose("kettle", 2499).int_at("id"))
     (turn_ended, reply) = tasks.all(
       () => accept_slowly(ahead),
@@ -130,8 +126,7 @@ test "a list that had to wait is dated at its turn, above one that was made mean
 }
 
 test "a new list is still first after the clock is set back" {
-  with_server(() => {
-    stock_pans()
+  with_store(() => {
     first = accept(propose("kettle", 2499).int_at("id")).int_at("id")
     move_clock(-1m)
     second = accept(propose("large", 3000).int_at("id")).int_at("id")

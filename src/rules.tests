@@ -1,16 +1,15 @@
 import keys { KeyChecks }
 import server/scenarios
 import ./scene {
-  add_item, add_rule, admin, all_pages, fake_keys, price_of, refusal, reprice, stock_pans,
-  with_server, with_store,
+  add_item, add_rule, admin, all_pages, fake_keys, price_of, refusal, reprice, with_server,
+  with_store,
 }
 
 with scenarios
 with Keys, KeyChecks = fake_keys()
 
 test "rules are listed by item, and keep their items from being removed" {
-  with_server(() => {
-    stock_pans()
+  with_store(() => {
     expect admin().get("/rules?sku=set").json_at("items")
       == `[{"name":"set-under-pieces","sku":"set","below":[{"sku":"large","count":1},{"sku":"small","count":1}]}]`
     expect admin().get("/rules?sku=small").int_at("items.size") == 2
@@ -24,8 +23,7 @@ test "rules are listed by item, and keep their items from being removed" {
 }
 
 test "a new rule has to make sense, and to hold already" {
-  with_server(() => {
-    stock_pans()
+  with_store(() => {
     _ = add_item("twin", 3499)
     expect refusal(add_rule("r", "large", ["small"])) == "409 rule_broken"
     expect refusal(add_rule("r", "twin", ["small"])) == "409 rule_broken"
@@ -61,12 +59,11 @@ test "an unknown SKU has no rules, and one that's malformed is refused" {
 }
 
 test "a price can't be raised past a rule" {
-  with_server(() => {
-    stock_pans()
+  with_store(() => {
     reply = reprice(admin(), "small", 4999, replaces: 3499)
     expect refusal(reply) == "409 rule_broken" and reply.text_at("rule") == "small-under-large"
     expect price_of("small") == 3499
-    expect reprice(admin(), "small", 4899, replaces: 3499).status() == 200
+    expect reprice(admin(), "small", 4949, replaces: 3499).status() == 200
   })
 }
 

@@ -83,20 +83,6 @@ pub fn add_counted_rule(name: Str, sku: Str, below: [(Str, Int)]) -> Reply {
   admin().post("/rules", "\{\"name\":\"{name}\",\"sku\":\"{sku}\",\"below\":[{parts.join(",")}]}")
 }
 
-// The brief's saucepans, at $49.99 and $34.99, with their boxed set and a kettle that has no rule.
-pub fn stock_pans() {
-  replies = [
-    add_item("large", 4999, floor: 1000, shelf: "B2", on_hand: 10),
-    add_item("small", 3499, floor: 1000, shelf: "A1", on_hand: 20),
-    add_item("set", 7999, floor: 4000, shelf: "B2", on_hand: 3),
-    add_item("kettle", 2999),
-    add_rule("small-under-large", "small", ["large"]),
-    add_rule("set-under-pieces", "set", ["large", "small"]),
-  ]
-
-  expect replies.all(reply => reply.status() == 201)
-}
-
 // README.md's store, and a kettle that no rule names.
 pub fn with_store(scene: fn()) {
   with_server(() => {
@@ -113,6 +99,11 @@ pub fn with_store(scene: fn()) {
     expect replies.all(each => each.status() == 201)
     scene()
   })
+}
+
+// The prices of that store's large pan, small pan, set and kettle.
+pub fn store_prices() -> List<Int> {
+  ["large", "small", "set", "kettle"].map(sku => price_of(sku)).list()
 }
 
 pub fn set_endings(endings: [Int]) {

@@ -5,7 +5,7 @@ import server/scenarios { anonymous, wait }
 import server/test_db
 import ./scene {
   accept, add_item, admin, fake_keys, hire, mark_down, price_of, propose, propose_restoration,
-  correct, add_rule, refusal, reprice, stock_pans, with_server,
+  correct, add_rule, refusal, reprice, with_server, with_store,
 }
 
 with scenarios
@@ -40,8 +40,7 @@ test "a floor that's being raised isn't lowered by someone who named the old one
 
 test "a revision isn't saved over a price that moved after it was read" {
   is_raise = each(true, false)
-  with_server(() => {
-    stock_pans()
+  with_store(() => {
     id = propose("large", 3000).int_at("id")
     replies = simulate(only: [], () => tasks.map_index(2, at => {
       if at == 0 {
@@ -66,8 +65,7 @@ test "a revision isn't saved over a price that moved after it was read" {
 }
 
 test "a delivery can't slip in between an acceptance's costing and its commit" {
-  with_server(() => {
-    stock_pans()
+  with_store(() => {
     id = propose("large", 3000).int_at("id")
     replies = simulate(only: [], () => tasks.map_index(2, at => {
       if at == 0 { accept(id) } else { admin().patch("/items/small", `{"on_hand":21}`) }
@@ -77,7 +75,7 @@ test "a delivery can't slip in between an acceptance's costing and its commit" {
     if replies[1].int_at("price_cents") == 3499 {
       expect refusal(replies[0]) == "409 stale" and price_of("small") == 3499
     } else {
-      expect replies[0].int_at("total_cost_cents") == 38_600 and price_of("small") == 2899
+      expect replies[0].int_at("total_cost_cents") == 37_300 and price_of("small") == 2949
     }
   })
 }
@@ -99,7 +97,7 @@ fn hold_turn(time: Duration) {
 const changes: List<(Text, Text, Text)> = [
   ("POST", "/accounts", `{"name":"pat","role":"buyer"}`),
   ("POST", "/accounts/1/token", ""),
-  ("PUT", "/endings", `{"endings":[49,99]}`),
+  ("PUT", "/endings", `{"endings":[49,95,99]}`),
   (
     "POST",
     "/items",
@@ -128,8 +126,7 @@ const reads: List<Text> = [
 test "no read waits, however many changes of whatever kind are waiting" {
   set_time_limit(120s)
   (per_route, kinds) = each((20, changes), (700, copy changes[4..5]))
-  with_server(() => {
-    stock_pans()
+  with_store(() => {
     _ = propose_restoration(mark_down("large", 3000))
     reader = hire("ada", "admin")
     _ = tasks.all(
@@ -155,8 +152,7 @@ test "no read waits, however many changes of whatever kind are waiting" {
 
 test "a change waits 30 seconds for its turn, and is then refused for good" {
   is_in_time = each(true, false)
-  with_server(() => {
-    stock_pans()
+  with_store(() => {
     (_, replies) = tasks.all(
       () => hold_turn(if is_in_time { 30s } else { 40s }),
       () => {
