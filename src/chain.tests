@@ -1,11 +1,5 @@
 import ./money { Cents }
-import ./spread { Effort, Item, Markdown, Part, Store }
-
-const plenty = Effort { additions: 1_000_000, drops: 10_000 }
-
-fn below(item: Size, others: [Size]) -> Rule {
-  Rule { item, parts: others.map(other => Part { item: other, count: 1 }) }
-}
+import ./spread { Item, Markdown, Part, Store, below, plenty }
 
 fn store_of(prices_and_floors: [(Cents, Cents)], take rules: List<Rule>) -> Store {
   items = prices_and_floors.map(((price, floor)) => Item { price, floor })

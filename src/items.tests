@@ -1,8 +1,8 @@
 import keys { KeyChecks }
 import server/scenarios
 import ./scene {
-  accept, add_item, add_rule, admin, fake_keys, hire, price_of, propose, refusal, reprice,
-  with_server, with_store,
+  add_item, admin, fake_keys, hire, mark_down, price_of, propose, refusal, reprice, with_server,
+  with_store,
 }
 
 with scenarios
@@ -52,7 +52,7 @@ test "a revision can raise a price, but can't lower it or leave it invalid" {
 }
 
 fn mark_down_large() {
-  expect accept(propose("large", 3000).int_at("id")).status() == 200
+  _ = mark_down("large", 3000)
   expect [price_of("large"), price_of("small"), price_of("set")] == [2999, 2949, 5899]
 }
 

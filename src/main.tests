@@ -4,8 +4,8 @@ import server/access_test { Customer }
 import server/scenarios { Reply, anonymous }
 import server/two_worlds
 import ./scene {
-  accept, add_item, add_rule, admin, fake_keys, hire, mark_down, propose, propose_restoration,
-  with_server, with_store,
+  add_item, add_rule, admin, fake_keys, hire, mark_down, propose, propose_restoration, with_server,
+  with_store,
 }
 
 with scenarios
@@ -56,7 +56,7 @@ test "only a manager can tell that a markdown has been proposed" {
   two_worlds.run(with_store, worlds => {
     ann = hire("ann", "manager")
     outsiders = [hire("bea", "buyer"), hire("rob", "back_room"), anonymous()]
-    _ = accept(propose("kettle", 2499).int_at("id"))
+    _ = mark_down("kettle", 2499)
     _ = worlds.secretly(owner: ann, outsiders: outsiders, () => {
       ann.post("/markdowns", `{"sku":"large","price_cents":3000}`)
     })
@@ -81,7 +81,7 @@ test "only a manager can tell that a restoration has been proposed" {
 // Leaves the items the same whatever it's given, with one markdown accepted and one waiting.
 fn mark_down_pans(on_hand: Int, asked: Int) -> Reply {
   _ = admin().patch("/items/small", json.object().int("on_hand", on_hand).finish())
-  _ = accept(propose("large", 3000).int_at("id"))
+  _ = mark_down("large", 3000)
   _ = admin().patch("/items/small", `{"on_hand":1}`)
   propose("kettle", asked)
 }

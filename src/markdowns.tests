@@ -2,8 +2,8 @@ import keys { KeyChecks }
 import tasks
 import server/scenarios { kill, start }
 import ./scene {
-  accept, add_counted_rule, add_item, add_rule, admin, end, fake_keys, mark_down, price_of, propose,
-  propose_restoration, refusal, reprice, store_prices, with_server, with_store,
+  accept, add_counted_rule, add_item, add_rule, admin, end, fake_keys, listed_ids, mark_down,
+  price_of, propose, propose_restoration, refusal, reprice, store_prices, with_server, with_store,
 }
 
 with scenarios
@@ -51,7 +51,7 @@ test "each part of a saved rule keeps its own count" {
 
     // A dollar off a piece takes a dollar off the set for each time that the set holds it.
     for (sku, asked, set) in [("plate", 899, 7199), ("platter", 2399, 7099), ("bowl", 499, 6899)] {
-      expect accept(propose(sku, asked).int_at("id")).status() == 200
+      _ = mark_down(sku, asked)
       expect price_of("set") == set
     }
   })
@@ -195,23 +195,18 @@ test "whatever fails during an acceptance, it's applied whole or not at all" {
   })
 }
 
-fn listed_ids(query: Str) -> List<Int> {
-  page = admin().get("/markdowns?{query}")
-  List.filled_by(page.int_at("items.size"), at => page.int_at("items.{at}.id"))
-}
-
 test "markdowns can be listed by whether they're running" {
   with_store(() => {
     (first, ended, last) =
       (mark_down("set", 6999), mark_down("large", 3000), mark_down("kettle", 1999))
     proposed = propose("small", 2499).int_at("id")
     _ = [end(ended), propose_restoration(last), propose_restoration(last)]
-    expect listed_ids("") == [proposed, last, ended, first]
-    expect listed_ids("running=true") == [last, first]
-    expect listed_ids("running=false") == [proposed, ended]
+    expect listed_ids("/markdowns") == [proposed, last, ended, first]
+    expect listed_ids("/markdowns?running=true") == [last, first]
+    expect listed_ids("/markdowns?running=false") == [proposed, ended]
 
     next = admin().get("/markdowns?running=true&limit=1").text_at("next")
-    expect listed_ids("running=true&after={next}") == [first]
+    expect listed_ids("/markdowns?running=true&after={next}") == [first]
     for value in ["", "1", "0", "on", "yes", "TRUE", "null"] {
       expect admin().get("/markdowns?running={value}").status() == 400
     }

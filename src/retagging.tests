@@ -5,8 +5,8 @@ import server/db
 import server/scenarios { move_clock }
 import server/test_db
 import ./scene {
-  accept, accept_restoration, add_item, add_rule, admin, fake_keys, hire, mark_down, propose,
-  propose_restoration, with_dictionary_order, with_server, with_store,
+  accept, accept_restoration, add_item, add_rule, admin, fake_keys, hire, listed_ids, mark_down,
+  propose, propose_restoration, with_dictionary_order, with_server, with_store,
 }
 
 with scenarios
@@ -31,8 +31,8 @@ test "an accepted markdown has a list of just its changes, grouped by shelf" {
 
 test "an older list follows an item to its new shelf and its new price" {
   with_store(() => {
-    first = accept(propose("kettle", 2499).int_at("id")).int_at("id")
-    second = accept(propose("kettle", 1999).int_at("id")).int_at("id")
+    first = mark_down("kettle", 2499)
+    second = mark_down("kettle", 1999)
     _ = admin().patch("/items/kettle", `{"shelf":"Clearance"}`)
 
     older = admin().get("/retag-lists/{first}")
@@ -44,7 +44,7 @@ test "an older list follows an item to its new shelf and its new price" {
 
 test "a list shows today's stock and name, and keeps an item that has sold out" {
   with_store(() => {
-    id = accept(propose("kettle", 2499).int_at("id")).int_at("id")
+    id = mark_down("kettle", 2499)
     for on_hand in [12, 0] {
       body = json.object().text("name", "Red kettle").int("on_hand", on_hand).finish()
       _ = admin().patch("/items/kettle", body)
@@ -78,14 +78,9 @@ test "shelves and SKUs are sorted by bytes, and shelves that differ in case are 
       _ = [add_item(sku, 3999, shelf: shelf), add_rule("{sku}-under-top", sku, ["top"])]
     }
 
-    id = accept(propose("top", 2999).int_at("id")).int_at("id")
+    id = mark_down("top", 2999)
     expect layout(id) == ["A1: b d", "A10: g", "A2: f", "B1: top", "a1: E c"]
   })
-}
-
-fn list_ids() -> List<Int> {
-  page = admin().get("/retag-lists")
-  List.filled_by(page.int_at("items.size"), at => page.int_at("items.{at}.id"))
 }
 
 // Stands in for a large acceptance, which is dated partway through its turn. Returns the last
@@ -119,7 +114,7 @@ test "a list that had to wait is dated at its turn, above one that was made mean
       },
     )
 
-    expect list_ids() == [waiting, ahead]
+    expect listed_ids("/retag-lists") == [waiting, ahead]
     expect time.parse(reply.text_at("accepted_at")) is some(dated)
       and turn_ended <= dated <= Clock.now()
   })
@@ -127,10 +122,10 @@ test "a list that had to wait is dated at its turn, above one that was made mean
 
 test "a new list is still first after the clock is set back" {
   with_store(() => {
-    first = accept(propose("kettle", 2499).int_at("id")).int_at("id")
+    first = mark_down("kettle", 2499)
     move_clock(-1m)
-    second = accept(propose("large", 3000).int_at("id")).int_at("id")
-    expect list_ids() == [second, first]
+    second = mark_down("large", 3000)
+    expect listed_ids("/retag-lists") == [second, first]
   })
 }
 
@@ -154,7 +149,7 @@ test "lists are in the order they were accepted in, whatever their ids and the c
       move_clock(1m * minutes)
       (id, ends) = waiting.remove(place % waiting.size)
       accepted.insert(0, (if ends { accept_restoration(id) } else { accept(id) }).int_at("id"))
-      expect list_ids() == accepted
+      expect listed_ids("/retag-lists") == accepted
     }
 
     // Paging finds the same order, however close their dates are.

@@ -52,6 +52,12 @@ pub fn all_pages<T: json.Json + Owned>(path: Str) -> List<T> {
   }
 }
 
+// The ids on one page of a list.
+pub fn listed_ids(path: Str) -> List<Int> {
+  page = admin().get(path)
+  List.filled_by(page.int_at("items.size"), at => page.int_at("items.{at}.id"))
+}
+
 pub fn add_item(
   sku: Str,
   price: Int,
@@ -122,7 +128,9 @@ pub fn accept(id: Int) -> Reply { admin().post("/markdowns/{id}/accept", "") }
 
 // Proposes and accepts a markdown, and returns its id.
 pub fn mark_down(sku: Str, price: Int) -> Int {
-  accept(propose(sku, price).int_at("id")).int_at("id")
+  reply = accept(propose(sku, price).int_at("id"))
+  expect reply.status() == 200
+  reply.int_at("id")
 }
 
 pub fn propose_restoration(markdown_id: Int) -> Reply {

@@ -1,6 +1,6 @@
-const plenty = Effort { additions: 1_000_000, drops: 10_000 }
+pub const plenty = Effort { additions: 1_000_000, drops: 10_000 }
 
-fn below(item: Size, others: [Size]) -> Rule {
+pub fn below(item: Size, others: [Size]) -> Rule {
   Rule { item, parts: others.map(other => Part { item: other, count: 1 }) }
 }
 
