@@ -2,12 +2,10 @@ import keys { KeyChecks }
 import sql
 import tasks
 import server/scenarios { TestClient, anonymous, kill, start }
-import server/test_db
-import ./database
-import ./main
 import ./scene {
   accept, accept_restoration, add_item, add_rule, admin, correct, end, fake_keys, hire, mark_down,
-  price_of, propose, propose_restoration, raise, refusal, reprice, store_prices, with_store,
+  price_of, propose, propose_restoration, raise, refusal, reprice, store_prices,
+  with_data_from_before, with_store,
 }
 
 with scenarios
@@ -294,8 +292,8 @@ test "a restoration stops at a corrected regular price that's below another sale
   })
 }
 
-// What the last release stored after a buyer raised the kettle to 49999, and it was marked down to
-// 4999. The clock has since been set back.
+// What the release before corrections stored after a buyer raised the kettle to 49999, and it was
+// marked down to 4999. The clock has since been set back.
 const mistyped_kettle: Sql = """
   insert into ending (cents) values (49);
   insert into item (sku, name, shelf, price_cents, floor_cents, on_hand)
@@ -307,7 +305,7 @@ const mistyped_kettle: Sql = """
   """
 
 test "a regular price from before there were corrections can be corrected, whatever the clock says" {
-  test_db.run(main.main, database.Migrations.steps[..21], inserts: [mistyped_kettle], () => {
+  with_data_from_before("correction", mistyped_kettle, () => {
     expect checked(admin(), "kettle")[0] == "4999 of 49999"
     expect correct(admin(), "kettle", 4999).status() == 200
     kill()

@@ -1,13 +1,10 @@
 import keys { KeyChecks }
 import tasks
 import server/scenarios { Reply }
-import server/test_db
-import ./database
-import ./main
 import ./scene {
   accept, accept_restoration, add_item, add_rule, admin, end, fake_keys, hire, mark_down, price_of,
   propose, propose_restoration, raise, refusal, reprice, set_endings, store_prices,
-  with_dictionary_order, with_store,
+  with_data_from_before, with_dictionary_order, with_store,
 }
 
 with scenarios
@@ -315,8 +312,8 @@ test "a buyer and the back room can't reach a restoration" {
   })
 }
 
-// What the last release stored after large was marked down to 3000, a buyer raised all three prices
-// back, and large was marked down to 3999.
+// What the release before restorations stored after large was marked down to 3000, a buyer raised
+// all three prices back, and large was marked down to 3999.
 const older_rows: Sql = """
   insert into ending (cents) values (49);
   insert into item (sku, name, shelf, price_cents, floor_cents, on_hand) values
@@ -333,7 +330,7 @@ const older_rows: Sql = """
   """
 
 test "markdowns from before there were restorations can be ended" {
-  test_db.run(main.main, database.Migrations.steps[..14], inserts: [older_rows], () => {
+  with_data_from_before("restoration", older_rows, () => {
     expect admin().get("/markdowns?running=true").int_at("items.size") == 2
     lists = admin().get("/retag-lists")
     expect lists.int_at("items.0.id") == 2 and lists.int_at("items.1.id") == 1

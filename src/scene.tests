@@ -17,6 +17,14 @@ pub fn fake_keys() -> FakeKeys {
 
 pub fn with_server(scene: fn()) { test_db.run(main.main, database.Migrations.steps, scene) }
 
+// Upgrades a database that has these rows, from the release before the one that added `new_table`.
+pub fn with_data_from_before(new_table: Str, rows: Sql, scene: fn()) {
+  steps = database.Migrations.steps
+  at = steps.find_where(step => step.statement().opening().contains("create table {new_table} ("))
+    else panic("no migration creates that table")
+  test_db.run(main.main, steps[..at], inserts: [rows], scene)
+}
+
 // The test database sorts text by bytes. Most real ones sort it as a dictionary does, like this
 // one.
 pub fn with_dictionary_order(scene: fn()) {

@@ -93,8 +93,13 @@ fn hold_turn(time: Duration) {
   }
 }
 
+// A method, a path and a body.
+type Request = (Text, Text, Text)
+
+const stock_update: Request = ("PATCH", "/items/small", `{"on_hand":1}`)
+
 // A call of each route that changes the store.
-const changes: List<(Text, Text, Text)> = [
+const changes: List<Request> = [
   ("POST", "/accounts", `{"name":"pat","role":"buyer"}`),
   ("POST", "/accounts/1/token", ""),
   ("PUT", "/endings", `{"endings":[49,95,99]}`),
@@ -103,7 +108,7 @@ const changes: List<(Text, Text, Text)> = [
     "/items",
     `{"sku":"lid","name":"Lid","shelf":"A1","price_cents":999,"floor_cents":1,"on_hand":1}`,
   ),
-  ("PATCH", "/items/small", `{"on_hand":1}`),
+  stock_update,
   ("DELETE", "/items/lid", ""),
   ("PUT", "/items/large/regular-price", `{"regular_price_cents":4999}`),
   ("POST", "/rules", `{"name":"r","sku":"kettle","below":[{"sku":"set"}]}`),
@@ -125,7 +130,7 @@ const reads: List<Text> = [
 // The larger crowd is more than the requests that the server runs at once.
 test "no read waits, however many changes of whatever kind are waiting" {
   set_time_limit(120s)
-  (per_route, kinds) = each((20, changes), (700, copy changes[4..5]))
+  (per_route, kinds) = each((20, changes), (700, [stock_update].list()))
   with_store(() => {
     _ = propose_restoration(mark_down("large", 3000))
     reader = hire("ada", "admin")
