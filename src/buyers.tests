@@ -2,7 +2,10 @@
 import json
 import keys { KeyChecks }
 import server/scenarios { Reply, TestClient }
-import ./scene { add_item, admin, fake_keys, hire, with_server }
+import ./scene {
+  add_item, admin, correct, fake_keys, hire, mark_down, price_of, propose, propose_restoration,
+  with_server,
+}
 
 with scenarios
 with Keys, KeyChecks = fake_keys()
@@ -25,8 +28,17 @@ type Call =
   | propose(Sku, Dollars)
   | accept
   | withdraw
+  | propose_restoration
+  | accept_restoration
+  | withdraw_restoration
+  | correct(Sku, Dollars)
+  | add_account
+  | replace_token
 
-fn send(buyer: TestClient, call: Call) -> Reply {
+// What the admin has left for a buyer to try to accept, withdraw or end.
+data Ids { proposal: Int, sale: Int, restoration: Int }
+
+fn send(buyer: TestClient, call: Call, ids: Ids) -> Reply {
   match call {
     :add(sku, price) => {
       item = json.object().text("sku", sku.name).text("name", "New").text("shelf", "A1")
@@ -54,8 +66,16 @@ fn send(buyer: TestClient, call: Call) -> Reply {
       body = json.object().text("sku", sku.name).int("price_cents", cents(price))
       buyer.post("/markdowns", body.finish())
     }
-    :accept => buyer.post("/markdowns/1/accept", "")
-    :withdraw => buyer.delete("/markdowns/1")
+    :accept => buyer.post("/markdowns/{ids.proposal}/accept", "")
+    :withdraw => buyer.delete("/markdowns/{ids.proposal}")
+    :propose_restoration => {
+      buyer.post("/restorations", json.object().int("markdown_id", ids.sale).finish())
+    }
+    :accept_restoration => buyer.post("/restorations/{ids.restoration}/accept", "")
+    :withdraw_restoration => buyer.delete("/restorations/{ids.restoration}")
+    :correct(sku, price) => correct(buyer, sku.name, cents(price))
+    :add_account => buyer.post("/accounts", `{"name":"pat","role":"manager"}`)
+    :replace_token => buyer.post("/accounts/1/token", "")
   }
 }
 
@@ -63,17 +83,18 @@ fn Call.names(self, sku: Sku, price: Int) -> Bool {
   self is :revise(revision) and revision.sku == sku and revision.replaces.map(cents) == price
 }
 
-test "buyers never leave a SKU cheaper, or dearer without naming its price" (calls: [Call; 60]) {
+test "buyers never leave a SKU cheaper, or dearer without naming its price" (calls: [Call; 100]) {
   set_time_limit(120s)
   with_server(() => {
-    _ = [add_item("pan", 399), add_item("lid", 299)]
-    expect admin().post("/markdowns", `{"sku":"lid","price_cents":199}`).status() == 201
+    _ = [add_item("pan", 399), add_item("lid", 299), add_item("kettle", 499)]
+    (proposal, sale) = (propose("lid", 199).int_at("id"), mark_down("kettle", 399))
+    ids = Ids { proposal, sale, restoration: propose_restoration(sale).int_at("id") }
     buyer = hire("bea", "buyer")
 
     // A SKU's last price is remembered even if its item goes.
     var last_prices = Map.of_pairs([(Sku.pan, 399), (Sku.lid, 299)])
     for call in calls {
-      expect send(buyer, call).status() < 500
+      expect send(buyer, call, ids).status() < 500
       for sku in Sku.all {
         item = admin().get("/items/{sku}")
         if item.status() == 404 { continue }
@@ -86,5 +107,7 @@ test "buyers never leave a SKU cheaper, or dearer without naming its price" (cal
         last_prices[sku] = price
       }
     }
+
+    expect price_of("kettle") == 399
   })
 }
