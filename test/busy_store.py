@@ -9,7 +9,7 @@ import time
 from concurrent.futures import ThreadPoolExecutor, wait
 
 sys.dont_write_bytecode = True
-from large_store import call, load, run
+from harness import call, load_star, server
 
 SIZE = int(os.environ.get("SIZE", 100_000))
 
@@ -26,7 +26,7 @@ def slowest_read(path, accepting):
 
 def reads_during_acceptances():
     call("PUT", "/endings", {"endings": [49, 99]})
-    load("s", "case when n = 0 then 5099 else 4999 end", "0", SIZE)
+    load_star("s", SIZE)
     kettle = {"name": "Kettle", "shelf": "A1", "price_cents": 4999, "floor_cents": 1, "on_hand": 1}
     call("POST", "/items", {**kettle, "sku": "kettle"}, 201)
     earlier = call("POST", "/markdowns", {"sku": "kettle", "price_cents": 3999}, 201)["id"]
@@ -51,4 +51,5 @@ def reads_during_acceptances():
         assert slowest < 1, "a read waited for the acceptance"
 
 
-run(reads_during_acceptances)
+with server():
+    reads_during_acceptances()

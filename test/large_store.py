@@ -1,59 +1,16 @@
 #!/usr/bin/env python3
 """Runs markdowns and restorations that reach a whole large store through the built program.
 
-The store is loaded with psql, since adding it by HTTP would take minutes. SIZE sets how large it is.
+SIZE sets how large it is.
 """
-import http.client
-import json
 import os
-import subprocess
-import time
+import sys
 from concurrent.futures import ThreadPoolExecutor, wait
 
+sys.dont_write_bytecode = True
+from harness import call, load_ladder, load_star, server, sql
+
 SIZE = int(os.environ.get("SIZE", 10_000))
-TOKEN = "a token for this script only"
-
-
-def call(method, path, body=None, status=200, is_quiet=False):
-    connection = http.client.HTTPConnection("127.0.0.1", int(os.environ["PORT"]), timeout=120)
-    headers = {"authorization": f"Bearer {TOKEN}", "content-type": "application/json"}
-    began = time.monotonic()
-    connection.request(method, path, None if body is None else json.dumps(body), headers)
-    response = connection.getresponse()
-    text = response.read()
-    if not is_quiet:
-        print(f"{time.monotonic() - began:6.2f}s {method} {path} {response.status}", flush=True)
-    assert response.status == status, text[:500]
-    return json.loads(text) if text else None
-
-
-def wait_until_ready():
-    for _ in range(600):
-        try:
-            return call("GET", "/endings")
-        except ConnectionError:
-            time.sleep(0.1)
-    raise TimeoutError("the server didn't start")
-
-
-def sql(statements):
-    subprocess.run(["psql", "-q", "-1", "-v", "ON_ERROR_STOP=1", os.environ["DATABASE_URL"]],
-                   input=statements, text=True, check=True)
-
-
-def load(family, price, parent, size=SIZE):
-    """Adds items family0 to family{size}, each but the first with a rule that it's below another."""
-    sql(f"""
-        insert into item (sku, name, shelf, price_cents, floor_cents, on_hand)
-          select '{family}' || n, 'Item ' || n, 'Shelf ' || n % 100, {price}, 99, 2
-          from generate_series(0, {size}) n;
-        insert into rule (name, sku)
-          select '{family}' || n, '{family}' || n from generate_series(1, {size}) n;
-        insert into rule_part (rule_name, sku, count)
-          select '{family}' || n, '{family}' || {parent}, 1 from generate_series(1, {size}) n;
-        """)
-    # Postgres would do this at some moment of its own, and its plans depend on the result.
-    sql("analyze item, rule, rule_part")
 
 
 def mark_down_all(sku, price, drop):
@@ -80,7 +37,7 @@ def end(markdown_id):
 
 
 def everything_below_one_item():
-    load("star", "case when n = 0 then 5099 else 4999 end", "0")
+    load_star("star", SIZE)
     mark_down_all("star0", 4099, drop=1000)
 
     # Every item rises, and is still reduced too.
@@ -90,7 +47,7 @@ def everything_below_one_item():
 
 
 def one_long_ladder():
-    load("rung", f"({SIZE} - n) * 100 + 199", "(n - 1)")
+    load_ladder("rung", SIZE)
     refused = call("POST", "/markdowns", {"sku": "rung0", "price_cents": SIZE * 100 - 1}, 422)
     assert [link["sku"] for link in refused["chain"]] == [f"rung{n}" for n in range(SIZE + 1)]
     ended = end(mark_down_all("rung0", SIZE * 100 + 99, drop=100))
@@ -98,7 +55,7 @@ def one_long_ladder():
 
 
 def every_item_on_a_sale_of_its_own():
-    load("held", "case when n = 0 then 5099 else 2999 end", "0")
+    load_star("held", SIZE, price=2999)
     sql(f"""
         with added as (
           insert into markdown (sku, asked_cents, total_cost_cents, accepted_at)
@@ -123,7 +80,7 @@ def the_widest_rule():
 
 
 def many_sets_of_the_most_pieces():
-    load("piece", "case when n = 0 then 5099 else 4999 end", "0", size=2000)
+    load_star("piece", 2000)
     sql("""
         insert into item (sku, name, shelf, price_cents, floor_cents, on_hand)
           select 'set' || n, 'Set ' || n, 'Sets', 490099, 99, 1 from generate_series(1, 3000) n;
@@ -179,7 +136,7 @@ def accept_during(sku, price, other_write):
 def markdowns_while_the_store_is_open():
     # An acceptance has to take seconds, since the database library helps a quick one past conflicts.
     size = 60_000
-    load("open", "case when n = 0 then 5099 else 4999 end", "0", size)
+    load_star("open", size)
     item = {"name": "New", "shelf": "N1", "price_cents": 999, "floor_cents": 1, "on_hand": 1}
     accept_during("open0", 4099, lambda n: call("POST", "/items", {**item, "sku": f"new{n}"}, 201))
 
@@ -211,25 +168,12 @@ def acceptances_side_by_side():
     print(f"{size} acceptances during {readings} readings", flush=True)
 
 
-def run(*scenes):
-    server = subprocess.Popen([os.environ["PROGRAM"]], env={**os.environ, "ADMIN_TOKEN": TOKEN})
-    try:
-        wait_until_ready()
-        for scene in scenes:
-            scene()
-    finally:
-        server.terminate()
-        server.wait()
-
-
-if __name__ == "__main__":
-    run(
-        acceptances_side_by_side,
-        everything_below_one_item,
-        one_long_ladder,
-        every_item_on_a_sale_of_its_own,
-        the_widest_rule,
-        many_sets_of_the_most_pieces,
-        a_loop_that_never_settles,
-        markdowns_while_the_store_is_open,
-    )
+with server():
+    acceptances_side_by_side()
+    everything_below_one_item()
+    one_long_ladder()
+    every_item_on_a_sale_of_its_own()
+    the_widest_rule()
+    many_sets_of_the_most_pieces()
+    a_loop_that_never_settles()
+    markdowns_while_the_store_is_open()

@@ -8,7 +8,7 @@ import sys
 import time
 
 sys.dont_write_bytecode = True
-from large_store import call, run, sql
+from harness import call, server, sql
 
 SALES = int(os.environ.get("SALES", 300_000))
 
@@ -44,12 +44,15 @@ def quickest_check(sku, running, regular=1099):
 
 
 def before_the_other_item():
+    """Returns how long each item's check takes, by SKU."""
+    times = {}
     for sku, sales in [("seldom", 3), ("often", 3000)]:
         add_item(sku, sales, running=2)
-        before[sku] = quickest_check(sku, 2)
+        times[sku] = quickest_check(sku, 2)
+    return times
 
 
-def after_the_other_item():
+def after_the_other_item(before):
     # Checking this one first, on a new server, tempts Postgres to keep its plan for the others.
     add_item("always", SALES, running=SALES // 3)
     quickest_check("always", SALES // 3)
@@ -57,13 +60,16 @@ def after_the_other_item():
         assert quickest_check(sku, 2) < 3 * earlier + 0.003, f"checking {sku} has slowed down"
 
 
-def after_corrections():
+def after_corrections(before):
     for sku, running in [("always", SALES // 3), ("seldom", 2), ("often", 2)]:
         corrected = call("PUT", f"/items/{sku}/regular-price", {"regular_price_cents": 999})
         assert len(corrected["markdowns"]) == running
     assert quickest_check("seldom", 2, 999) < 3 * before["seldom"] + 0.003, "it has slowed down"
 
 
-before = {}
-run(before_the_other_item)
-run(after_the_other_item, after_corrections)
+with server():
+    first_times = before_the_other_item()
+
+with server():
+    after_the_other_item(first_times)
+    after_corrections(first_times)

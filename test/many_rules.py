@@ -9,7 +9,7 @@ import sys
 import time
 
 sys.dont_write_bytecode = True
-from large_store import call, load, run, sql
+from harness import call, load_ladder, load_star, server, sql
 
 SIZE = int(os.environ.get("SIZE", 300_000))
 
@@ -24,8 +24,8 @@ def page(query, is_quiet=False):
 def everything_below_one_item():
     # Nothing here is changed, and checking each row as it's loaded would take most of a minute.
     sql("alter table item disable trigger user; alter table rule disable trigger user")
-    load("s", "case when n = 0 then 5099 else 4999 end", "0", SIZE)
-    load("a", "(10000 - n) * 100 + 199", "(n - 1)", 10_000)
+    load_star("s", SIZE)
+    load_ladder("a", 10_000)
     names = sorted(f"s{n}" for n in range(1, SIZE + 1))
     first, after = page("sku=s0&limit=3")
     assert first == names[:3] and page(f"sku=s0&limit=3&after={after}")[0] == names[3:6]
@@ -68,8 +68,10 @@ def every_page_however_an_item_is_named():
         assert all_pages(f"hub{at}") == names
 
 
-run(everything_below_one_item)
+with server():
+    everything_below_one_item()
 
 # With the least memory that Postgres allows, a few thousand rules do what very many would.
 sql("select format('alter database %I set work_mem = 64', current_database()) \\gexec")
-run(every_page_however_an_item_is_named)
+with server():
+    every_page_however_an_item_is_named()
