@@ -43,8 +43,6 @@ None.
 - A loop of rules may take the marked item under the price that was asked. The manager sees that
   price before accepting it.
 - A price may equal its floor. Every item has a floor, of at least one cent.
-- A new rule has to hold already. If it doesn't, mark its item down first.
-- An ending can't be dropped while a price has it.
 - A raise by a revision doesn't spread, makes no retagging list and ends no markdown.
 - What a restoration covers goes by today's rules, and not those that its markdown followed.
 - An item that a restoration leaves reduced stays so until a revision raises it or another
@@ -59,8 +57,6 @@ None.
   That's a new item, so it replaces no price or floor, and makes no retagging list.
 - A refused markdown or restoration isn't kept. A proposal that can't be accepted stays, and can be
   tried again.
-- Changes take turns. While a large markdown or restoration is being proposed or accepted, others
-  wait, for up to 30 seconds. They then get 503, and aren't saved.
 - An accepted markdown records the stock and the cost as they were at its acceptance.
 - An acceptance is dated when it has its turn. If the database's clock has gone back, it's dated a
   microsecond after the last one instead, until the clock catches up.
@@ -72,9 +68,5 @@ None.
   floors, it leads to the first that's found.
 - In a chain, a rule that was used more than twice, as in a loop, appears at its first and last uses,
   and `repeats_left_out` counts the rest. The links that remain may then not add up by themselves.
-- The work limit is a million drops, or 200 million additions of a rule's parts. Only a loop that
-  keeps lowering its own prices is stopped by it. It ends as `unsettled`, and isn't followed to a
-  floor, though one that has broken by then is still shown. A restoration has the same limit, since
-  it starts each covered item as high as it may go, and lowers it until the rules hold.
-- A price is at most $1,000,000, and stock at most 1,000,000 units. A rule has up to 100 different
-  parts, each counted up to 1,000 times. A cost that doesn't fit in 64 bits is refused.
+- A loop that reaches the work limit isn't followed to a floor, though one that has broken by then is
+  still shown.

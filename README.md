@@ -1,25 +1,30 @@
 # Markdowns That Spread
 
-An HTTP service on Postgres that follows one markdown through a department store's price rules.
-Buyers record rules that keep a price below another, or below a sum of others. A manager proposes a
-markdown, sees every price that has to follow it and the total cost, and accepts it. The back room
-then gets a retagging list, grouped by shelf. When the sale ends, a manager proposes and accepts a
-restoration, which puts the prices back and makes another list. All money is in whole cents.
+Marking down a large saucepan can leave the small one costing more, and the boxed set dearer than its
+pieces. This HTTP service keeps a department store's related prices in order, and tells the back room
+what to retag.
 
-## Running it
-Build it with `stet build`, which writes tmp/main. It needs Postgres 14 or later, at the address in
-DATABASE_URL, and creates its own tables. Without that setting, this starts a development database:
+Buyers record *rules*, each of which keeps one price below another, or below a sum of others. A
+manager proposes a *markdown*, sees every price that has to follow it and the total cost, and accepts
+it. New prices are rounded down to one of the store's *endings*, such as 49 or 99 cents. If an item
+would fall below its *floor*, which is the least that it may cost, nothing changes and the manager is
+shown why. The back room gets a retagging list, grouped by shelf. When the sale is over, a manager
+proposes and accepts a *restoration*, which puts the prices back and makes another list.
 
+## Running a markdown
+You need Stet, Postgres 14 or later, and curl 7.82 or later. ADMIN_TOKEN is the admin's bearer token.
+It needs at least 16 bytes, or the program won't start. These commands build the program, start it on
+a development database in data/, and wait until it's ready:
+
+    stet build
     export ADMIN_TOKEN=$(openssl rand -hex 16)
     kit/bin/with-database tmp/main &
+    curl -s --retry 60 --retry-delay 1 --retry-connrefused 127.0.0.1:8080/healthz
 
-It uses up to 16 of the database's connections, unless SQL_POOL says otherwise. With fewer than five,
-reads may have to wait for changes.
+Then stock a small store and put it on sale, as the admin, who may do everything. All money is in whole
+cents, and the ids are those that a new database gives.
 
-It listens on 127.0.0.1:8080, unless HOST or PORT says otherwise. Once it's ready, try it as the
-admin, who may do everything:
-
-    api() { path=$1; shift; curl -s "127.0.0.1:8080$path" -H "Authorization: Bearer $ADMIN_TOKEN" "$@"; echo; }
+    api() { route=$1; shift; curl -s "127.0.0.1:8080$route" -H "Authorization: Bearer $ADMIN_TOKEN" "$@"; echo; }
 
     api /endings -X PUT --json '{"endings": [49, 99]}'
     api /items --json '{"sku": "large", "name": "Large saucepan", "shelf": "B2", "price_cents": 4999, "floor_cents": 1500, "on_hand": 10}'
@@ -28,7 +33,7 @@ admin, who may do everything:
     api /rules --json '{"name": "small-under-large", "sku": "small", "below": [{"sku": "large"}]}'
     api /rules --json '{"name": "set-under-pieces", "sku": "set", "below": [{"sku": "large"}, {"sku": "small"}]}'
 
-    # Refused: the chain runs from large to small to the set, whose $38.99 is under its $40 floor.
+    # This is refused. The chain runs from large to small to the set, whose $38.99 is under its $40 floor.
     api /markdowns --json '{"sku": "large", "price_cents": 1999}'
 
     # Large goes to $29.99, small to $29.49 and the set to $58.99, at a cost of $373.
@@ -50,6 +55,10 @@ admin, who may do everything:
     # Give someone an account, and then their bearer token.
     api /accounts --json '{"name": "rob", "role": "back_room"}'
     api /accounts/2/token -X POST
+
+To use a database of your own, set DATABASE_URL and run tmp/main, which creates its own tables. It
+listens on 127.0.0.1:8080, unless HOST or PORT says otherwise. It uses up to 16 of the database's
+connections, unless SQL_POOL says otherwise. With fewer than five, reads may have to wait for changes.
 
 ## Routes
 The roles are `back_room`, `buyer`, `manager` and `admin`. Each may do all that those before it may.
@@ -77,20 +86,33 @@ The roles are `back_room`, `buyer`, `manager` and `admin`. Each may do all that 
 | `GET /healthz` | anyone | Says whether the server is ready. It doesn't check the database |
 
 A list has `items` and, if there are more, a `next` to pass as `?after=`. An error has an `error`
-message, and the store's own refusals have a `code`. These are a markdown's:
+message, and the store's own refusals have a `code`. Those come after 400, 403 and 404, and each table
+below has them in the order that they're checked.
+
+## Marking down
+A markdown is worked out when it's proposed, and again when it's accepted.
 
 | Status and code | Meaning |
 |-|-|
+| 422 `unknown_item` | There's no such item |
+| 409 `not_lower` | The price asked isn't below the item's |
 | 422 `below_floor` | `chain` runs from the marked item to one that would fall below its floor. Each link has the `rule` that forced it, the most that the rule allows, the rounded price and the floor |
 | 422 `unsettled` | A loop of rules was still lowering prices at the work limit. `chain` leads to it |
-| 422 `unknown_item` | There's no such item |
 | 422 `cost_too_large` | The total cost doesn't fit in 64 bits |
-| 409 `not_lower` | The price asked isn't below the item's |
 | 409 `stale` | Since it was proposed, its changes have come to differ or its cost has risen. Propose it again |
+
+Withdrawing a markdown or a restoration that has been accepted gets 409 `already_accepted`.
+
+## Keeping items, rules and endings
+| Request | Its refusals |
+|-|-|
+| A new item | 409 `sku_taken`, 422 `below_floor`, and then 422 `ending_not_allowed` |
+| A new rule | 422 `unknown_item` or `repeated_item` with the first such `sku`, 409 `name_taken`, and then 409 `rule_broken` with the `rule`, since a rule has to hold already |
+| New endings | 409 `ending_in_use`, with the `sku` of an item whose ending is left out |
 
 A revision has any of an item's fields. Raising the price also needs `replaces_price_cents`, and
 lowering the floor needs `replaces_floor_cents`. Each is from 1 to 100000000, and isn't stored. A refused
-revision saves nothing. After 400, 403 and 404, these are its refusals, in order:
+revision saves nothing.
 
 | Status and code | Meaning |
 |-|-|
@@ -105,14 +127,6 @@ revision saves nothing. After 400, 403 and 404, these are its refusals, in order
 
 Send only the fields that you want to change. An old copy of an item can still overwrite a newer name,
 shelf or stock count, or raise a floor that has since been lowered.
-
-## Shutting someone out
-An account can't be removed. Find its id with `GET /accounts`, and then give it a new token with
-`POST /accounts/:id/token`, which ends the old one. Don't hand the new one out.
-
-Account 1 is the admin's, and a token that's made for it works beside ADMIN_TOKEN. Changing ADMIN_TOKEN
-ends no account's token, not even account 1's. So if that setting has leaked, or an admin has left,
-change it and then replace every account's token, since an admin can make one for any account.
 
 ## Ending a markdown
 - An item's *regular price* is the highest that it has had, unless a manager has corrected it (below).
@@ -129,7 +143,6 @@ change it and then replace every account's token, since an admin can make one fo
 | 409 `not_running` | The markdown is only proposed, or has ended |
 | 422 `unsettled`, `cost_too_large` | As for a markdown, but with no chain |
 | 409 `stale` | Since it was proposed, an item, an old price or a new price in its changes has come to differ. Stock doesn't count |
-| 409 `already_accepted` | It can't be withdrawn |
 
 A refused restoration leaves its markdown running, and there's no other way to end it.
 
@@ -152,104 +165,71 @@ A mistyped raise becomes the regular price. To undo one, a manager marks the ite
 the highest of that value and the prices that the item has afterwards, until another correction.
 
 A correction moves no price, makes no retagging list, ends no markdown, and alters no hold or recorded
-change. A waiting restoration that would go above it becomes stale. After 400, 403 and 404, these are
-its refusals, in order:
+change. A waiting restoration that would go above it becomes stale.
 
 | Status and code | Meaning |
 |-|-|
 | 422 `out_of_range` | The value is below today's price, or above today's regular price |
 | 422 `ending_not_allowed` | It doesn't have an allowed ending |
 
-## What's proved, checked and tested
-**Proved of working out a markdown,** even where the rules form a loop:
-- After the changes, every rule in the whole store holds, every ending is allowed, the marked item
-  costs at most what was asked, and nothing has risen or is below its floor.
-- No price drops further than that requires.
-- Each change lowers an item from its real price, and the total cost is exactly the value that the
-  stock loses.
-- A floor is only blamed if the markdown is impossible.
-- A `below_floor` chain starts at the markdown and ends below a floor, and its rules alone are enough
-  to make the markdown impossible.
-- Each link's numbers follow from the links before it, and each link but the last is used by a later
-  one. If a loop's repeats are left out, that's true of the full chain, and may not be of what's shown.
+## Shutting someone out
+An account can't be removed. Find its id with `GET /accounts`, and then give it a new token with
+`POST /accounts/:id/token`, which ends the old one. Don't hand the new one out.
 
-**Proved of working out a restoration:**
-- Each change raises a covered item, and never above its regular price or another markdown's hold.
-- After the changes, every rule in the whole store holds and every ending is allowed.
-- No covered item is left cheaper than those limits require.
-- The value is exactly what the stock gains, and `still_reduced` has just the covered items that
-  stay below their regular prices.
+Account 1 is the admin's, and a token that's made for it works beside ADMIN_TOKEN. Changing ADMIN_TOKEN
+ends no account's token, not even account 1's. So if that setting has leaked, or an admin has left,
+change it and then replace every account's token, since an admin can make one for any account.
 
-**What those proofs leave out:**
-- Reading the store is only tested. That includes finding every rule that matters, and a restoration's
-  covered items, regular prices and holds.
-- They suppose that the store was in order beforehand: its rules held, its endings were allowed, and
-  no price was below its floor, or above its regular price or a hold. src/catalog.stet has the exact
-  conditions.
-- Where rules form a loop, even a possible markdown or restoration may be refused as `unsettled`.
-  It's proved that this can't happen without a loop, once the rules are sorted so that an item's come
-  after those of its parts. That sorting is only tested.
-- A total that doesn't fit in 64 bits is refused. It's proved that this takes over 92,000 items.
+## Limits
+- A price is at most $1,000,000, and an item's stock at most 1,000,000 units. A total cost or value has
+  to fit in 64 bits.
+- A SKU or a rule's name has 1 to 64 letters, digits, hyphens or underscores. An item's name or shelf
+  has 1 to 200 characters, and an account's name 1 to 100. A request's body is at most 64 KiB.
+- A rule has up to 100 different parts, each counted up to 1,000 times.
+- The work limit on a markdown or a restoration is a million price drops, or 200 million additions of a
+  rule's parts. Only a loop of rules that keeps lowering its own prices is stopped by it.
+- Changes *take turns*, which means that the service makes one at a time, even if several copies of it
+  are running. A markdown of 100,000 items keeps the others waiting for some seconds. A change that has
+  waited 30 seconds gets 503, and isn't saved. Reads don't wait.
 
-**Proved of saving either:**
-- A proposal records and shows the changes that were worked out for it.
-- An acceptance only applies a proposal that's still waiting. It works the changes out afresh, and
-  only records them if they have the proposal's items and prices, and for a markdown no greater cost.
-  That comparison never calls an unchanged proposal stale.
-- Only a running markdown can be restored.
-- Revising an item never lowers its price. It only raises it if the request named the current price,
-  and only lowers the floor if it named the current floor. It saves nothing if the request named
-  another price or floor. Reading those from the request's JSON is only tested.
-- A correction is only saved if it's between the item's price and its regular price, or equal to one.
-- No change writes until it has waited for its turn.
+## What's proved
+`stet prove` proves these for every input:
+- After a markdown, every rule in the store holds, every ending is allowed, and the marked item costs at
+  most what was asked. No price has risen, is below its floor, or has dropped further than it had to.
+  The total cost is exactly what the stock loses.
+- A floor is only blamed if the markdown is impossible, and the chain's rules alone make it so. Each
+  link follows from those before it and leads to the last, before any repeats of a loop are left out.
+- A restoration only raises covered items, and never above a regular price or another markdown's hold.
+  Afterwards every rule holds, every ending is allowed, and no covered item is cheaper than it has to
+  be. The value and `still_reduced` are worked out exactly. Only a running markdown can be restored.
+- A proposal records and shows the changes that were worked out for it. Only one that's still waiting
+  is applied, at the prices that the manager saw, and for a markdown at no greater cost.
+- A revision never lowers a price. It only raises a price, or lowers a floor, if it named the current
+  one. A correction is only saved if it's from the item's price to its regular price.
+- A price check writes nothing, and no change writes until it has its turn. A buyer's routes only
+  change an item by adding or revising it.
 
-These are about what the program reads from the database and sends to it. What the SQL then does is
-only tested, or checked as below.
+These proofs are about the rows that the program reads and sends, and not about what its SQL does. They
+suppose that the store was in order beforehand, as src/catalog.stet spells out. They also allow a
+possible markdown or restoration to be refused as `unsettled`, or if it reaches over 92,000 items, as
+`cost_too_large`.
 
-**Checked by the compiler:**
-- Only the handlers that src/main.stet lists can write, so a price check changes nothing.
-- A buyer's handlers can only change items by adding or revising one. They can also change the rules
-  and the endings. That a buyer is kept out of a manager's handlers is only tested.
+The database checks every change as well. It refuses one that breaks a rule, an ending or a floor, ends
+a markdown twice, or alters an accepted markdown's or restoration's own row. An acceptance is undone
+unless the database reports just the new prices that were worked out.
 
-**Checked at run time:**
-- By the database, before any change is committed: every rule holds, every price has an allowed
-  ending, and none is below its floor. A markdown's total cost never rises, and once it's accepted,
-  its own row can't be changed or removed. Nor can an accepted restoration's, and a markdown has at
-  most one of those.
-- By each acceptance: the database has to report that just the changed items were updated, each to
-  its new price. Otherwise it's undone.
-
-**Only tested:**
-- The queries, the saved total cost, value and `still_reduced`, the replies' JSON and the retagging
-  lists. Generated days of markdowns, restorations, late acceptances, raises, corrections, and changes
-  to rules, floors, stock, shelves and endings are compared with a plain model. The lists' order is also
-  tested under a dictionary's collation.
-- That ending every markdown, in any order, puts every price back if no restoration is refused, and
-  that markdowns from before there were restorations can be ended.
-- What a price check shows, against the same model, and that it never shows half of an acceptance. It
-  and a restoration take the regular price from one query, `access.priced_items`. That this is never
-  below the price, and only falls by a correction, is tested in the same way.
-- That a new retagging list appears above every earlier one, even if its acceptance had to wait or
-  the clock was set back. test/large_store.py watches the first page while eight callers accept
-  1,200 markdowns.
-- That only a loop reaches the work limit, and the chain that's shown then.
-- What each role may call, and that no reply to a buyer or the back room depends on a markdown's
-  recorded cost, a proposed price, which items a proposal names or whether a restoration is proposed.
-  A gap in the lists' ids does show that something was proposed.
-- That the admin's list has every account, and that a new token ends the last.
-- That buyers never leave a SKU cheaper, or dearer without naming its price, in generated series of
-  their calls.
-- That taking turns keeps changes from overlapping, and that an acceptance is whole and happens once,
-  through races, crashes and lost replies.
-- That reads don't wait for changes, with crowds of every kind of change waiting. test/busy_store.py
-  times reads while 100,000 changes are accepted and 100 revisions wait. A read can still share a
-  processor core with the acceptance, so the slowest took about 0.1 seconds.
-- Size. test/large_store.py changes 10,000 prices in under a second, and 60,000 while other changes
-  keep arriving. With 100,000, a proposal took about 2 seconds and its acceptance 4. A restoration of
-  as many took 2 to 4 seconds, and its acceptance 4 to 6.
-- That each page of an item's rules comes in under a second. test/many_rules.py has 300,000 that name
-  one item, and a page of those took under 0.1 seconds. That grows in step with the item's rules.
-- That a price check doesn't slow down as other items are marked down. test/long_history.py gives
-  another item 300,000 markdowns. With 3 million, a check still took under a millisecond. An item's own
-  markdowns add about 2 ms a thousand, whether or not they've ended, and up to twice that once it
-  has been corrected.
+## What's only tested
+`stet test --scripts` tests the rest:
+- The SQL finds the right rules, covered items, regular prices and holds. Requests are read correctly,
+  and the saved totals, replies, price checks and retagging lists are right. To test those, generated
+  days at the store are compared with a plain model.
+- Ending every markdown, in any order, puts every price back, so long as no restoration is refused.
+- Only a loop reaches the work limit. That's proved once the rules are sorted, but the sorting isn't.
+- Each role is kept to its routes, and only a manager is shown a proposal or a recorded cost, though a
+  gap in the ids shows that something was proposed. A new token ends the account's last.
+- Nothing that buyers send leaves a SKU cheaper, or dearer without naming its price.
+- Changes never overlap, and an acceptance happens whole and once, through races, crashes and lost
+  replies. A price check never shows half of one, and a new retagging list is always at the top.
+- Reads don't wait for changes, and data from earlier releases still works.
+- The built program copes with a markdown of 100,000 items, and with 300,000 rules that name one item.
+  A price check doesn't slow down as other items are marked down. The scripts in test/ print the times.
